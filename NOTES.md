@@ -1,0 +1,16 @@
+# Notes
+
+## Open questions
+SPEC.md is a brief, so these were decided here. Each is the owner's to overrule.
+- **What is a timestamp?** A `Moment`, which counts microseconds and ignores leap seconds.
+- **Which policies are there?** Earlier, later and reject, chosen separately for repeated and for skipped times. There is no default.
+- **What if two changes are so close that their repeated or skipped hours overlap?** A local time could then happen three times, which "twice or never" doesn't cover, so the table is refused.
+- **Are holidays part of business hours?** No. Business hours are a weekly pattern on the local clock.
+
+## Rules that must always hold
+1. Each timestamp gets the offset that my table gives for that moment.
+2. A repeated or skipped local time is always flagged, whichever policy resolves it, and no other time is.
+3. Converting to local time and back, with the repeat marker kept, restores every timestamp exactly.
+4. A repeated or skipped time is resolved as I asked. If I asked to reject it, I never get a guess.
+5. The weekday, the hour and the business-hours status are those of the local clock.
+6. A timestamp's answer doesn't depend on the rest of the list. Sorted and shuffled inputs both match a plain version.
