@@ -1,0 +1,97 @@
+// Local times, and where they fall in the week.
+
+part of localtime
+
+const micros_per_second = 1_000_000
+const micros_per_minute = 60 * micros_per_second
+const micros_per_day = minutes_per_day * micros_per_minute
+const micros_per_week = 7 * micros_per_day
+const minutes_per_day = 24 * 60
+const minutes_per_week = 7 * minutes_per_day
+
+// The format of time zone files, RFC 8536, keeps offsets within 26 hours.
+const max_offset_seconds = 26 * 60 * 60
+
+// Every Moment has a local time, whatever the offset.
+const max_local_micros = (1 << 59) + max_offset_seconds * micros_per_second
+
+// What a clock on the wall shows, as the microseconds since it showed the start of 1970. It has a
+// type of its own so that it can't be mistaken for a Moment.
+pub type LocalTime = distinct Int where -max_local_micros <= Int(it) <= max_local_micros
+
+pub type Weekday = monday | tuesday | wednesday | thursday | friday | saturday | sunday
+
+// The whole minutes since the start of Monday.
+type MinuteOfWeek = u16 where it < minutes_per_week
+
+// Returns the local time at which a clock shows this date and time of day.
+pub fn LocalTime.at(date: time.Date, time_of_day: time.TimeOfDay) -> LocalTime {
+  LocalTime(date.at(time_of_day).micros())
+}
+
+// Reads a time such as "2027-03-14T02:30:00", which may have a fraction. It returns none for one
+// that ends in Z or an offset, since that names a Moment.
+pub fn LocalTime.parse(text: Str) -> LocalTime? { LocalTime((try time.parse("{text}Z")).micros()) }
+
+// Returns the microseconds since the clock showed the start of 1970.
+pub inline fn LocalTime.micros(self) -> Int { Int(self) }
+
+// Returns the local date, or none if it's outside the years 0 to 9999.
+pub fn LocalTime.date(self) -> time.Date? {
+  time.Date.from_day_number(try time.DayNumber.of(@micros().floor_div(micros_per_day)))
+}
+
+// Returns the local time of day, rounded down to a millisecond.
+pub fn LocalTime.time_of_day(self) -> time.TimeOfDay {
+  time.TimeOfDay.from_ms_since_midnight(@micros().floor_mod(micros_per_day) / 1000)
+}
+
+pub LocalTime is Shown {
+  fn text(self) -> Text {
+    moment = Moment.checked_from_micros(@micros()) else return "{@micros()}us"
+    "{moment}".trim_suffix("Z")
+  }
+}
+
+// Vectors can't divide 64-bit numbers, so this estimates the number of whole weeks from the top
+// bits, and works out what's left in 32 bits.
+inline fn LocalTime.minute_of_week(self) -> MinuteOfWeek {
+  // 1970 began on a Thursday.
+  claim result == (@micros().floor_div(60_000_000) + 3 * 24 * 60).floor_mod(7 * 24 * 60)
+
+  // This Monday is before the earliest local time.
+  since_monday = u64(@micros() + 1_000_000 * micros_per_week + 3 * micros_per_day)
+
+  // The factor is 2^71 / micros_per_week, rounded down. Early in a week, the estimate is one short.
+  weeks = (u64(u32(since_monday >> 30)) * 3_904_072_819) >> 41
+
+  // In ticks of 256 microseconds, a minute is a whole number and a week fits in 32 bits.
+  // Nothing is lost by wrapping, which only spares each lane a guard.
+  ticks = u32.wrap(Int(since_monday >> 8) - Int(weeks) * (micros_per_week >> 8))
+  minutes = u16(ticks / (micros_per_minute >> 8))
+  if minutes < minutes_per_week { minutes } else { minutes - minutes_per_week }
+}
+
+// This becomes vector comparisons, which an index into Weekday.all wouldn't.
+inline fn weekday_at(minute: MinuteOfWeek) -> Weekday {
+  claim Int(result) == minute / (24 * 60)
+
+  day = u8(minute / minutes_per_day)
+  if day < 4 {
+    if day < 2 {
+      if day == 0 { :monday } else { :tuesday }
+    } else {
+      if day == 2 { :wednesday } else { :thursday }
+    }
+  } else if day < 6 {
+    if day == 4 { :friday } else { :saturday }
+  } else {
+    :sunday
+  }
+}
+
+inline fn hour_at(minute: MinuteOfWeek) -> u8 {
+  claim result == minute / 60 % 24
+
+  u8(minute % minutes_per_day / 60)
+}

@@ -1,0 +1,38 @@
+fn local(text: Str) -> LocalTime { LocalTime.parse(text) else panic("a test's time is valid") }
+
+test "a local time is read, taken apart and printed" {
+  noon = local("2027-01-07T12:30:15.000250")
+  expect noon.micros() == 1_799_325_015_000_250
+  expect noon.date() == time.Date.of(2027, 1, 7)
+  expect noon.time_of_day() == time.TimeOfDay.of(12, 30, 15)
+  expect "{noon}" == "2027-01-07T12:30:15.000250"
+}
+
+test "text that names a moment isn't a local time" {
+  expect LocalTime.parse(each("2027-01-07T12:30:15Z", "2027-01-07T12:30:15+01:00", "")) is none
+}
+
+test "a date and a time of day come back as they went in" (date: time.Date, clock: time.TimeOfDay) {
+  both = LocalTime.at(date, clock)
+  expect both.date() == date and both.time_of_day() == clock
+  expect Int(weekday_at(both.minute_of_week())) + 1 == date.weekday()
+  expect hour_at(both.minute_of_week()) == clock.hour
+}
+
+test "the last microsecond of 1969 is late on a Wednesday" {
+  last = LocalTime(-1)
+  expect last.date() == time.Date.of(1969, 12, 31)
+  expect "{last.time_of_day()}" == "23:59:59.999"
+  expect weekday_at(last.minute_of_week()) == :wednesday and hour_at(last.minute_of_week()) == 23
+}
+
+test "a week turns over at the start of Monday, however far from 1970" {
+  monday = 4 * micros_per_day + each(-953_000, -1, 0, 2_974, 953_000) * micros_per_week
+  expect LocalTime(monday - 1).minute_of_week() == minutes_per_week - 1
+  expect LocalTime(monday).minute_of_week() == 0
+}
+
+test "the latest local time has no date, but can be printed" {
+  expect LocalTime(max_local_micros).date() is none
+  expect "{LocalTime(max_local_micros)}" == "576460845903423488us"
+}
