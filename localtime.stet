@@ -2,6 +2,6 @@
 
 pub module
 
-part wall_clock
+part business_hours, wall_clock
 
 import time
