@@ -5,3 +5,4 @@ pub module
 part business_hours, wall_clock
 
 import time
+import ./timeline

@@ -9,11 +9,8 @@ const micros_per_week = 7 * micros_per_day
 const minutes_per_day = 24 * 60
 const minutes_per_week = 7 * minutes_per_day
 
-// The format of time zone files, RFC 8536, keeps offsets within 26 hours.
-const max_offset_seconds = 26 * 60 * 60
-
 // Every Moment has a local time, whatever the offset.
-const max_local_micros = (1 << 59) + max_offset_seconds * micros_per_second
+const max_local_micros = (1 << 59) + timeline.max_offset_seconds * micros_per_second
 
 // What a clock on the wall shows, as the microseconds since it showed the start of 1970. It has a
 // type of its own so that it can't be mistaken for a Moment.
