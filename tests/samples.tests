@@ -1,0 +1,25 @@
+// Tables and times that several test files share.
+
+import localtime { BusinessHours, Change, LocalTime, Opening, Zone, monday_to_friday }
+import time
+
+pub fn utc(text: Str) -> Moment {
+  time.parse("{text}:00Z") else panic("a test's time is valid")
+}
+
+pub fn wall(text: Str) -> LocalTime {
+  LocalTime.parse("{text}:00") else panic("a test's time is valid")
+}
+
+// In 2027, its clocks skip from 02:00 to 03:00 on March 14, and go back from 02:00 to 01:00 on
+// November 7.
+pub fn new_york() -> Zone {
+  Zone.new(-5 * 3600, [
+    Change { at: utc("2027-03-14T07:00"), offset_seconds: -4 * 3600 },
+    Change { at: utc("2027-11-07T06:00"), offset_seconds: -5 * 3600 },
+  ])
+}
+
+pub fn nine_to_five() -> BusinessHours {
+  BusinessHours.new([Opening { days: monday_to_friday, opens: 9h, closes: 17h }])
+}

@@ -1,0 +1,112 @@
+// From universal time to local time.
+
+part of localtime
+
+// The repeat marker. When clocks go back they show some times twice, and this says which of the two
+// a moment is. For all other times it's `once`.
+pub type Occurrence = once | first | second
+
+// Item i of each list is about timestamp i. `hours` are from 0 to 23.
+pub data LocalTimes {
+  times: List<LocalTime>,
+  occurrences: List<Occurrence>,
+  weekdays: List<Weekday>,
+  hours: List<u8>,
+  in_business_hours: List<Bool>,
+}
+
+// Returns the local time of each moment, and where it falls in the week. The moments may be in any
+// order.
+pub fn Zone.to_local(self, moments: [Moment], business: BusinessHours) -> LocalTimes {
+  var local = LocalTimes {
+    times: List.filled(moments.size, LocalTime(0)),
+    occurrences: List.filled(moments.size, Occurrence.once),
+    weekdays: List.filled(moments.size, Weekday.monday),
+    hours: List.filled(moments.size, u8(0)),
+    in_business_hours: List.filled(moments.size, false),
+  }
+
+  for block in 0..moments.size.ceil_div(block_size) {
+    edit times = local.times.chunk_up_to(block, block_size)
+    @apply_offsets(
+      moments.chunk_up_to(block, block_size),
+      edit times,
+      edit local.occurrences.chunk_up_to(block, block_size),
+    )
+
+    place_in_week(
+      times,
+      business,
+      edit local.weekdays.chunk_up_to(block, block_size),
+      edit local.hours.chunk_up_to(block, block_size),
+      edit local.in_business_hours.chunk_up_to(block, block_size),
+    )
+  }
+
+  local
+}
+
+// Its times are universal, and its tags are Occurrences.
+fn universal_timeline(first_offset: OffsetSeconds, jumps: [Jump]) -> Timeline {
+  var steps = List<Step>()
+  for jump in jumps {
+    at = jump.at.micros()
+    repeated = max(jump.before - jump.after, 0) * micros_per_second
+    if repeated > 0 {
+      steps.push(Step { start: at - repeated, code: Occurrence.first.code(jump.before) })
+      steps.push(Step { start: at, code: Occurrence.second.code(jump.after) })
+    }
+
+    steps.push(Step { start: at + repeated, code: Occurrence.once.code(jump.after) })
+  }
+
+  Timeline.new(Occurrence.once.code(first_offset), steps)
+}
+
+fn Occurrence.code(self, offset: OffsetSeconds) -> Code {
+  claim offset_of(result) == offset and occurrence_of(result) == self
+
+  encode(offset, i32(Int(self)))
+}
+
+inline fn occurrence_of(code: Code) -> Occurrence {
+  tag = u8(tag_of(code))
+  if tag == 0 { :once } else if tag == 1 { :first } else { :second }
+}
+
+simd fn Zone.apply_offsets(
+  self,
+  moments: [Moment],
+  edit times: [LocalTime],
+  edit occurrences: [Occurrence],
+) {
+  require moments.size <= block_size, times.size == moments.size, occurrences.size == moments.size
+
+  var codes: [Code; block_size] = [0; block_size]
+  @by_moment.look_up(moments, moment => moment.micros(), edit codes[..moments.size])
+  for i, moment in moments {
+    times[i] = LocalTime(moment.micros() + offset_of(codes[i]) * micros_per_second)
+  }
+
+  for i in 0..moments.size { occurrences[i] = occurrence_of(codes[i]) }
+}
+
+simd fn place_in_week(
+  times: [LocalTime],
+  business: BusinessHours,
+  edit weekdays: [Weekday],
+  edit hours: [u8],
+  edit is_open: [Bool],
+) {
+  require times.size <= block_size
+  require weekdays.size == times.size, hours.size == times.size, is_open.size == times.size
+
+  var minutes: [MinuteOfWeek; block_size] = [0; block_size]
+  for i, local in times { minutes[i] = local.minute_of_week() }
+  for i in 0..times.size {
+    weekdays[i] = weekday_at(minutes[i])
+    hours[i] = hour_at(minutes[i])
+  }
+
+  business.mark_open(minutes[..times.size], edit is_open)
+}
