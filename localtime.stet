@@ -2,17 +2,23 @@
 
 pub module
 
-part business_hours, clock_changes, to_local, wall_clock
+part business_hours, clock_changes, to_local, to_universal, wall_clock
 
 import time
 import ./timeline { Code, Step, Timeline, block_size, encode, offset_of, tag_of }
 
 // A region's clock changes, checked and prepared for converting. Make it once, and reuse it.
-pub type Zone { by_moment: Timeline }
+pub type Zone { by_moment: Timeline, earlier_by_local: Timeline, later_by_local: Timeline }
 
 // `first_offset_seconds` applies before the earliest change, and the latest change's offset applies
 // forever after it. The changes may be in any order.
 pub fn Zone.new(first_offset_seconds: OffsetSeconds, changes: [Change]) -> Zone fails TableError {
   jumps = checked_jumps(first_offset_seconds, changes)
-  Zone { by_moment: universal_timeline(first_offset_seconds, jumps) }
+  Zone {
+    by_moment: universal_timeline(first_offset_seconds, jumps),
+
+    // The larger offset gives the earlier moment.
+    earlier_by_local: local_timeline(first_offset_seconds, jumps, (a, b) => max(a, b)),
+    later_by_local: local_timeline(first_offset_seconds, jumps, (a, b) => min(a, b)),
+  }
 }

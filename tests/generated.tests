@@ -1,6 +1,6 @@
 // Makes tables, hours and times that are much stranger than real ones.
 
-import localtime { Change, Opening, Weekday }
+import localtime { Change, LocalTime, Opening, Weekday }
 import random { Rng }
 import ./plain { Table }
 
@@ -58,6 +58,17 @@ pub fn any_moments(edit rng: Rng, rules: Table) -> List<Moment> {
   }
 
   moments.sorted()
+}
+
+// Returns local times in order. Those read with the offset from before a change may be skipped.
+pub fn any_local_times(edit rng: Rng, rules: Table) -> List<LocalTime> {
+  var times = List<LocalTime>()
+  for moment in any_moments(edit rng, rules) {
+    back = one_of(edit rng, [0, 2, 3600 * second])
+    times.push(LocalTime(rules.local_at(moment.micros() - back) + back))
+  }
+
+  times.sorted()
 }
 
 pub fn one_of(edit rng: Rng, choices: [Int]) -> Int { choices[rng.below(choices.size)] }

@@ -1,7 +1,9 @@
 // The plain version, which takes one time at a time and reads the whole table for each. It's
 // written from SPEC.md, and uses only the package's types. Times are in microseconds.
 
-import localtime { Change, Occurrence, Opening, Weekday }
+import localtime {
+  Change, ConversionError, Occurrence, Opening, Policy, Status, UniversalTimes, Weekday,
+}
 
 const second = 1_000_000
 const hour = 3600 * second
@@ -34,6 +36,43 @@ pub fn Table.occurrence_at(self, moment: Int) -> Occurrence {
     [earlier, _] => if moment == earlier { :first } else { :second }
     else => panic("a local time happens more than twice")
   }
+}
+
+// Returns a local time's status, and the earlier and the later of its readings.
+pub fn Table.readings(self, local: Int) -> (Status, Int, Int) {
+  match @moments_showing(local) {
+    [only] => return (:ordinary, only, only)
+    [earlier, later] => return (:repeated, earlier, later)
+    else => {}
+  }
+
+  // Find the change that jumped over it, and run the clock from each side.
+  for change in @changes {
+    at = change.at.micros()
+    (last_shown, next_shown) = (@local_at(at - 1), @local_at(at))
+    if last_shown < local < next_shown {
+      return (:skipped, at - (next_shown - local), at - 1 + (local - last_shown))
+    }
+  }
+
+  panic("a local time happens once or twice, or is jumped over")
+}
+
+pub fn Table.to_universal(self, times: [Int], policy: Policy) -> UniversalTimes
+    fails ConversionError {
+  var universal = UniversalTimes { moments: [], statuses: [] }
+  for index, local in times {
+    (status, earlier, later) = @readings(local)
+    choice = if status is :repeated { policy.repeated } else { policy.skipped }
+    if choice is :reject and status is :repeated { fail :repeated(index) }
+    if choice is :reject and status is :skipped { fail :skipped(index) }
+
+    micros = if choice is :later { later } else { earlier }
+    universal.moments.push(Moment.checked_from_micros(micros) else fail :out_of_range(index))
+    universal.statuses.push(status)
+  }
+
+  universal
 }
 
 // 1970 began on a Thursday.

@@ -1,0 +1,53 @@
+import localtime { Choice, LocalTime, Policy, Zone }
+import ./samples { new_york, utc, wall }
+
+const strict = Policy { repeated: :reject, skipped: :reject }
+
+test "a repeated time is flagged, and resolved by its own half of the policy" {
+  (repeated, moment) = each((Choice.earlier, "05:30"), (Choice.later, "06:30"))
+  policy = Policy { repeated, skipped: each(Choice.all) }
+  universal = new_york().to_universal([wall("2027-11-07T01:30")], policy)
+  expect universal.moments == [utc("2027-11-07T{moment}")] and universal.statuses == [:repeated]
+}
+
+test "a skipped time is flagged, and resolved by its own half of the policy" {
+  (skipped, moment) = each((Choice.earlier, "06:30"), (Choice.later, "07:30"))
+  policy = Policy { repeated: each(Choice.all), skipped }
+  universal = new_york().to_universal([wall("2027-03-14T02:30")], policy)
+  expect universal.moments == [utc("2027-03-14T{moment}")] and universal.statuses == [:skipped]
+}
+
+test "the times just outside those hours are ordinary" {
+  times = [
+    LocalTime(wall("2027-03-14T02:00").micros() - 1),
+    wall("2027-03-14T03:00"),
+    LocalTime(wall("2027-11-07T01:00").micros() - 1),
+    wall("2027-11-07T02:00"),
+  ]
+
+  expect new_york().to_universal(times, strict).moments == [
+    utc("2027-03-14T07:00") - 1us,
+    utc("2027-03-14T07:00"),
+    utc("2027-11-07T05:00") - 1us,
+    utc("2027-11-07T07:00"),
+  ]
+}
+
+test "a rejection names the first time at fault, whichever block it's in" {
+  var times = List.filled(2000, wall("2027-01-07T12:00"))
+  times[1900] = wall("2027-03-14T02:00")
+  expect new_york().to_universal(times, strict) fails :skipped(1900)
+  times[700] = wall("2027-11-07T01:00")
+  times[701] = wall("2027-03-14T02:00")
+  expect new_york().to_universal(times, strict) fails :repeated(700)
+}
+
+test "a time whose moment would be out of range is refused, and not clamped" {
+  zone = Zone.new(3600, [])
+  earliest = LocalTime(-(1 << 59) + 3_600_000_000)
+  latest = LocalTime((1 << 59) + 3_600_000_000)
+  expect zone.to_universal([earliest, latest], strict) succeeds
+  expect zone.to_universal([earliest, each(earliest - 1, latest + 1)], strict) fails :out_of_range(
+    1
+  )
+}

@@ -1,0 +1,136 @@
+// From local time back to universal time.
+
+part of localtime
+
+// Whether the clocks showed a local time once, twice or never.
+pub type Status = ordinary | repeated | skipped
+
+// A repeated or skipped time can be read with the offset from either side of the change, which
+// gives two moments. If 02:00 jumps to 03:00, `earlier` takes 02:30 as 01:30, and `later` as 03:30.
+pub type Choice = earlier | later | reject
+
+pub data Policy { repeated: Choice, skipped: Choice }
+
+// Item i of each list is about local time i.
+pub data UniversalTimes { moments: List<Moment>, statuses: List<Status> }
+
+// Each case holds the index of the first local time that couldn't be converted.
+pub type ConversionError = repeated(Int) | skipped(Int) | out_of_range(Int)
+
+pub ConversionError is Shown {
+  fn text(self) -> Text {
+    match self {
+      :repeated(index) => "local time {index} happened twice"
+      :skipped(index) => "local time {index} never happened"
+      :out_of_range(index) => "local time {index} is too far from 1970 to be a Moment"
+    }
+  }
+}
+
+// Returns the moment of each local time, and flags those that the policy had to resolve. The times
+// may be in any order.
+pub fn Zone.to_universal(self, times: [LocalTime], policy: Policy) -> UniversalTimes
+    fails ConversionError {
+  var universal = UniversalTimes {
+    moments: List.filled(times.size, Moment.epoch()),
+    statuses: List.filled(times.size, Status.ordinary),
+  }
+
+  for block in 0..times.size.ceil_div(block_size) {
+    @remove_offsets(
+      block * block_size,
+      times.chunk_up_to(block, block_size),
+      policy,
+      edit universal.moments.chunk_up_to(block, block_size),
+      edit universal.statuses.chunk_up_to(block, block_size),
+    )
+  }
+
+  universal
+}
+
+// An ordinary time has only one moment, which counts as the earlier.
+inline fn Policy.choose(self, status: Status) -> Choice {
+  if status is :repeated { @repeated } else if status is :skipped { @skipped } else { :earlier }
+}
+
+// Its times are local, and its tags are Statuses. `pick` says which of a jump's two offsets applies
+// in its window.
+fn local_timeline(
+  first_offset: OffsetSeconds,
+  jumps: [Jump],
+  pick: fn(OffsetSeconds, OffsetSeconds) -> OffsetSeconds,
+) -> Timeline {
+  var steps = List<Step>()
+  for jump in jumps {
+    status: Status = if jump.after < jump.before { :repeated } else { :skipped }
+    in_window = status.code(pick(jump.before, jump.after))
+    steps.push(Step { start: jump.window_start(), code: in_window })
+    steps.push(Step { start: jump.window_end(), code: Status.ordinary.code(jump.after) })
+  }
+
+  Timeline.new(Status.ordinary.code(first_offset), steps)
+}
+
+fn Status.code(self, offset: OffsetSeconds) -> Code {
+  claim offset_of(result) == offset and status_of(result) == self
+
+  encode(offset, i32(Int(self)))
+}
+
+inline fn status_of(code: Code) -> Status {
+  tag = u8(tag_of(code))
+  if tag == 0 { :ordinary } else if tag == 1 { :repeated } else { :skipped }
+}
+
+// Converts one block, which is at `start` in the caller's list.
+simd fn Zone.remove_offsets(
+  self,
+  start: Size,
+  times: [LocalTime],
+  policy: Policy,
+  edit moments: [Moment],
+  edit statuses: [Status],
+) fails ConversionError {
+  require times.size <= block_size, moments.size == times.size, statuses.size == times.size
+
+  var codes: [Code; block_size] = [0; block_size]
+  @earlier_by_local.look_up(times, local => local.micros(), edit codes[..times.size])
+  for i in 0..times.size { statuses[i] = status_of(codes[i]) }
+
+  var choices = [Choice.earlier; block_size], needs_later = false, has_problem = false
+  for i, status in statuses {
+    choices[i] = policy.choose(status)
+    needs_later |= choices[i] is :later
+    has_problem |= choices[i] is :reject
+  }
+
+  if needs_later {
+    var later: [Code; block_size] = [0; block_size]
+    @later_by_local.look_up(times, local => local.micros(), edit later[..times.size])
+    for i in 0..times.size {
+      codes[i] = if choices[i] is :later { later[i] } else { codes[i] }
+    }
+  }
+
+  // Leaving the loop at a problem would keep it from being vectorized, so that's found afterward.
+  for i, local in times {
+    moment = moment_of(local, codes[i])
+    has_problem |= moment is none
+    moments[i] = moment else Moment.epoch()
+  }
+
+  if not has_problem { return }
+  for i, local in times {
+    if choices[i] is :reject { fail rejection(statuses[i], start + i) }
+    if moment_of(local, codes[i]) is none { fail :out_of_range(start + i) }
+  }
+}
+
+inline fn moment_of(local: LocalTime, code: Code) -> Moment? {
+  Moment.checked_from_micros(local.micros() - offset_of(code) * micros_per_second)
+}
+
+fn rejection(status: Status, index: Int) -> ConversionError {
+  if status is :repeated { :repeated(index) } else { :skipped(index) }
+}
