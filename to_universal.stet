@@ -15,13 +15,14 @@ pub data Policy { repeated: Choice, skipped: Choice }
 pub data UniversalTimes { moments: List<Moment>, statuses: List<Status> }
 
 // Each case holds the index of the first local time that couldn't be converted.
-pub type ConversionError = repeated(Int) | skipped(Int) | out_of_range(Int)
+pub type ConversionError = repeated(Int) | skipped(Int) | not_repeated(Int) | out_of_range(Int)
 
 pub ConversionError is Shown {
   fn text(self) -> Text {
     match self {
       :repeated(index) => "local time {index} happened twice"
       :skipped(index) => "local time {index} never happened"
+      :not_repeated(index) => "local time {index} is marked as repeated, but happened once"
       :out_of_range(index) => "local time {index} is too far from 1970 to be a Moment"
     }
   }
@@ -30,6 +31,23 @@ pub ConversionError is Shown {
 // Returns the moment of each local time, and flags those that the policy had to resolve. The times
 // may be in any order.
 pub fn Zone.to_universal(self, times: [LocalTime], policy: Policy) -> UniversalTimes
+    fails ConversionError {
+  @resolve(times, :policy(policy))
+}
+
+// Undoes `to_local`, given its `times` and `occurrences`. It refuses a time and a marker that
+// `to_local` couldn't have given, since they must come from another table or have been damaged.
+pub fn Zone.restore(self, times: [LocalTime], occurrences: [Occurrence]) -> UniversalTimes
+    fails ConversionError {
+  require occurrences.size == times.size
+
+  @resolve(times, :markers(occurrences))
+}
+
+// What decides between a time's two readings. The markers are those of the caller's whole list.
+type Resolver = policy(Policy) | markers([Occurrence])
+
+fn Zone.resolve(self, times: [LocalTime], resolver: Resolver) -> UniversalTimes
     fails ConversionError {
   var universal = UniversalTimes {
     moments: List.filled(times.size, Moment.epoch()),
@@ -40,7 +58,7 @@ pub fn Zone.to_universal(self, times: [LocalTime], policy: Policy) -> UniversalT
     @remove_offsets(
       block * block_size,
       times.chunk_up_to(block, block_size),
-      policy,
+      resolver,
       edit universal.moments.chunk_up_to(block, block_size),
       edit universal.statuses.chunk_up_to(block, block_size),
     )
@@ -49,9 +67,26 @@ pub fn Zone.to_universal(self, times: [LocalTime], policy: Policy) -> UniversalT
   universal
 }
 
-// An ordinary time has only one moment, which counts as the earlier.
+// Chooses for each time in the block at `start`. An ordinary time has only one moment, which counts
+// as the earlier.
+inline fn Resolver.choose(self, start: Size, statuses: [Status], edit choices: [Choice]) {
+  require choices.size == statuses.size
+
+  match self {
+    :policy(policy) => for i, status in statuses { choices[i] = policy.choose(status) }
+    :markers(all) => for i, marker in all[start..start + statuses.size] {
+      choices[i] = marker.choose(statuses[i])
+    }
+  }
+}
+
 inline fn Policy.choose(self, status: Status) -> Choice {
   if status is :repeated { @repeated } else if status is :skipped { @skipped } else { :earlier }
+}
+
+inline fn Occurrence.choose(self, status: Status) -> Choice {
+  fits = if self is :once { status is :ordinary } else { status is :repeated }
+  if not fits { :reject } else if self is :second { :later } else { :earlier }
 }
 
 // Its times are local, and its tags are Statuses. `pick` says which of a jump's two offsets applies
@@ -88,7 +123,7 @@ simd fn Zone.remove_offsets(
   self,
   start: Size,
   times: [LocalTime],
-  policy: Policy,
+  resolver: Resolver,
   edit moments: [Moment],
   edit statuses: [Status],
 ) fails ConversionError {
@@ -99,8 +134,8 @@ simd fn Zone.remove_offsets(
   for i in 0..times.size { statuses[i] = status_of(codes[i]) }
 
   var choices = [Choice.earlier; block_size], needs_later = false, has_problem = false
-  for i, status in statuses {
-    choices[i] = policy.choose(status)
+  resolver.choose(start, statuses, edit choices[..times.size])
+  for i in 0..times.size {
     needs_later |= choices[i] is :later
     has_problem |= choices[i] is :reject
   }
@@ -132,5 +167,9 @@ inline fn moment_of(local: LocalTime, code: Code) -> Moment? {
 }
 
 fn rejection(status: Status, index: Int) -> ConversionError {
-  if status is :repeated { :repeated(index) } else { :skipped(index) }
+  match status {
+    :ordinary => :not_repeated(index)
+    :repeated => :repeated(index)
+    :skipped => :skipped(index)
+  }
 }

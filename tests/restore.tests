@@ -1,0 +1,49 @@
+import localtime { Occurrence, Status, Zone }
+import random
+import ./generated { any_moments, any_table }
+import ./samples { new_york, nine_to_five, utc, wall }
+
+test "the marker says which of a repeated time's moments is meant" {
+  twice = wall("2027-11-07T01:30")
+  universal = new_york().restore([twice, twice], [:second, :first])
+  expect universal.moments == [utc("2027-11-07T06:30"), utc("2027-11-07T05:30")]
+  expect universal.statuses == [:repeated, :repeated]
+}
+
+test "a marker that doesn't fit its time is refused" {
+  zone = new_york()
+  expect zone.restore([wall("2027-11-07T01:30")], [:once]) fails :repeated(0)
+  expect zone.restore([wall("2027-03-14T02:30")], [each(Occurrence.all)]) fails :skipped(0)
+  marker = each(Occurrence.first, Occurrence.second)
+  expect zone.restore([wall("2027-11-07T02:00")], [marker]) fails :not_repeated(0)
+}
+
+fn expect_round_trip(zone: Zone, moments: [Moment]) {
+  local = zone.to_local(moments, nine_to_five())
+  universal = zone.restore(local.times, local.occurrences)
+  expect universal.moments == moments
+  for i, occurrence in local.occurrences {
+    expect universal.statuses[i] == if occurrence is :once { Status.ordinary } else { :repeated }
+  }
+}
+
+test "every moment is restored exactly, sorted or shuffled" (seed: Int, anywhere: List<Moment>) {
+  var rng = random.new(seed)
+  rules = any_table(edit rng)
+  zone = Zone.new(rules.first_offset_seconds, rules.changes)
+  var moments = any_moments(edit rng, rules)
+  expect_round_trip(zone, moments)
+  moments.extend(anywhere)
+  rng.shuffle(edit moments)
+  expect_round_trip(zone, moments)
+}
+
+test "the earliest and the latest moments are restored, even if the clocks go back just then" {
+  ends = [-(1 << 59), 1 << 59].filter_map(micros => Moment.checked_from_micros(micros))
+  changes = [
+    localtime.Change { at: ends[0], offset_seconds: 0 },
+    localtime.Change { at: ends[1], offset_seconds: -26 * 3600 },
+  ]
+
+  expect_round_trip(Zone.new(26 * 3600, changes), [ends[0], ends[1] - 1us, ends[1]])
+}
