@@ -1,0 +1,46 @@
+// Times ten million timestamps through each conversion, beside an ordinary loop.
+
+import localtime { BusinessHours, Opening, Policy, Zone, monday_to_friday }
+import random
+import ./workload
+
+const count = 10_000_000
+
+// Returns the best of a few runs, in nanoseconds for each timestamp.
+fn best_time(convert: fn() -> Int fails localtime.ConversionError) -> Text {
+  var best = 1h
+  for _ in 0..5 {
+    start = Clock.monotonic()
+    if convert() != count { panic("every timestamp is converted") }
+    best = min(best, Clock.monotonic() - start)
+  }
+
+  (F64(best.micros()) * 1000.0 / F64(count)).to_fixed(1).pad_start(10)
+}
+
+fn main() {
+  region = workload.new_york()
+  zone = Zone.new(region.first_offset_seconds, region.changes)
+  office = BusinessHours.new([Opening { days: monday_to_friday, opens: 9h, closes: 17h }])
+  policy = Policy { repeated: :later, skipped: :later }
+  var rng = random.new(1)
+
+  Console.print("ns for each timestamp  to_local  ordinary to_univ.   ordinary   restore")
+  for years in [1, 50] {
+    var moments = workload.sorted_moments(count, years)
+    for order in ["sorted", "shuffled"] {
+      local = zone.to_local(moments, office)
+      columns = [
+        "{years.with_noun("year", "years")}, {order}".pad_end(21),
+        best_time(() => zone.to_local(moments, office).times.size),
+        best_time(() => region.to_local(moments).times.size),
+        best_time(() => zone.to_universal(local.times, policy).moments.size),
+        best_time(() => region.to_universal(local.times).moments.size),
+        best_time(() => zone.restore(local.times, local.occurrences).moments.size),
+      ]
+
+      Console.print(columns.join(""))
+      rng.shuffle(edit moments)
+    }
+  }
+}
