@@ -2,7 +2,11 @@ import random
 
 fn codes_at(timeline: Timeline, times: [Int]) -> List<Code> {
   var codes = List<Code>.filled(times.size, 0)
-  timeline.look_up(times, time => time, edit codes)
+  for block in 0..times.size.ceil_div(block_size) {
+    edit part = codes.chunk_up_to(block, block_size)
+    timeline.look_up(times.chunk_up_to(block, block_size), time => time, edit part)
+  }
+
   codes
 }
 
@@ -36,4 +40,22 @@ test "times near steps of any density get the right one" (seed: Int) {
   starts = List.filled_by(rng.between(1, 60), _ => rng.between(-reach, reach)).sorted()
   near = starts.flat_map(start => [start - 1, start, start + rng.below(reach)])
   expect_counts(starts, rng.sample(near, Size(rng.between(1, near.size))))
+}
+
+test "a few steps far from the rest don't confuse the buckets" {
+  cluster = List.filled_by(40, n => n << 30)
+  starts = [Int.min_value()] + cluster + [Int.max_value()]
+  expect_counts(starts, starts + cluster.map(start => start - 1) + [-(1 << 62), 1 << 62])
+}
+
+test "a timeline may have more steps than there are buckets" {
+  timeline = counting(List.filled_by(90_000, n => n << 36))
+  steps = List.filled_by(200, n => n * 7919 % 90_000)
+  expect codes_at(timeline, steps.map(n => n << 36)) == steps.map(n => encode(n + 1, 0))
+  expect codes_at(timeline, steps.map(n => (n << 36) - 1)) == steps.map(n => encode(n, 0))
+}
+
+test "with two changes a year, the buckets answer for nearly all times themselves" {
+  buckets = counting(List.filled_by(200, n => n * 182 * 86_400_000_000)).buckets
+  expect buckets.codes.count(code => code == mixed) * 50 < buckets.codes.size
 }
