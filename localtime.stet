@@ -4,6 +4,7 @@ pub module
 
 part business_hours, clock_changes, to_local, to_universal, wall_clock
 
+import parallel
 import time
 import ./timeline { Code, Step, Timeline, block_size, encode, offset_of, tag_of }
 

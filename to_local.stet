@@ -26,22 +26,26 @@ pub fn Zone.to_local(self, moments: [Moment], business: BusinessHours) -> LocalT
     in_business_hours: List.filled(moments.size, false),
   }
 
-  for block in 0..moments.size.ceil_div(block_size) {
-    edit times = local.times.chunk_up_to(block, block_size)
+  edit times = local.times[..]
+  edit occurrences = local.occurrences[..]
+  edit weekdays = local.weekdays[..]
+  edit hours = local.hours[..]
+  edit is_open = local.in_business_hours[..]
+  parallel.each_index(moments.size.ceil_div(block_size), block => {
     @apply_offsets(
       moments.chunk_up_to(block, block_size),
-      edit times,
-      edit local.occurrences.chunk_up_to(block, block_size),
+      edit times.chunk_up_to(block, block_size),
+      edit occurrences.chunk_up_to(block, block_size),
     )
 
     place_in_week(
-      times,
+      times.chunk_up_to(block, block_size),
       business,
-      edit local.weekdays.chunk_up_to(block, block_size),
-      edit local.hours.chunk_up_to(block, block_size),
-      edit local.in_business_hours.chunk_up_to(block, block_size),
+      edit weekdays.chunk_up_to(block, block_size),
+      edit hours.chunk_up_to(block, block_size),
+      edit is_open.chunk_up_to(block, block_size),
     )
-  }
+  })
 
   local
 }

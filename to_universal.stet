@@ -54,15 +54,18 @@ fn Zone.resolve(self, times: [LocalTime], resolver: Resolver) -> UniversalTimes
     statuses: List.filled(times.size, Status.ordinary),
   }
 
-  for block in 0..times.size.ceil_div(block_size) {
+  // If several blocks fail, the loop fails as the first of them did.
+  edit moments = universal.moments[..]
+  edit statuses = universal.statuses[..]
+  parallel.each_index(times.size.ceil_div(block_size), block => {
     @remove_offsets(
       block * block_size,
       times.chunk_up_to(block, block_size),
       resolver,
-      edit universal.moments.chunk_up_to(block, block_size),
-      edit universal.statuses.chunk_up_to(block, block_size),
+      edit moments.chunk_up_to(block, block_size),
+      edit statuses.chunk_up_to(block, block_size),
     )
-  }
+  })
 
   universal
 }

@@ -5,6 +5,14 @@ import localtime { BusinessHours, LocalTime, Opening, Policy, Zone, monday_to_fr
 import random
 import ../bench/workload
 
+fn first_skipped(zone: Zone, times: [LocalTime]) -> Int? {
+  _ = zone.to_universal(times, Policy { repeated: :later, skipped: :reject }) catch error {
+    return if error is :skipped(index) { index } else { none }
+  }
+
+  none
+}
+
 fn main() {
   region = workload.new_york()
   zone = Zone.new(region.first_offset_seconds, region.changes)
@@ -24,6 +32,10 @@ fn main() {
       times = moments.map(moment => LocalTime(moment.micros()))
       universal = zone.to_universal(times, Policy { repeated: :later, skipped: :later })
       if universal != region.to_universal(times) { panic("to_universal differs: {load}") }
+
+      // Blocks fail on several cores at once, and the first time at fault is still the one named.
+      first = universal.statuses.find(:skipped) else panic("some times were skipped")
+      if first_skipped(zone, times) != first { panic("the wrong time is rejected: {load}") }
 
       rng.shuffle(edit moments)
     }
