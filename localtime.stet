@@ -23,3 +23,14 @@ pub fn Zone.new(first_offset_seconds: OffsetSeconds, changes: [Change]) -> Zone 
     later_by_local: local_timeline(first_offset_seconds, jumps, (a, b) => min(a, b)),
   }
 }
+
+// Gives a list its size before every item is overwritten. A new list of zeros isn't written to
+// here, so the cores that fill it also share the cost of its fresh pages.
+fn resize<T: Plain>(edit list: List<T>, size: Size, zero: T) {
+  if list.is_empty() {
+    list = List.filled(size, zero)
+  } else {
+    list.truncate(size)
+    list.grow_to(size, zero)
+  }
+}

@@ -8,23 +8,33 @@ pub type Occurrence = once | first | second
 
 // Item i of each list is about timestamp i. `hours` are from 0 to 23.
 pub data LocalTimes {
-  times: List<LocalTime>,
-  occurrences: List<Occurrence>,
-  weekdays: List<Weekday>,
-  hours: List<u8>,
-  in_business_hours: List<Bool>,
+  times: List<LocalTime> = [],
+  occurrences: List<Occurrence> = [],
+  weekdays: List<Weekday> = [],
+  hours: List<u8> = [],
+  in_business_hours: List<Bool> = [],
 }
 
 // Returns the local time of each moment, and where it falls in the week. The moments may be in any
 // order.
 pub fn Zone.to_local(self, moments: [Moment], business: BusinessHours) -> LocalTimes {
-  var local = LocalTimes {
-    times: List.filled(moments.size, LocalTime(0)),
-    occurrences: List.filled(moments.size, Occurrence.once),
-    weekdays: List.filled(moments.size, Weekday.monday),
-    hours: List.filled(moments.size, u8(0)),
-    in_business_hours: List.filled(moments.size, false),
-  }
+  var local = LocalTimes {}
+  @to_local_into(moments, business, edit local)
+  local
+}
+
+// Like `to_local`, but replaces what's in `local`, and reuses its memory.
+pub fn Zone.to_local_into(
+  self,
+  moments: [Moment],
+  business: BusinessHours,
+  edit local: LocalTimes,
+) {
+  resize(edit local.times, moments.size, LocalTime(0))
+  resize(edit local.occurrences, moments.size, Occurrence.once)
+  resize(edit local.weekdays, moments.size, Weekday.monday)
+  resize(edit local.hours, moments.size, u8(0))
+  resize(edit local.in_business_hours, moments.size, false)
 
   edit times = local.times[..]
   edit occurrences = local.occurrences[..]
@@ -46,8 +56,6 @@ pub fn Zone.to_local(self, moments: [Moment], business: BusinessHours) -> LocalT
       edit is_open.chunk_up_to(block, block_size),
     )
   })
-
-  local
 }
 
 // Its times are universal, and its tags are Occurrences.

@@ -12,7 +12,7 @@ pub type Choice = earlier | later | reject
 pub data Policy { repeated: Choice, skipped: Choice }
 
 // Item i of each list is about local time i.
-pub data UniversalTimes { moments: List<Moment>, statuses: List<Status> }
+pub data UniversalTimes { moments: List<Moment> = [], statuses: List<Status> = [] }
 
 // Each case holds the index of the first local time that couldn't be converted.
 pub type ConversionError = repeated(Int) | skipped(Int) | not_repeated(Int) | out_of_range(Int)
@@ -32,7 +32,20 @@ pub ConversionError is Shown {
 // may be in any order.
 pub fn Zone.to_universal(self, times: [LocalTime], policy: Policy) -> UniversalTimes
     fails ConversionError {
-  @resolve(times, :policy(policy))
+  var universal = UniversalTimes {}
+  @to_universal_into(times, policy, edit universal)
+  universal
+}
+
+// Like `to_universal`, but replaces what's in `universal`, and reuses its memory. If it fails, it
+// leaves that empty.
+pub fn Zone.to_universal_into(
+  self,
+  times: [LocalTime],
+  policy: Policy,
+  edit universal: UniversalTimes,
+) fails ConversionError {
+  @resolve(times, :policy(policy), edit universal)
 }
 
 // Undoes `to_local`, given its `times` and `occurrences`. It refuses a time and a marker that
@@ -41,18 +54,31 @@ pub fn Zone.restore(self, times: [LocalTime], occurrences: [Occurrence]) -> Univ
     fails ConversionError {
   require occurrences.size == times.size
 
-  @resolve(times, :markers(occurrences))
+  var universal = UniversalTimes {}
+  @restore_into(times, occurrences, edit universal)
+  universal
+}
+
+// Like `restore`, but replaces what's in `universal`, and reuses its memory. If it fails, it leaves
+// that empty.
+pub fn Zone.restore_into(
+  self,
+  times: [LocalTime],
+  occurrences: [Occurrence],
+  edit universal: UniversalTimes,
+) fails ConversionError {
+  require occurrences.size == times.size
+
+  @resolve(times, :markers(occurrences), edit universal)
 }
 
 // What decides between a time's two readings. The markers are those of the caller's whole list.
 type Resolver = policy(Policy) | markers([Occurrence])
 
-fn Zone.resolve(self, times: [LocalTime], resolver: Resolver) -> UniversalTimes
+fn Zone.resolve(self, times: [LocalTime], resolver: Resolver, edit universal: UniversalTimes)
     fails ConversionError {
-  var universal = UniversalTimes {
-    moments: List.filled(times.size, Moment.epoch()),
-    statuses: List.filled(times.size, Status.ordinary),
-  }
+  resize(edit universal.moments, times.size, Moment.epoch())
+  resize(edit universal.statuses, times.size, Status.ordinary)
 
   // If several blocks fail, the loop fails as the first of them did.
   edit moments = universal.moments[..]
@@ -65,9 +91,12 @@ fn Zone.resolve(self, times: [LocalTime], resolver: Resolver) -> UniversalTimes
       edit moments.chunk_up_to(block, block_size),
       edit statuses.chunk_up_to(block, block_size),
     )
-  })
-
-  universal
+  }) catch error {
+    // Some of these are guesses, and some are left from an earlier call.
+    universal.moments.clear()
+    universal.statuses.clear()
+    fail error
+  }
 }
 
 // Chooses for each time in the block at `start`. An ordinary time has only one moment, which counts

@@ -1,6 +1,8 @@
 // Times ten million timestamps through each conversion, beside an ordinary loop.
 
-import localtime { BusinessHours, Opening, Policy, Zone, monday_to_friday }
+import localtime {
+  BusinessHours, LocalTimes, Opening, Policy, UniversalTimes, Zone, monday_to_friday,
+}
 import random
 import ./workload
 
@@ -15,7 +17,11 @@ fn best_time(convert: fn() -> Int fails localtime.ConversionError) -> Text {
     best = min(best, Clock.monotonic() - start)
   }
 
-  (F64(best.micros()) * 1000.0 / F64(count)).to_fixed(1).pad_start(10)
+  (F64(best.micros()) * 1000.0 / F64(count)).to_fixed(1)
+}
+
+fn print_row(label: Str, cells: [Text]) {
+  Console.print(label.pad_end(35) + cells.map(cell => cell.pad_start(10)).join(""))
 }
 
 fn main() {
@@ -25,21 +31,39 @@ fn main() {
   policy = Policy { repeated: :later, skipped: :later }
   var rng = random.new(1)
 
-  Console.print("ns for each timestamp  to_local  ordinary to_univ.   ordinary   restore")
+  Console.print("ns for each timestamp                ordinary new lists    reused")
+  var local = LocalTimes {}, universal = UniversalTimes {}
   for years in [1, 50] {
     var moments = workload.sorted_moments(count, years)
     for order in ["sorted", "shuffled"] {
-      local = zone.to_local(moments, office)
-      columns = [
-        "{years.with_noun("year", "years")}, {order}".pad_end(21),
-        best_time(() => zone.to_local(moments, office).times.size),
+      load = "{years.with_noun("year", "years")}, {order}".pad_end(21)
+      print_row("{load}to_local", [
         best_time(() => region.to_local(moments).times.size),
-        best_time(() => zone.to_universal(local.times, policy).moments.size),
-        best_time(() => region.to_universal(local.times).moments.size),
-        best_time(() => zone.restore(local.times, local.occurrences).moments.size),
-      ]
+        best_time(() => zone.to_local(moments, office).times.size),
+        best_time(() => {
+          zone.to_local_into(moments, office, edit local)
+          local.times.size
+        }),
+      ])
 
-      Console.print(columns.join(""))
+      print_row("{load}to_universal", [
+        best_time(() => region.to_universal(local.times).moments.size),
+        best_time(() => zone.to_universal(local.times, policy).moments.size),
+        best_time(() => {
+          zone.to_universal_into(local.times, policy, edit universal)
+          universal.moments.size
+        }),
+      ])
+
+      print_row("{load}restore", [
+        "",
+        best_time(() => zone.restore(local.times, local.occurrences).moments.size),
+        best_time(() => {
+          zone.restore_into(local.times, local.occurrences, edit universal)
+          universal.moments.size
+        }),
+      ])
+
       rng.shuffle(edit moments)
     }
   }

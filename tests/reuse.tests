@@ -1,0 +1,30 @@
+import localtime { BusinessHours, LocalTimes, Policy, UniversalTimes, Zone }
+import random
+import ./generated { any_moments, any_openings, any_table }
+import ./samples { new_york, wall }
+
+test "reused lists keep nothing from the batch before" (seed: Int) {
+  var rng = random.new(seed), local = LocalTimes {}, universal = UniversalTimes {}
+  for _ in 0..4 {
+    rules = any_table(edit rng)
+    zone = Zone.new(rules.first_offset_seconds, rules.changes)
+    business = BusinessHours.new(any_openings(edit rng))
+    moments = any_moments(edit rng, rules)
+    zone.to_local_into(moments, business, edit local)
+    expect local == zone.to_local(moments, business)
+    zone.restore_into(local.times, local.occurrences, edit universal)
+    expect universal == zone.restore(local.times, local.occurrences)
+  }
+}
+
+test "a rejection leaves no guess behind" {
+  var universal = UniversalTimes {}
+  zone = new_york()
+  times = [wall("2027-01-07T12:00"), wall("2027-03-14T02:30")]
+  zone.to_universal_into(times, Policy { repeated: :later, skipped: :later }, edit universal)
+  expect universal.statuses == [:ordinary, :skipped]
+
+  strict = Policy { repeated: :reject, skipped: :reject }
+  expect zone.to_universal_into(times, strict, edit universal) fails :skipped(1)
+  expect universal == UniversalTimes {}
+}
