@@ -34,3 +34,9 @@ fn resize<T: Plain>(edit list: List<T>, size: Size, zero: T) {
     list.grow_to(size, zero)
   }
 }
+
+// Starts loading a block of times, eight to a cache line, while the one before it is worked on. A
+// block past the end is ignored.
+inline fn prefetch_block<T>(times: [T], block: Int) {
+  for at in 0..block_size by 8 { times.prefetch(block * block_size + at) }
+}

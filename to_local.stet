@@ -48,6 +48,7 @@ pub fn Zone.to_local_into(
       edit occurrences.chunk_up_to(block, block_size),
     )
 
+    prefetch_block(moments, block + 1)
     place_in_week(
       times.chunk_up_to(block, block_size),
       business,

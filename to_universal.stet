@@ -84,6 +84,7 @@ fn Zone.resolve(self, times: [LocalTime], resolver: Resolver, edit universal: Un
   edit moments = universal.moments[..]
   edit statuses = universal.statuses[..]
   parallel.each_index(times.size.ceil_div(block_size), block => {
+    prefetch_block(times, block + 1)
     @remove_offsets(
       block * block_size,
       times.chunk_up_to(block, block_size),
