@@ -1,0 +1,11 @@
+import localtime { ConversionError, HoursError, TableError }
+
+test "each failure says what's wrong, and where" {
+  expect "{ConversionError.repeated(7)}" == "local time 7 happened twice"
+  expect "{ConversionError.skipped(7)}" == "local time 7 never happened"
+  expect "{ConversionError.not_repeated(7)}".starts_with("local time 7 is marked as repeated")
+  expect "{ConversionError.out_of_range(7)}".starts_with("local time 7 is too far")
+  expect "{HoursError.not_a_clock_time(2)}".starts_with("opening 2 needs whole minutes")
+  expect "{HoursError.closes_as_it_opens(2)}".starts_with("opening 2 closes as it opens")
+  expect "{TableError.two_offsets(Moment.epoch())}".ends_with("for 1970-01-01T00:00:00.000Z")
+}
