@@ -27,6 +27,8 @@ pub fn Zone.new(first_offset_seconds: OffsetSeconds, changes: [Change]) -> Zone 
 // Gives a list its size before every item is overwritten. A new list of zeros isn't written to
 // here, so the cores that fill it also share the cost of its fresh pages.
 fn resize<T: Plain>(edit list: List<T>, size: Size, zero: T) {
+  claim list.size == size
+
   if list.is_empty() {
     list = List.filled(size, zero)
   } else {
