@@ -1,6 +1,7 @@
 // A realistic load, and an ordinary way to convert it: one timestamp at a time, by binary search.
 
 import localtime { Change, LocalTime, LocalTimes, Occurrence, Status, UniversalTimes, Weekday }
+import random { Rng }
 import time
 import tzdata
 
@@ -29,6 +30,15 @@ pub fn sorted_moments(count: Size, years: Int) -> List<Moment> {
   start = start_of(2027 - years)
   gap = (start_of(2027) - start) / count
   List.filled_by(count, i => start + gap * i)
+}
+
+// Leaves a log nearly sorted, as it is when several machines write to it. Each event is up to a few
+// seconds late, and one in a thousand is up to a day late.
+pub fn delay_some(edit log: [Moment], edit rng: Rng) {
+  for edit moment in log {
+    longest = if rng.below(1000) == 0 { day } else { 20 * second }
+    moment -= rng.below(longest) * 1us
+  }
 }
 
 // Returns the offset, in microseconds, once this many changes have passed.
