@@ -24,6 +24,10 @@ pub fn Zone.new(first_offset_seconds: OffsetSeconds, changes: [Change]) -> Zone 
   }
 }
 
+// The cores share a list in parts of this size. A shorter list stays on the caller's core, since
+// moving its results between caches would take longer than working them out.
+const part_size = 16_384
+
 // Gives a list its size before every item is overwritten. A new list of zeros isn't written to
 // here, so the cores that fill it also share the cost of its fresh pages.
 fn resize<T: Plain>(edit list: List<T>, size: Size, zero: T) {
@@ -39,6 +43,6 @@ fn resize<T: Plain>(edit list: List<T>, size: Size, zero: T) {
 
 // Starts loading a block of times, eight to a cache line, while the one before it is worked on. A
 // block past the end is ignored.
-inline fn prefetch_block<T>(times: [T], block: Int) {
-  for at in 0..block_size by 8 { times.prefetch(block * block_size + at) }
+inline fn prefetch_block<T>(times: [T], start: Size) {
+  for at in 0..block_size by 8 { times.prefetch(start + at) }
 }

@@ -41,22 +41,44 @@ pub fn Zone.to_local_into(
   edit weekdays = local.weekdays[..]
   edit hours = local.hours[..]
   edit is_open = local.in_business_hours[..]
-  parallel.each_index(moments.size.ceil_div(block_size), block => {
-    @apply_offsets(
-      moments.chunk_up_to(block, block_size),
-      edit times.chunk_up_to(block, block_size),
-      edit occurrences.chunk_up_to(block, block_size),
-    )
-
-    prefetch_block(moments, block + 1)
-    place_in_week(
-      times.chunk_up_to(block, block_size),
+  parallel.each_index(moments.size.ceil_div(part_size), part => {
+    @part_to_local(
+      moments.chunk_up_to(part, part_size),
       business,
-      edit weekdays.chunk_up_to(block, block_size),
-      edit hours.chunk_up_to(block, block_size),
-      edit is_open.chunk_up_to(block, block_size),
+      edit times.chunk_up_to(part, part_size),
+      edit occurrences.chunk_up_to(part, part_size),
+      edit weekdays.chunk_up_to(part, part_size),
+      edit hours.chunk_up_to(part, part_size),
+      edit is_open.chunk_up_to(part, part_size),
     )
   })
+}
+
+fn Zone.part_to_local(
+  self,
+  moments: [Moment],
+  business: BusinessHours,
+  edit times: [LocalTime],
+  edit occurrences: [Occurrence],
+  edit weekdays: [Weekday],
+  edit hours: [u8],
+  edit is_open: [Bool],
+) {
+  require times.size == moments.size, occurrences.size == moments.size
+  require weekdays.size == moments.size, hours.size == moments.size, is_open.size == moments.size
+
+  for at in 0..moments.size by block_size {
+    end = min(at + block_size, moments.size)
+    @apply_offsets(moments[at..end], edit times[at..end], edit occurrences[at..end])
+    prefetch_block(moments, end)
+    place_in_week(
+      times[at..end],
+      business,
+      edit weekdays[at..end],
+      edit hours[at..end],
+      edit is_open[at..end],
+    )
+  }
 }
 
 // Its times are universal, and its tags are Occurrences.

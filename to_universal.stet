@@ -80,23 +80,46 @@ fn Zone.resolve(self, times: [LocalTime], resolver: Resolver, edit universal: Un
   resize(edit universal.moments, times.size, Moment.epoch())
   resize(edit universal.statuses, times.size, Status.ordinary)
 
-  // If several blocks fail, the loop fails as the first of them did.
+  // If several parts fail, the loop fails as the first of them did.
   edit moments = universal.moments[..]
   edit statuses = universal.statuses[..]
-  parallel.each_index(times.size.ceil_div(block_size), block => {
-    prefetch_block(times, block + 1)
-    @remove_offsets(
-      block * block_size,
-      times.chunk_up_to(block, block_size),
+  parallel.each_index(times.size.ceil_div(part_size), part => {
+    @part_to_universal(
+      part * part_size,
+      times.chunk_up_to(part, part_size),
       resolver,
-      edit moments.chunk_up_to(block, block_size),
-      edit statuses.chunk_up_to(block, block_size),
+      edit moments.chunk_up_to(part, part_size),
+      edit statuses.chunk_up_to(part, part_size),
     )
   }) catch error {
     // Some of these are guesses, and some are left from an earlier call.
     universal.moments.clear()
     universal.statuses.clear()
     fail error
+  }
+}
+
+// Converts one part, which is at `start` in the caller's list.
+fn Zone.part_to_universal(
+  self,
+  start: Size,
+  times: [LocalTime],
+  resolver: Resolver,
+  edit moments: [Moment],
+  edit statuses: [Status],
+) fails ConversionError {
+  require moments.size == times.size, statuses.size == times.size
+
+  for at in 0..times.size by block_size {
+    end = min(at + block_size, times.size)
+    prefetch_block(times, end)
+    @remove_offsets(
+      start + at,
+      times[at..end],
+      resolver,
+      edit moments[at..end],
+      edit statuses[at..end],
+    )
   }
 }
 
