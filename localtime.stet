@@ -4,9 +4,12 @@ pub module
 
 part business_hours, clock_changes, to_local, to_universal, wall_clock
 
+import masks
 import parallel
 import time
-import ./timeline { Code, Step, Timeline, block_size, encode, offset_of, tag_of }
+import cpu/simd
+import cpu/simd512
+import ./timeline { Code, Step, Stretch, Timeline, block_size, encode, offset_of, tag_of }
 
 // A region's clock changes, checked and prepared for converting. Make it once, and reuse it.
 pub type Zone { by_moment: Timeline, earlier_by_local: Timeline, later_by_local: Timeline }
@@ -41,8 +44,16 @@ fn resize<T: Plain>(edit list: List<T>, size: Size, zero: T) {
   }
 }
 
-// Starts loading a block of times, eight to a cache line, while the one before it is worked on. A
-// block past the end is ignored.
-inline fn prefetch_block<T>(times: [T], start: Size) {
-  for at in 0..block_size by 8 { times.prefetch(start + at) }
+// Fills a block from a list that's too short for one, by repeating its last item.
+fn padded<T: Plain>(items: [T]) -> [T; block_size] {
+  require 1 <= items.size <= block_size
+
+  var block = [items[items.size - 1]; block_size]
+  block[..items.size].copy_from(items)
+  block
+}
+
+// Starts loading a later block of times, eight to a cache line. One past the end is ignored.
+inline fn prefetch_ahead<T>(times: [T], at: Size) {
+  for line in 0..8 { times.prefetch(at + 512 + line * 8) }
 }

@@ -2,8 +2,8 @@
 
 import masks
 
-// A block and its scratch space stay in the fastest cache.
-pub const block_size = 512
+// A block's codes fit in vector registers, and one 64-bit mask has a bit for each of its times.
+pub const block_size = 64
 
 // The format of time zone files, RFC 8536, keeps offsets within 26 hours.
 pub const max_offset_seconds = 26 * 60 * 60
@@ -42,47 +42,119 @@ pub fn Timeline.new(first: Code, steps: [Step]) -> Timeline {
   Timeline { starts: steps.map(step => step.start), codes, buckets: Buckets.new(first, steps) }
 }
 
-// Each step that a block could meet costs a pass over it. Past this many, the buckets are faster.
-const max_compared_steps = 6
+// A run of `length` coarse times in which no step starts. It may be empty.
+pub type Stretch { first: i32, length: u32, pub readonly code: Code }
 
-// Finds the code for each time. It first narrows the timeline to the steps that the block could
-// meet, which for sorted times is nearly always none.
-pub simd fn Timeline.look_up<T>(self, times: [T], micros: fn(T) -> Int, edit codes: [Code]) {
-  require times.size <= block_size, codes.size == times.size
-
-  var coarse_times = [i32(0); block_size], low = i32.max_value(), high = i32.min_value()
-  for i, time in times {
-    coarse_times[i] = coarse(micros(time))
-    low = min(low, coarse_times[i])
-    high = max(high, coarse_times[i])
+// Narrows the timeline to the steps on either side of a time. In a sorted list, nearly all the
+// blocks that follow that time are between them too.
+pub fn Timeline.stretch_around(self, micros: Int) -> Stretch {
+  passed = @starts.partition_point(start => start <= micros)
+  before = if passed > 0 { coarse(@starts[passed - 1]) } else { i32.min_value() }
+  after = if passed < @starts.size { coarse(@starts[passed]) } else { i32.max_value() }
+  if after <= before {
+    return Stretch { first: before, length: 0, code: @codes[passed] }
   }
 
-  (first, end) = @steps_between(low, high)
-  if end - first > max_compared_steps {
-    @buckets.look_up(coarse_times[..times.size], edit codes)
-    replace_mixed(edit codes, i => @code_at(micros(times[i])))
-    return
-  }
+  Stretch { first: before + 1, length: u32(Int(after) - Int(before) - 1), code: @codes[passed] }
+}
 
-  codes.fill(@codes[first])
-  for step in first..end {
-    start = @starts[step]
-    code = @codes[step + 1]
-    for i, time in times {
-      codes[i] = if micros(time) >= start { code } else { codes[i] }
+// Says whether the stretch's code applies to a whole block.
+pub inline fn Stretch.covers<T>(self, times: [T], micros: fn(T) -> Int) -> Bool {
+  require times.size == block_size
+
+  // One time is enough to turn away nearly every shuffled block.
+  if @place_of(micros(times[0])) >= @length { return false }
+
+  var furthest = [u32(0); 16]
+  for row in 0..4 {
+    for k in 0..16 {
+      furthest[k] = max(furthest[k], @place_of(micros(times[row * 16 + k])))
     }
   }
+
+  masks.bitmask_x16(k => furthest[k] >= @length) == 0
 }
 
-// Returns the range of the steps that start at a coarse time from `low` to `high`.
-fn Timeline.steps_between(self, low: i32, high: i32) -> (Int, Int) {
-  claim 0 <= result.0 <= @starts.size and 0 <= result.1 <= @starts.size
+// A time before the stretch wraps to a large number, so one comparison tests both ends.
+inline fn Stretch.place_of(self, micros: Int) -> u32 { u32.wrap(coarse(micros) -% @first) }
 
-  first = @starts.partition_point(start => coarse(start) < low)
-  (first, @starts.partition_point(start => coarse(start) <= high))
+// Finds the code for each of a block's times, and returns whether any of them has a tag but 0.
+pub inline fn Timeline.look_up<T>(
+  self,
+  times: [T],
+  micros: fn(T) -> Int,
+  edit codes: [Code; block_size],
+) -> Bool {
+  require times.size == block_size
+
+  @buckets.look_up(times, micros, edit codes)
+  if not has_tags(codes) { return false }
+
+  var unknown = u64(0)
+  for row in 0..4 {
+    unknown |= u64(masks.bitmask_x16(k => tag_of(codes[row * 16 + k]) == mixed)) << (row * 16)
+  }
+
+  if unknown.count_ones() > max_single_times and @compare(times, micros, edit codes) {
+    return has_tags(codes)
+  }
+
+  while unknown != 0 {
+    i = masks.first_set_bit(unknown)
+    codes[i] = @code_at(micros(times[i]), offset_of(codes[i]))
+    unknown = masks.clear_first_set_bit(unknown)
+  }
+
+  has_tags(codes)
 }
 
-fn Timeline.code_at(self, micros: Int) -> Code {
+inline fn has_tags(codes: [Code; block_size]) -> Bool {
+  masks.bitmask_x16(k => (codes[k] | codes[16 + k] | codes[32 + k] | codes[48 + k]) & 3 != 0) != 0
+}
+
+// Up to this many of a block's times are quicker to look up singly than to compare.
+const max_single_times = 8
+
+// Each step that a block could meet costs a pass over it, so past this many, it isn't compared.
+const max_compared_steps = 12
+
+// Narrows the timeline to the steps that a block could meet, and applies them by vector
+// comparisons. If there are too many, it changes nothing and returns false.
+inline fn Timeline.compare<T>(
+  self,
+  times: [T],
+  micros: fn(T) -> Int,
+  edit codes: [Code; block_size],
+) -> Bool {
+  require times.size == block_size
+
+  var low = Int.max_value(), high = Int.min_value()
+  for i in 0..block_size {
+    (low, high) = (min(low, micros(times[i])), max(high, micros(times[i])))
+  }
+
+  first = @starts.partition_point(start => start <= low)
+  if @starts.get(first + max_compared_steps) is some(start) and start <= high { return false }
+
+  codes.fill(@codes[first])
+  for step in first..@starts.size {
+    (start, code) = (@starts[step], @codes[step + 1])
+    if start > high { break }
+    for i in 0..block_size {
+      codes[i] = if micros(times[i]) >= start { code } else { codes[i] }
+    }
+  }
+
+  true
+}
+
+// Finds one time's code, given that at least `passed` steps have started by then. A bucket seldom
+// has more than one change, which is up to three steps, so those are tried before a search.
+inline fn Timeline.code_at(self, micros: Int, passed: Int) -> Code {
+  if @starts.slice(passed, passed + 4) is some(next) and micros < next[3] {
+    return @codes[passed + Int(next[0] <= micros) + Int(next[1] <= micros) + Int(next[2] <= micros)]
+  }
+
   @codes[@starts.partition_point(start => start <= micros)]
 }
 
@@ -95,8 +167,9 @@ type Buckets { shift: Shift, first: BucketNumber, codes: List<Code> }
 type Shift = Int where 2 <= it <= 31
 type BucketNumber = i32 where -(1 << 30) <= it < 1 << 30
 
-// What a bucket holds if a step starts in it. No Tag is 3, so this isn't a real code.
-const mixed: Code = 3
+// The tag of a bucket in which a step starts. No Tag is 3, so it doesn't hold a real code. In place
+// of an offset it has the number of earlier steps, or as much of that number as fits.
+const mixed = 3
 
 // These keep the mixed buckets rare and the rest in a fast cache. They don't limit the timeline.
 const buckets_per_step = 128
@@ -114,10 +187,10 @@ fn Buckets.new(first_code: Code, steps: [Step]) -> Buckets {
 
   first = (low >> shift) - 1
   var codes = List<Code>(), code = first_code
-  for step in steps {
+  for index, step in steps {
     bucket = (coarse(step.start) >> shift) - first
     codes.grow_to(bucket, code)
-    codes.grow_to(bucket + 1, mixed)
+    codes.grow_to(bucket + 1, i32(min(index, max_offset_seconds) * 4 + mixed))
     code = step.code
   }
 
@@ -125,33 +198,20 @@ fn Buckets.new(first_code: Code, steps: [Step]) -> Buckets {
   Buckets { shift, first, codes }
 }
 
-// Finds what each time's bucket holds. Only the first loop is vectorized, so they're kept apart.
-inline fn Buckets.look_up(self, coarse_times: [i32], edit codes: [Code]) {
-  require codes.size == coarse_times.size, coarse_times.size <= block_size
+// Finds what each time's bucket holds.
+inline fn Buckets.look_up<T>(
+  self,
+  times: [T],
+  micros: fn(T) -> Int,
+  edit codes: [Code; block_size],
+) {
+  require times.size == block_size
 
   var at = [i32(0); block_size]
   last = i32(@codes.size - 1)
-  for i, time in coarse_times { at[i] = ((time >> @shift) - @first).clamp(0, last) }
-  for i in 0..codes.size { codes[i] = @codes[Int(at[i])] }
-}
-
-// Replaces each mixed code with `exact` of its index. They're rare, so it tests 64 at a time.
-inline fn replace_mixed(edit codes: [Code], exact: fn(Int) -> Code) {
-  var at: Size = 0
-  while at + 64 <= codes.size {
-    var found = masks.bitmask_x64(k => codes[at + k] == mixed)
-    while found != 0 {
-      i = at + masks.first_set_bit(found)
-      codes[i] = exact(i)
-      found = masks.clear_first_set_bit(found)
-    }
-
-    at += 64
-  }
-
-  for i in at..codes.size {
-    if codes[i] == mixed { codes[i] = exact(i) }
-  }
+  for i in 0..block_size { at[i] = coarse(micros(times[i])) }
+  for i in 0..block_size { at[i] = ((at[i] >> @shift) - @first).clamp(0, last) }
+  for i in 0..block_size { codes[i] = @codes[Int(at[i])] }
 }
 
 // Rounds a time down to a unit of about 72 minutes. A vector holds twice as many of these, and has

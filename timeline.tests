@@ -1,13 +1,20 @@
 import random
 
+// Also checks that a stretch which covers a block agrees with the look-up.
 fn codes_at(timeline: Timeline, times: [Int]) -> List<Code> {
-  var codes = List<Code>.filled(times.size, 0)
-  for block in 0..times.size.ceil_div(block_size) {
-    edit part = codes.chunk_up_to(block, block_size)
-    timeline.look_up(times.chunk_up_to(block, block_size), time => time, edit part)
+  var all = List<Code>()
+  for given in times.chunks(block_size) {
+    block = List.filled_by(block_size, i => given[i % given.size])
+    var codes: [Code; block_size] = [0; block_size]
+    is_tagged = timeline.look_up(block, time => time, edit codes)
+    expect is_tagged == codes.any(code => tag_of(code) != 0)
+
+    stretch = timeline.stretch_around(block[0])
+    if stretch.covers(block, time => time) { expect codes.all(code => code == stretch.code) }
+    all.extend(codes[..given.size])
   }
 
-  codes
+  all
 }
 
 // Gives step n the offset n + 1, so that an offset counts the steps that have started.
@@ -55,7 +62,22 @@ test "a timeline may have more steps than there are buckets" {
   expect codes_at(timeline, steps.map(n => (n << 36) - 1)) == steps.map(n => encode(n, 0))
 }
 
+test "a bucket may follow more steps than it can count" {
+  code_from = List.filled_by(100_000, n => encode(n % 1000, 0))
+  steps = List.filled_by(100_000, n => Step { start: n << 36, code: code_from[n] })
+  chosen = List.filled_by(100, n => 93_590 + n * n % 6000)
+  expect codes_at(Timeline.new(0, steps), chosen.map(n => n << 36)) == chosen.map(n => code_from[n])
+}
+
+test "a stretch covers a block between two steps, unless any one of its times strays" {
+  stretch = counting([10 << 32, 20 << 32]).stretch_around(15 << 32)
+  var block = List.filled_by(block_size, i => if i % 2 == 0 { 11 << 32 } else { (20 << 32) - 1 })
+  expect stretch.covers(block, time => time)
+  block[each(0..block_size)] = each(Int.min_value(), (10 << 32) - 1, 20 << 32, Int.max_value())
+  expect not stretch.covers(block, time => time)
+}
+
 test "with two changes a year, the buckets answer for nearly all times themselves" {
   buckets = counting(List.filled_by(200, n => n * 182 * 86_400_000_000)).buckets
-  expect buckets.codes.count(code => code == mixed) * 50 < buckets.codes.size
+  expect buckets.codes.count(code => tag_of(code) == mixed) * 50 < buckets.codes.size
 }

@@ -64,13 +64,64 @@ fn Zone.part_to_local(
   edit hours: [u8],
   edit is_open: [Bool],
 ) {
-  require times.size == moments.size, occurrences.size == moments.size
+  require moments.size >= 1, times.size == moments.size, occurrences.size == moments.size
   require weekdays.size == moments.size, hours.size == moments.size, is_open.size == moments.size
 
-  for at in 0..moments.size by block_size {
-    end = min(at + block_size, moments.size)
-    @apply_offsets(moments[at..end], edit times[at..end], edit occurrences[at..end])
-    prefetch_block(moments, end)
+  size = moments.size
+  if size >= block_size {
+    return @blocks_to_local(
+      moments,
+      business,
+      edit times,
+      edit occurrences,
+      edit weekdays,
+      edit hours,
+      edit is_open,
+    )
+  }
+
+  var block_times = [LocalTime(0); block_size], block_occurrences = [Occurrence.once; block_size]
+  var block_weekdays = [Weekday.monday; block_size], block_hours = [u8(0); block_size]
+  var block_is_open = [false; block_size]
+  @blocks_to_local(
+    padded(moments),
+    business,
+    edit block_times,
+    edit block_occurrences,
+    edit block_weekdays,
+    edit block_hours,
+    edit block_is_open,
+  )
+
+  times.copy_from(block_times[..size])
+  occurrences.copy_from(block_occurrences[..size])
+  weekdays.copy_from(block_weekdays[..size])
+  hours.copy_from(block_hours[..size])
+  is_open.copy_from(block_is_open[..size])
+}
+
+simd fn Zone.blocks_to_local(
+  self,
+  moments: [Moment],
+  business: BusinessHours,
+  edit times: [LocalTime],
+  edit occurrences: [Occurrence],
+  edit weekdays: [Weekday],
+  edit hours: [u8],
+  edit is_open: [Bool],
+) {
+  require moments.size >= block_size, times.size == moments.size, occurrences.size == moments.size
+  require weekdays.size == moments.size, hours.size == moments.size, is_open.size == moments.size
+
+  simd512.enable()
+  simd.enable_gathers()
+  stretch = @by_moment.stretch_around(moments[0].micros())
+  for next in 0..moments.size by block_size {
+    // The last block may overlap the one before it.
+    at = min(next, moments.size - block_size)
+    end = at + block_size
+    prefetch_ahead(moments, at)
+    @apply_offsets(stretch, moments[at..end], edit times[at..end], edit occurrences[at..end])
     place_in_week(
       times[at..end],
       business,
@@ -109,21 +160,33 @@ inline fn occurrence_of(code: Code) -> Occurrence {
   if tag == 0 { :once } else if tag == 1 { :first } else { :second }
 }
 
-simd fn Zone.apply_offsets(
+inline fn Zone.apply_offsets(
   self,
+  stretch: Stretch,
   moments: [Moment],
   edit times: [LocalTime],
   edit occurrences: [Occurrence],
 ) {
-  require moments.size <= block_size, times.size == moments.size, occurrences.size == moments.size
+  require moments.size == block_size, times.size == block_size, occurrences.size == block_size
 
-  var codes: [Code; block_size] = [0; block_size]
-  @by_moment.look_up(moments, moment => moment.micros(), edit codes[..moments.size])
-  for i, moment in moments {
-    times[i] = LocalTime(moment.micros() + offset_of(codes[i]) * micros_per_second)
+  if stretch.covers(moments, moment => moment.micros()) {
+    for i in 0..block_size { times[i] = local_time_of(moments[i], stretch.code) }
+    for i in 0..block_size { occurrences[i] = occurrence_of(stretch.code) }
+    return
   }
 
-  for i in 0..moments.size { occurrences[i] = occurrence_of(codes[i]) }
+  var codes: [Code; block_size] = [0; block_size]
+  if @by_moment.look_up(moments, moment => moment.micros(), edit codes) {
+    for i in 0..block_size { occurrences[i] = occurrence_of(codes[i]) }
+  } else {
+    for i in 0..block_size { occurrences[i] = :once }
+  }
+
+  for i in 0..block_size { times[i] = local_time_of(moments[i], codes[i]) }
+}
+
+inline fn local_time_of(moment: Moment, code: Code) -> LocalTime {
+  LocalTime(moment.micros() + offset_of(code) * micros_per_second)
 }
 
 simd fn place_in_week(

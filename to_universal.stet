@@ -2,6 +2,8 @@
 
 part of localtime
 
+import hint
+
 // Whether the clocks showed a local time once, twice or never.
 pub type Status = ordinary | repeated | skipped
 
@@ -72,7 +74,7 @@ pub fn Zone.restore_into(
   @resolve(times, :markers(occurrences), edit universal)
 }
 
-// What decides between a time's two readings. The markers are those of the caller's whole list.
+// What decides between a time's two readings. There's a marker for each time.
 type Resolver = policy(Policy) | markers([Occurrence])
 
 fn Zone.resolve(self, times: [LocalTime], resolver: Resolver, edit universal: UniversalTimes)
@@ -87,7 +89,7 @@ fn Zone.resolve(self, times: [LocalTime], resolver: Resolver, edit universal: Un
     @part_to_universal(
       part * part_size,
       times.chunk_up_to(part, part_size),
-      resolver,
+      resolver.part(part),
       edit moments.chunk_up_to(part, part_size),
       edit statuses.chunk_up_to(part, part_size),
     )
@@ -108,30 +110,125 @@ fn Zone.part_to_universal(
   edit moments: [Moment],
   edit statuses: [Status],
 ) fails ConversionError {
-  require moments.size == times.size, statuses.size == times.size
+  require times.size >= 1, moments.size == times.size, statuses.size == times.size
 
-  for at in 0..times.size by block_size {
-    end = min(at + block_size, times.size)
-    prefetch_block(times, end)
-    @remove_offsets(
-      start + at,
-      times[at..end],
-      resolver,
-      edit moments[at..end],
-      edit statuses[at..end],
-    )
+  if times.size >= block_size {
+    return @blocks_to_universal(start, times, resolver, edit moments, edit statuses)
+  }
+
+  var block_moments = [Moment.epoch(); block_size], block_statuses = [Status.ordinary; block_size]
+  var markers = [Occurrence.once; block_size]
+  if resolver is :markers(given) { markers = padded(given) }
+  block_resolver: Resolver = if resolver is :markers(_) { :markers(markers) } else { resolver }
+  @blocks_to_universal(
+    start,
+    padded(times),
+    block_resolver,
+    edit block_moments,
+    edit block_statuses,
+  )
+  moments.copy_from(block_moments[..times.size])
+  statuses.copy_from(block_statuses[..times.size])
+}
+
+simd fn Zone.blocks_to_universal(
+  self,
+  start: Size,
+  times: [LocalTime],
+  resolver: Resolver,
+  edit moments: [Moment],
+  edit statuses: [Status],
+) fails ConversionError {
+  require times.size >= block_size, moments.size == times.size, statuses.size == times.size
+
+  simd512.enable()
+  simd.enable_gathers()
+  stretch = @earlier_by_local.stretch_around(times[0].micros())
+  for next in 0..times.size by block_size {
+    // The last block may overlap the one before it.
+    at = min(next, times.size - block_size)
+    end = at + block_size
+    prefetch_ahead(times, at)
+    if resolver.has_no_marks(at) and @try_ordinary(stretch, times[at..end], edit moments[at..end]) {
+      for i in 0..block_size { statuses[at + i] = :ordinary }
+    } else {
+      @resolve_block(
+        start,
+        at,
+        times[at..end],
+        resolver,
+        edit moments[at..end],
+        edit statuses[at..end],
+      )
+    }
   }
 }
 
-// Chooses for each time in the block at `start`. An ordinary time has only one moment, which counts
-// as the earlier.
-inline fn Resolver.choose(self, start: Size, statuses: [Status], edit choices: [Choice]) {
-  require choices.size == statuses.size
+// Converts a block, if all its times are ordinary and in range. If not, it returns false, and the
+// moments mean nothing.
+inline fn Zone.try_ordinary(
+  self,
+  stretch: Stretch,
+  times: [LocalTime],
+  edit moments: [Moment],
+) -> Bool {
+  require times.size == block_size, moments.size == block_size
+
+  if status_of(stretch.code) is :ordinary and stretch.covers(times, local => local.micros()) {
+    return remove_offsets(times, _ => stretch.code, edit moments)
+  }
+
+  var codes: [Code; block_size] = [0; block_size]
+  if @earlier_by_local.look_up(times, local => local.micros(), edit codes) { return false }
+  remove_offsets(times, i => codes[i], edit moments)
+}
+
+// Returns whether every moment is in range. Leaving the loop at the first that isn't would keep it
+// from being vectorized.
+inline fn remove_offsets(
+  times: [LocalTime],
+  code: fn(masks.Lane64) -> Code,
+  edit moments: [Moment],
+) -> Bool {
+  require times.size == block_size, moments.size == block_size
+
+  var lost_bits = [0; 8]
+  for row in 0..8 {
+    for k in 0..8 {
+      i = row * 8 + k
+      micros = universal_micros(times[i], code(i))
+      moment = Moment.checked_from_micros(micros) else Moment.epoch()
+      lost_bits[k] |= moment.micros() ^ micros
+      moments[i] = moment
+    }
+  }
+
+  var all = 0
+  for k in 0..8 { all |= lost_bits[k] }
+  all == 0
+}
+
+fn Resolver.part(self, part: Size) -> Resolver {
+  if self is :markers(all) { :markers(all.chunk_up_to(part, part_size)) } else { self }
+}
+
+// Says whether no time in the block at `at` is marked as repeated.
+inline fn Resolver.has_no_marks(self, at: Size) -> Bool {
+  :markers(all) = self else return true
+  markers = all[at..at + block_size]
+  masks.bitmask_x64(i => markers[i] is not :once) == 0
+}
+
+// Chooses for each time in the block at `at`. An ordinary time has only one moment, which counts as
+// the earlier.
+inline fn Resolver.choose(self, at: Size, statuses: [Status], edit choices: [Choice; block_size]) {
+  require statuses.size == block_size
 
   match self {
-    :policy(policy) => for i, status in statuses { choices[i] = policy.choose(status) }
-    :markers(all) => for i, marker in all[start..start + statuses.size] {
-      choices[i] = marker.choose(statuses[i])
+    :policy(policy) => for i in 0..block_size { choices[i] = policy.choose(statuses[i]) }
+    :markers(all) => {
+      markers = all[at..at + block_size]
+      for i in 0..block_size { choices[i] = markers[i].choose(statuses[i]) }
     }
   }
 }
@@ -174,52 +271,46 @@ inline fn status_of(code: Code) -> Status {
   if tag == 0 { :ordinary } else if tag == 1 { :repeated } else { :skipped }
 }
 
-// Converts one block, which is at `start` in the caller's list.
-simd fn Zone.remove_offsets(
+// Converts any block. It's at `at` in a part, which is at `start` in the caller's list.
+simd fn Zone.resolve_block(
   self,
   start: Size,
+  at: Size,
   times: [LocalTime],
   resolver: Resolver,
   edit moments: [Moment],
   edit statuses: [Status],
 ) fails ConversionError {
-  require times.size <= block_size, moments.size == times.size, statuses.size == times.size
+  require times.size == block_size, moments.size == block_size, statuses.size == block_size
 
-  var codes: [Code; block_size] = [0; block_size]
-  @earlier_by_local.look_up(times, local => local.micros(), edit codes[..times.size])
-  for i in 0..times.size { statuses[i] = status_of(codes[i]) }
+  hint.no_inline()
+  simd512.enable()
+  simd.enable_gathers()
+  var codes: [Code; block_size] = [0; block_size], choices = [Choice.earlier; block_size]
+  _ = @earlier_by_local.look_up(times, local => local.micros(), edit codes)
+  for i in 0..block_size { statuses[i] = status_of(codes[i]) }
+  resolver.choose(at, statuses, edit choices)
 
-  var choices = [Choice.earlier; block_size], needs_later = false, has_problem = false
-  resolver.choose(start, statuses, edit choices[..times.size])
-  for i in 0..times.size {
-    needs_later |= choices[i] is :later
-    has_problem |= choices[i] is :reject
-  }
-
-  if needs_later {
+  if masks.bitmask_x64(i => choices[i] is :later) != 0 {
     var later: [Code; block_size] = [0; block_size]
-    @later_by_local.look_up(times, local => local.micros(), edit later[..times.size])
-    for i in 0..times.size {
+    _ = @later_by_local.look_up(times, local => local.micros(), edit later)
+    for i in 0..block_size {
       codes[i] = if choices[i] is :later { later[i] } else { codes[i] }
     }
   }
 
-  // Leaving the loop at a problem would keep it from being vectorized, so that's found afterward.
+  is_in_range = remove_offsets(times, i => codes[i], edit moments)
+  if is_in_range and masks.bitmask_x64(i => choices[i] is :reject) == 0 { return }
   for i, local in times {
-    moment = moment_of(local, codes[i])
-    has_problem |= moment is none
-    moments[i] = moment else Moment.epoch()
-  }
-
-  if not has_problem { return }
-  for i, local in times {
-    if choices[i] is :reject { fail rejection(statuses[i], start + i) }
-    if moment_of(local, codes[i]) is none { fail :out_of_range(start + i) }
+    if choices[i] is :reject { fail rejection(statuses[i], start + at + i) }
+    if moments[i].micros() != universal_micros(local, codes[i]) {
+      fail :out_of_range(start + at + i)
+    }
   }
 }
 
-inline fn moment_of(local: LocalTime, code: Code) -> Moment? {
-  Moment.checked_from_micros(local.micros() - offset_of(code) * micros_per_second)
+inline fn universal_micros(local: LocalTime, code: Code) -> Int {
+  local.micros() - offset_of(code) * micros_per_second
 }
 
 fn rejection(status: Status, index: Int) -> ConversionError {

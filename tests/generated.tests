@@ -43,10 +43,10 @@ pub fn any_openings(edit rng: Rng) -> List<Opening> {
   openings
 }
 
-// Returns up to a few blocks of moments, in order. Many are on an edge: that of a change, of the
-// times that it repeats, or of a block.
+// Returns from one moment to many blocks of them, in order. Many are on an edge: that of a change,
+// of the times that it repeats, or of a block.
 pub fn any_moments(edit rng: Rng, rules: Table) -> List<Moment> {
-  count = one_of(edit rng, [1, 31, 100, 511, 512, 513, 1100])
+  count = one_of(edit rng, [1, 31, 63, 64, 65, 100, 511, 512, 513, 1100])
   reach = 1 << one_of(edit rng, [1, 32, 37, 46, 60])
   var moments = List<Moment>()
   while moments.size < count {

@@ -47,3 +47,18 @@ test "the earliest and the latest moments are restored, even if the clocks go ba
 
   expect_round_trip(Zone.new(26 * 3600, changes), [ends[0], ends[1] - 1us, ends[1]])
 }
+
+test "a wrong marker is found wherever it is, in a list of any length" {
+  size = each(1, 63, 64, 65, 130, 16_385, 16_450)
+  index = each(0, size / 2, size - 1)
+  var markers = List.filled(size, Occurrence.once)
+  markers[index] = :second
+  times = List.filled(size, wall("2027-01-07T12:00"))
+  zone = new_york()
+  _ = zone.restore(times, markers) catch error {
+    expect error == :not_repeated(index)
+    return
+  }
+
+  expect false
+}

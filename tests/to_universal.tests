@@ -59,3 +59,16 @@ test "a rejection names the first time at fault in a list that the cores share" 
   times[16_384] = wall("2027-11-07T01:00")
   expect new_york().to_universal(times, strict) fails :repeated(16_384)
 }
+
+test "a time that's out of range is found wherever it is in a block" {
+  var times = List.filled(100, wall("2027-01-07T12:00"))
+  index = each(0..100)
+  times[index] = LocalTime((1 << 59) + 1)
+  zone = Zone.new(0, [])
+  _ = zone.to_universal(times, strict) catch error {
+    expect error == :out_of_range(index)
+    return
+  }
+
+  expect false
+}
