@@ -23,10 +23,12 @@ pub HoursError is Shown {
   }
 }
 
-// A run of open minutes within the week.
-data Span { start: u16, length: u16 }
+// From this minute of the day until the next edge's, the business is open on these days. Monday is
+// the lowest bit.
+data Edge { minute: u16, days: u8 }
 
-pub type BusinessHours { spans: List<Span> }
+// Before the first edge, it's closed every day.
+pub type BusinessHours { edges: List<Edge> }
 
 // The business is open whenever any of the openings says so. They may overlap, and with none it's
 // never open.
@@ -48,7 +50,7 @@ pub fn BusinessHours.new(openings: [Opening]) -> BusinessHours fails HoursError 
     }
   }
 
-  BusinessHours { spans: open_spans(is_open) }
+  BusinessHours { edges: edges_of(is_open) }
 }
 
 fn minute_of_day(since_midnight: Duration) -> Int? {
@@ -57,30 +59,36 @@ fn minute_of_day(since_midnight: Duration) -> Int? {
   if is_valid { micros / micros_per_minute } else { none }
 }
 
-// Each span costs every timestamp a comparison, so openings that touch become one.
-fn open_spans(is_open: [Bool; minutes_per_week]) -> List<Span> {
-  var spans = List<Span>(), start = 0
-  for minute in 0..=minutes_per_week {
-    if minute < minutes_per_week and is_open[minute] { continue }
-    if start < minute {
-      spans.push(Span { start: u16(start), length: u16(minute - start) })
-    }
-
-    start = minute + 1
+// Each edge costs every timestamp a comparison, so days that open or close together share one.
+fn edges_of(is_open: [Bool; minutes_per_week]) -> List<Edge> {
+  var edges = List<Edge>(), before = u8(0)
+  for minute in 0..minutes_per_day {
+    var days = u8(0)
+    for day in 0..7 { days |= u8(is_open[day * minutes_per_day + minute]) << day }
+    if days != before { edges.push(Edge { minute: u16(minute), days }) }
+    before = days
   }
 
-  spans
+  edges
 }
 
-// Says of each minute whether the business is open then.
-simd fn BusinessHours.mark_open(self, minutes: [MinuteOfWeek], edit is_open: [Bool]) {
-  require is_open.size == minutes.size
+// Says of each of a block's days and minutes whether the business is open then.
+inline fn BusinessHours.mark_open(
+  self,
+  days: [DayOfWeek; block_size],
+  minutes: [MinuteOfDay; block_size],
+  edit is_open: [Bool],
+) {
+  require is_open.size == block_size
 
-  is_open.fill(false)
-  for span in @spans {
-    for i, minute in minutes {
-      // A minute before the span wraps to a large number, so one comparison tests both ends.
-      is_open[i] |= u16(minute) -% span.start < span.length
+  var open_days = [u8(0); block_size]
+  for edge in @edges {
+    for i in 0..block_size {
+      open_days[i] = if minutes[i] >= edge.minute { edge.days } else { open_days[i] }
     }
   }
+
+  // Vectors can look bytes up, but can't shift each by its own count.
+  bit_of: [u8; 8] = [1, 2, 4, 8, 16, 32, 64, 128]
+  for i in 0..block_size { is_open[i] = open_days[i] & bit_of[Int(days[i])] != 0 }
 }

@@ -1,7 +1,7 @@
 fn is_open_at(openings: [Opening], day: Weekday, clock: Duration) -> Bool {
-  var is_open = [false]
-  minute = MinuteOfWeek(Int(day) * minutes_per_day + clock / 1m)
-  BusinessHours.new(openings).mark_open([minute], edit is_open)
+  var is_open = [false; block_size]
+  (days, minutes) = ([DayOfWeek(Int(day)); block_size], [MinuteOfDay(clock / 1m); block_size])
+  BusinessHours.new(openings).mark_open(days, minutes, edit is_open)
   is_open[0]
 }
 
@@ -21,14 +21,14 @@ test "Sunday's night shift ends on Monday" {
   expect is_open_at(night, :monday, 5h + 59m) and not is_open_at(night, :monday, 6h)
 }
 
-test "openings that touch or overlap become one span" {
+test "openings that touch or overlap share their edges" {
   always_open = BusinessHours.new([
     Opening { days: copy Weekday.all[..], opens: 0h, closes: 24h },
     Opening { days: [:monday], opens: 9h, closes: 17h },
   ])
 
-  expect always_open.spans == [Span { start: 0, length: minutes_per_week }]
-  expect BusinessHours.new([]).spans.is_empty()
+  expect always_open.edges == [Edge { minute: 0, days: 0b111_1111 }]
+  expect BusinessHours.new([]).edges.is_empty()
 }
 
 test "hours that a clock can't show, or that could mean two things, are refused" {

@@ -189,22 +189,22 @@ inline fn local_time_of(moment: Moment, code: Code) -> LocalTime {
   LocalTime(moment.micros() + offset_of(code) * micros_per_second)
 }
 
-simd fn place_in_week(
+inline fn place_in_week(
   times: [LocalTime],
   business: BusinessHours,
   edit weekdays: [Weekday],
   edit hours: [u8],
   edit is_open: [Bool],
 ) {
-  require times.size <= block_size
-  require weekdays.size == times.size, hours.size == times.size, is_open.size == times.size
+  require times.size == block_size
+  require weekdays.size == block_size, hours.size == block_size, is_open.size == block_size
 
-  var minutes: [MinuteOfWeek; block_size] = [0; block_size]
-  for i, local in times { minutes[i] = local.minute_of_week() }
-  for i in 0..times.size {
-    weekdays[i] = weekday_at(minutes[i])
-    hours[i] = hour_at(minutes[i])
-  }
-
-  business.mark_open(minutes[..times.size], edit is_open)
+  var in_week: [MinuteOfWeek; block_size] = [0; block_size]
+  var days: [DayOfWeek; block_size] = [0; block_size]
+  var minutes: [MinuteOfDay; block_size] = [0; block_size]
+  for i in 0..block_size { in_week[i] = times[i].minute_of_week() }
+  for i in 0..block_size { (days[i], minutes[i]) = split_week(in_week[i]) }
+  for i in 0..block_size { weekdays[i] = weekday_at(days[i]) }
+  for i in 0..block_size { hours[i] = hour_at(minutes[i]) }
+  business.mark_open(days, minutes, edit is_open)
 }

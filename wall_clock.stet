@@ -21,6 +21,10 @@ pub type Weekday = monday | tuesday | wednesday | thursday | friday | saturday |
 // The whole minutes since the start of Monday.
 type MinuteOfWeek = u16 where it < minutes_per_week
 
+// Monday is 0.
+type DayOfWeek = u8 where it < 7
+type MinuteOfDay = u16 where it < minutes_per_day
+
 // Returns the local time at which a clock shows this date and time of day.
 pub fn LocalTime.at(date: time.Date, time_of_day: time.TimeOfDay) -> LocalTime {
   LocalTime(date.at(time_of_day).micros())
@@ -54,26 +58,30 @@ pub LocalTime is Shown {
 // bits, and works out what's left in 32 bits.
 inline fn LocalTime.minute_of_week(self) -> MinuteOfWeek {
   // 1970 began on a Thursday.
-  claim result == (@micros().floor_div(60_000_000) + 3 * 24 * 60).floor_mod(7 * 24 * 60)
+  tested claim result == (@micros().floor_div(60_000_000) + 3 * 24 * 60).floor_mod(7 * 24 * 60)
 
-  // This Monday is before the earliest local time.
-  since_monday = u64(@micros() + 1_000_000 * micros_per_week + 3 * micros_per_day)
+  // The factor is 2^64 / micros_per_week, rounded. The estimate counts weeks from a Thursday, and
+  // is only wrong within a few hours of one, so what's left is under a week and a half from Monday.
+  weeks = ((@micros() >> 32) * 30_500_569) >> 32
 
-  // The factor is 2^71 / micros_per_week, rounded down. Early in a week, the estimate is one short.
-  weeks = (u64(u32(since_monday >> 30)) * 3_904_072_819) >> 41
-
-  // In ticks of 256 microseconds, a minute is a whole number and a week fits in 32 bits.
+  // In ticks of 256 microseconds, a minute is a whole number and 1.8 weeks fit in 32 bits.
   // Nothing is lost by wrapping, which only spares each lane a guard.
-  ticks = u32.wrap(Int(since_monday >> 8) - Int(weeks) * (micros_per_week >> 8))
+  ticks = u32.wrap((@micros() >> 8) - weeks * (micros_per_week >> 8) + 3 * (micros_per_day >> 8))
   minutes = u16(ticks / (micros_per_minute >> 8))
   if minutes < minutes_per_week { minutes } else { minutes - minutes_per_week }
 }
 
-// This becomes vector comparisons, which an index into Weekday.all wouldn't.
-inline fn weekday_at(minute: MinuteOfWeek) -> Weekday {
-  claim Int(result) == minute / (24 * 60)
+inline fn split_week(minute: MinuteOfWeek) -> (DayOfWeek, MinuteOfDay) {
+  tested claim result.0 == minute / (24 * 60) and result.1 == minute % (24 * 60)
 
-  day = u8(minute / minutes_per_day)
+  day = minute / minutes_per_day
+  (u8(day), minute - day * minutes_per_day)
+}
+
+// This becomes vector comparisons, which an index into Weekday.all wouldn't.
+inline fn weekday_at(day: DayOfWeek) -> Weekday {
+  tested claim Int(result) == day
+
   if day < 4 {
     if day < 2 {
       if day == 0 { :monday } else { :tuesday }
@@ -87,8 +95,8 @@ inline fn weekday_at(minute: MinuteOfWeek) -> Weekday {
   }
 }
 
-inline fn hour_at(minute: MinuteOfWeek) -> u8 {
-  claim result == minute / 60 % 24
+inline fn hour_at(minute: MinuteOfDay) -> u8 {
+  tested claim result == minute / 60
 
-  u8(minute % minutes_per_day / 60)
+  u8(minute / 60)
 }

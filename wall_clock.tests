@@ -15,15 +15,16 @@ test "text that names a moment isn't a local time" {
 test "a date and a time of day come back as they went in" (date: time.Date, clock: time.TimeOfDay) {
   both = LocalTime.at(date, clock)
   expect both.date() == date and both.time_of_day() == clock
-  expect Int(weekday_at(both.minute_of_week())) + 1 == date.weekday()
-  expect hour_at(both.minute_of_week()) == clock.hour
+  (day, minute) = split_week(both.minute_of_week())
+  expect Int(weekday_at(day)) + 1 == date.weekday() and hour_at(minute) == clock.hour
 }
 
 test "the last microsecond of 1969 is late on a Wednesday" {
   last = LocalTime(-1)
   expect last.date() == time.Date.of(1969, 12, 31)
   expect "{last.time_of_day()}" == "23:59:59.999"
-  expect weekday_at(last.minute_of_week()) == :wednesday and hour_at(last.minute_of_week()) == 23
+  (day, minute) = split_week(last.minute_of_week())
+  expect weekday_at(day) == :wednesday and hour_at(minute) == 23
 }
 
 test "a week turns over at the start of Monday, however far from 1970" {
