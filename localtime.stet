@@ -27,9 +27,18 @@ pub fn Zone.new(first_offset_seconds: OffsetSeconds, changes: [Change]) -> Zone 
   }
 }
 
-// The cores share a list in parts of this size. A shorter list stays on the caller's core, since
-// moving its results between caches would take longer than working them out.
-const part_size = 16_384
+// Returns the size of the parts in which the cores share a list.
+fn part_size_for(size: Size) -> PartSize { size.ceil_div(16).clamp(min_part_size, max_part_size) }
+
+type PartSize = Int where min_part_size <= it <= max_part_size
+
+// A list of this size stays on the caller's core, since moving its results between caches would
+// take longer than working them out.
+const min_part_size = 16_384
+
+// This many times fill two huge pages. With smaller parts, several cores reach a new page together,
+// and the system clears one for each of them.
+const max_part_size = 524_288
 
 // Gives a list its size before every item is overwritten. A new list of zeros isn't written to
 // here, so the cores that fill it also share the cost of its fresh pages.

@@ -41,6 +41,7 @@ pub fn Zone.to_local_into(
   edit weekdays = local.weekdays[..]
   edit hours = local.hours[..]
   edit is_open = local.in_business_hours[..]
+  part_size = part_size_for(moments.size)
   parallel.each_index(moments.size.ceil_div(part_size), part => {
     @part_to_local(
       moments.chunk_up_to(part, part_size),

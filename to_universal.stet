@@ -85,11 +85,12 @@ fn Zone.resolve(self, times: [LocalTime], resolver: Resolver, edit universal: Un
   // If several parts fail, the loop fails as the first of them did.
   edit moments = universal.moments[..]
   edit statuses = universal.statuses[..]
+  part_size = part_size_for(times.size)
   parallel.each_index(times.size.ceil_div(part_size), part => {
     @part_to_universal(
       part * part_size,
       times.chunk_up_to(part, part_size),
-      resolver.part(part),
+      resolver.part(part, part_size),
       edit moments.chunk_up_to(part, part_size),
       edit statuses.chunk_up_to(part, part_size),
     )
@@ -208,7 +209,7 @@ inline fn remove_offsets(
   all == 0
 }
 
-fn Resolver.part(self, part: Size) -> Resolver {
+fn Resolver.part(self, part: Size, part_size: PartSize) -> Resolver {
   if self is :markers(all) { :markers(all.chunk_up_to(part, part_size)) } else { self }
 }
 
