@@ -9,7 +9,9 @@ import parallel
 import time
 import cpu/simd
 import cpu/simd512
-import ./timeline { Code, Step, Stretch, Timeline, block_size, encode, offset_of, tag_of }
+import ./timeline {
+  Code, Quarters, Step, Stretch, Timeline, block_size, encode, micros_in, offset_of, tag_of,
+}
 
 // A region's clock changes, checked and prepared for converting. Make it once, and reuse it.
 pub type Zone { by_moment: Timeline, earlier_by_local: Timeline, later_by_local: Timeline }
@@ -52,6 +54,8 @@ fn resize<T: Plain>(edit list: List<T>, size: Size, zero: T) {
     list.grow_to(size, zero)
   }
 }
+
+inline fn offset_micros(code: Code) -> Int { offset_of(code) * micros_per_second }
 
 // Fills a block from a list that's too short for one, by repeating its last item.
 fn padded<T: Plain>(items: [T]) -> [T; block_size] {

@@ -1,5 +1,7 @@
 // Says which offset applies at each of a block of times. The times may be universal or local.
 
+part buckets
+
 import masks
 
 // A block's codes fit in vector registers, and one 64-bit mask has a bit for each of its times.
@@ -16,7 +18,7 @@ pub type Tag = i32 where 0 <= it <= 2
 // An offset, above a tag in the lowest two bits. It's one number so that it fills one lane.
 pub type Code = i32 where -4 * max_offset_seconds <= it <= 4 * max_offset_seconds + 3
 
-pub fn encode(offset: OffsetSeconds, tag: Tag) -> Code {
+pub inline fn encode(offset: OffsetSeconds, tag: Tag) -> Code {
   claim offset_of(result) == offset and tag_of(result) == tag
 
   i32(offset * 4 + tag)
@@ -39,7 +41,9 @@ pub fn Timeline.new(first: Code, steps: [Step]) -> Timeline {
 
   var codes: List<Code> = [first]
   for step in steps { codes.push(step.code) }
-  Timeline { starts: steps.map(step => step.start), codes, buckets: Buckets.new(first, steps) }
+  starts = steps.map(step => step.start)
+  buckets = Buckets.new(starts, codes)
+  Timeline { starts, codes, buckets }
 }
 
 // A run of `length` coarse times in which no step starts. It may be empty.
@@ -78,38 +82,24 @@ pub inline fn Stretch.covers<T>(self, times: [T], micros: fn(T) -> Int) -> Bool 
 // A time before the stretch wraps to a large number, so one comparison tests both ends.
 inline fn Stretch.place_of(self, micros: Int) -> u32 { u32.wrap(coarse(micros) -% @first) }
 
-// Finds the code for each of a block's times, and returns whether any of them has a tag but 0.
-pub inline fn Timeline.look_up<T>(
-  self,
-  times: [T],
-  micros: fn(T) -> Int,
-  edit codes: [Code; block_size],
-) -> Bool {
+// Finds the code for each of any block's times.
+pub inline fn Timeline.look_up<T>(self, times: [T], micros: fn(T) -> Int) -> [Code; block_size] {
   require times.size == block_size
 
-  @buckets.look_up(times, micros, edit codes)
-  if not has_tags(codes) { return false }
-
-  var unknown = u64(0)
-  for row in 0..4 {
-    unknown |= u64(masks.bitmask_x16(k => tag_of(codes[row * 16 + k]) == mixed)) << (row * 16)
-  }
-
+  var offsets: [Quarters; block_size] = [0; block_size], codes: [Code; block_size] = [0; block_size]
+  var unknown = @known_offsets(times, micros, edit offsets)
   if unknown.count_ones() > max_single_times and @compare(times, micros, edit codes) {
-    return has_tags(codes)
+    return codes
   }
 
+  for i in 0..block_size { codes[i] = encode(offsets[i] * seconds_per_quarter, 0) }
   while unknown != 0 {
     i = masks.first_set_bit(unknown)
-    codes[i] = @code_at(micros(times[i]), offset_of(codes[i]))
+    codes[i] = @code_at(micros(times[i]))
     unknown = masks.clear_first_set_bit(unknown)
   }
 
-  has_tags(codes)
-}
-
-inline fn has_tags(codes: [Code; block_size]) -> Bool {
-  masks.bitmask_x16(k => (codes[k] | codes[16 + k] | codes[32 + k] | codes[48 + k]) & 3 != 0) != 0
+  codes
 }
 
 // Up to this many of a block's times are quicker to look up singly than to compare.
@@ -148,70 +138,15 @@ inline fn Timeline.compare<T>(
   true
 }
 
-// Finds one time's code, given that at least `passed` steps have started by then. A bucket seldom
-// has more than one change, which is up to three steps, so those are tried before a search.
-inline fn Timeline.code_at(self, micros: Int, passed: Int) -> Code {
+// Finds one time's code. A group of buckets seldom has more than one change, which is up to three
+// steps, so those are tried before a search.
+inline fn Timeline.code_at(self, micros: Int) -> Code {
+  passed = @buckets.steps_passed(micros)
   if @starts.slice(passed, passed + 4) is some(next) and micros < next[3] {
     return @codes[passed + Int(next[0] <= micros) + Int(next[1] <= micros) + Int(next[2] <= micros)]
   }
 
   @codes[@starts.partition_point(start => start <= micros)]
-}
-
-// Cuts time into equal buckets, and holds the code of each one in which no step starts. The first
-// and the last stand for all earlier and all later time.
-type Buckets { shift: Shift, first: BucketNumber, codes: List<Code> }
-  where 1 <= codes.size <= max_buckets
-
-// A coarse time is in bucket number `time >> shift`.
-type Shift = Int where 2 <= it <= 31
-type BucketNumber = i32 where -(1 << 30) <= it < 1 << 30
-
-// The tag of a bucket in which a step starts. No Tag is 3, so it doesn't hold a real code. In place
-// of an offset it has the number of earlier steps, or as much of that number as fits.
-const mixed = 3
-
-// These keep the mixed buckets rare and the rest in a fast cache. They don't limit the timeline.
-const buckets_per_step = 128
-const max_buckets = 1 << 16
-
-fn Buckets.new(first_code: Code, steps: [Step]) -> Buckets {
-  if steps.is_empty() { return Buckets { shift: 31, first: 0, codes: [first_code] } }
-
-  (low, high) = (coarse(steps[0].start), coarse(steps[steps.size - 1].start))
-  most = min(steps.size * buckets_per_step, max_buckets)
-
-  // The buckets run from the one before the first step's to the one after the last step's.
-  var shift: Shift = 2
-  while shift < 31 and (high >> shift) - (low >> shift) + 3 > most { shift += 1 }
-
-  first = (low >> shift) - 1
-  var codes = List<Code>(), code = first_code
-  for index, step in steps {
-    bucket = (coarse(step.start) >> shift) - first
-    codes.grow_to(bucket, code)
-    codes.grow_to(bucket + 1, i32(min(index, max_offset_seconds) * 4 + mixed))
-    code = step.code
-  }
-
-  codes.push(code)
-  Buckets { shift, first, codes }
-}
-
-// Finds what each time's bucket holds.
-inline fn Buckets.look_up<T>(
-  self,
-  times: [T],
-  micros: fn(T) -> Int,
-  edit codes: [Code; block_size],
-) {
-  require times.size == block_size
-
-  var at = [i32(0); block_size]
-  last = i32(@codes.size - 1)
-  for i in 0..block_size { at[i] = coarse(micros(times[i])) }
-  for i in 0..block_size { at[i] = ((at[i] >> @shift) - @first).clamp(0, last) }
-  for i in 0..block_size { codes[i] = @codes[Int(at[i])] }
 }
 
 // Rounds a time down to a unit of about 72 minutes. A vector holds twice as many of these, and has

@@ -5,10 +5,7 @@ fn codes_at(timeline: Timeline, times: [Int]) -> List<Code> {
   var all = List<Code>()
   for given in times.chunks(block_size) {
     block = List.filled_by(block_size, i => given[i % given.size])
-    var codes: [Code; block_size] = [0; block_size]
-    is_tagged = timeline.look_up(block, time => time, edit codes)
-    expect is_tagged == codes.any(code => tag_of(code) != 0)
-
+    codes = timeline.look_up(block, time => time)
     stretch = timeline.stretch_around(block[0])
     if stretch.covers(block, time => time) { expect codes.all(code => code == stretch.code) }
     all.extend(codes[..given.size])
@@ -62,7 +59,7 @@ test "a timeline may have more steps than there are buckets" {
   expect codes_at(timeline, steps.map(n => (n << 36) - 1)) == steps.map(n => encode(n, 0))
 }
 
-test "a bucket may follow more steps than it can count" {
+test "late steps are found in a very long timeline" {
   code_from = List.filled_by(100_000, n => encode(n % 1000, 0))
   steps = List.filled_by(100_000, n => Step { start: n << 36, code: code_from[n] })
   chosen = List.filled_by(100, n => 93_590 + n * n % 6000)
@@ -77,7 +74,38 @@ test "a stretch covers a block between two steps, unless any one of its times st
   expect not stretch.covers(block, time => time)
 }
 
-test "with two changes a year, the buckets answer for nearly all times themselves" {
-  buckets = counting(List.filled_by(200, n => n * 182 * 86_400_000_000)).buckets
-  expect buckets.codes.count(code => tag_of(code) == mixed) * 50 < buckets.codes.size
+// Returns how many of a block's times the buckets know, having checked each of those.
+fn known_count(steps: [Step], times: [Int]) -> Int {
+  var offsets: [Quarters; block_size] = [0; block_size]
+  unknown = Timeline.new(0, steps).known_offsets(times, time => time, edit offsets)
+  for i, time in times {
+    if (unknown >> i) & 1 == 1 { continue }
+    code = steps.last_where(step => step.start <= time)?.code else 0
+    expect (micros_in(offsets[i]), 0) == (offset_of(code) * 1_000_000, tag_of(code))
+  }
+
+  block_size - unknown.count_ones()
+}
+
+test "a bucket only answers with the right offset, and never for a tagged time" (seed: Int) {
+  var rng = random.new(seed)
+  reach = 1 << rng.between(30, 60)
+  starts = List.filled_by(rng.between(1, 40), _ => rng.between(-reach, reach)).sorted()
+  steps = starts.map(start => {
+    offset = if rng.chance(0.1) { rng.between(-9, 9) } else { rng.between(-104, 104) * 900 }
+    Step { start, code: encode(offset, if rng.chance(0.2) { 2 } else { 0 }) }
+  })
+
+  _ = known_count(steps, List.filled_by(block_size, _ => {
+    distance = 1 << rng.between(0, 60)
+    starts[rng.below(starts.size)] + rng.between(-distance, distance)
+  }))
+}
+
+test "with two changes a year, the buckets know every time that's two hours from a change" {
+  hour = 3_600_000_000
+  steps = List.filled_by(200, n => Step { start: n * 4368 * hour, code: encode(n % 2 * 3600, 0) })
+  gap = each(-2000, -2, 2, 2000) * hour
+  from = each(0, 70, 136)
+  expect known_count(steps, List.filled_by(block_size, n => steps[from + n].start + gap)) == 64
 }

@@ -176,18 +176,37 @@ inline fn Zone.apply_offsets(
     return
   }
 
-  var codes: [Code; block_size] = [0; block_size]
-  if @by_moment.look_up(moments, moment => moment.micros(), edit codes) {
-    for i in 0..block_size { occurrences[i] = occurrence_of(codes[i]) }
-  } else {
-    for i in 0..block_size { occurrences[i] = :once }
+  var offsets: [Quarters; block_size] = [0; block_size]
+  if @by_moment.known_offsets(moments, moment => moment.micros(), edit offsets) != 0 {
+    return @apply_near_change(moments, edit times, edit occurrences)
   }
 
+  for i in 0..block_size {
+    times[i] = LocalTime(moments[i].micros() + micros_in(offsets[i]))
+  }
+
+  for i in 0..block_size { occurrences[i] = :once }
+}
+
+// Takes any block. It's rarely needed, so it's kept out of the loop over blocks.
+simd fn Zone.apply_near_change(
+  self,
+  moments: [Moment],
+  edit times: [LocalTime],
+  edit occurrences: [Occurrence],
+) {
+  require moments.size == block_size, times.size == block_size, occurrences.size == block_size
+
+  hint.no_inline()
+  simd512.enable()
+  simd.enable_gathers()
+  codes = @by_moment.look_up(moments, moment => moment.micros())
   for i in 0..block_size { times[i] = local_time_of(moments[i], codes[i]) }
+  for i in 0..block_size { occurrences[i] = occurrence_of(codes[i]) }
 }
 
 inline fn local_time_of(moment: Moment, code: Code) -> LocalTime {
-  LocalTime(moment.micros() + offset_of(code) * micros_per_second)
+  LocalTime(moment.micros() + offset_micros(code))
 }
 
 inline fn place_in_week(

@@ -176,19 +176,19 @@ inline fn Zone.try_ordinary(
   require times.size == block_size, moments.size == block_size
 
   if status_of(stretch.code) is :ordinary and stretch.covers(times, local => local.micros()) {
-    return remove_offsets(times, _ => stretch.code, edit moments)
+    return remove_offsets(times, _ => offset_micros(stretch.code), edit moments)
   }
 
-  var codes: [Code; block_size] = [0; block_size]
-  if @earlier_by_local.look_up(times, local => local.micros(), edit codes) { return false }
-  remove_offsets(times, i => codes[i], edit moments)
+  var offsets: [Quarters; block_size] = [0; block_size]
+  @earlier_by_local.known_offsets(times, local => local.micros(), edit offsets) == 0
+    and remove_offsets(times, i => micros_in(offsets[i]), edit moments)
 }
 
 // Returns whether every moment is in range. Leaving the loop at the first that isn't would keep it
 // from being vectorized.
 inline fn remove_offsets(
   times: [LocalTime],
-  code: fn(masks.Lane64) -> Code,
+  offset: fn(masks.Lane64) -> Int,
   edit moments: [Moment],
 ) -> Bool {
   require times.size == block_size, moments.size == block_size
@@ -197,7 +197,7 @@ inline fn remove_offsets(
   for row in 0..8 {
     for k in 0..8 {
       i = row * 8 + k
-      micros = universal_micros(times[i], code(i))
+      micros = times[i].micros() - offset(i)
       moment = Moment.checked_from_micros(micros) else Moment.epoch()
       lost_bits[k] |= moment.micros() ^ micros
       moments[i] = moment
@@ -287,31 +287,26 @@ simd fn Zone.resolve_block(
   hint.no_inline()
   simd512.enable()
   simd.enable_gathers()
-  var codes: [Code; block_size] = [0; block_size], choices = [Choice.earlier; block_size]
-  _ = @earlier_by_local.look_up(times, local => local.micros(), edit codes)
+  var codes = @earlier_by_local.look_up(times, local => local.micros())
+  var choices = [Choice.earlier; block_size]
   for i in 0..block_size { statuses[i] = status_of(codes[i]) }
   resolver.choose(at, statuses, edit choices)
 
   if masks.bitmask_x64(i => choices[i] is :later) != 0 {
-    var later: [Code; block_size] = [0; block_size]
-    _ = @later_by_local.look_up(times, local => local.micros(), edit later)
+    later = @later_by_local.look_up(times, local => local.micros())
     for i in 0..block_size {
       codes[i] = if choices[i] is :later { later[i] } else { codes[i] }
     }
   }
 
-  is_in_range = remove_offsets(times, i => codes[i], edit moments)
+  is_in_range = remove_offsets(times, i => offset_micros(codes[i]), edit moments)
   if is_in_range and masks.bitmask_x64(i => choices[i] is :reject) == 0 { return }
   for i, local in times {
     if choices[i] is :reject { fail rejection(statuses[i], start + at + i) }
-    if moments[i].micros() != universal_micros(local, codes[i]) {
+    if moments[i].micros() != local.micros() - offset_micros(codes[i]) {
       fail :out_of_range(start + at + i)
     }
   }
-}
-
-inline fn universal_micros(local: LocalTime, code: Code) -> Int {
-  local.micros() - offset_of(code) * micros_per_second
 }
 
 fn rejection(status: Status, index: Int) -> ConversionError {

@@ -11,12 +11,14 @@ const max_micros = 1 << 59
 // Returns a valid table, in no order. Its changes may be back to back or ages apart, and may be at
 // either end of time.
 pub fn any_table(edit rng: Rng) -> Table {
-  first_offset_seconds = rng.between(-max_offset, max_offset)
+  // Offsets in quarters of an hour have a faster path than the others.
+  unit = one_of(edit rng, [1, 900, 900])
+  first_offset_seconds = rng.between(-max_offset / unit, max_offset / unit) * unit
   var changes = List<Change>(), offset = first_offset_seconds
   var window_end = one_of(edit rng, [-max_micros, 0, 1 << 50, max_micros - (1 << 42)])
   longest_pause = 1 << one_of(edit rng, [20, 38, 45, 45, 54])
   for _ in 0..one_of(edit rng, [0, 1, 2, 5, 30, 60]) {
-    jump = one_of(edit rng, [3600, 1800, 1, 86_400, 2 * max_offset]) * one_of(edit rng, [-1, 1])
+    jump = one_of(edit rng, [3600, 1800, unit, 86_400, 2 * max_offset]) * one_of(edit rng, [-1, 1])
     next = (offset + jump).clamp(-max_offset, max_offset)
     pause = if rng.chance(0.2) { 0 } else { rng.below(longest_pause) }
     at = Moment.checked_from_micros(window_end - min(offset, next) * second + pause) else continue
@@ -47,13 +49,15 @@ pub fn any_openings(edit rng: Rng) -> List<Opening> {
 // of the times that it repeats, or of a block.
 pub fn any_moments(edit rng: Rng, rules: Table) -> List<Moment> {
   count = one_of(edit rng, [1, 31, 63, 64, 65, 100, 511, 512, 513, 1100])
-  reach = 1 << one_of(edit rng, [1, 32, 37, 46, 60])
+  reach = 1 << one_of(edit rng, [1, 32, 37, 41, 46, 60])
+  on_edges = [0.5, 0.5, 0.01][rng.below(3)]
   var moments = List<Moment>()
   while moments.size < count {
     at = rng.choice(rules.changes)?.at.micros() else 0
     jump = rules.local_at(at) - rules.local_at(at - 1) - 1
     edge = at + jump * rng.between(-1, 1)
-    micros = edge + if rng.chance(0.5) { rng.between(-1, 1) } else { rng.between(-reach, reach) }
+    micros = edge
+      + if rng.chance(on_edges) { rng.between(-1, 1) } else { rng.between(-reach, reach) }
     if Moment.checked_from_micros(micros) is some(moment) { moments.push(moment) }
   }
 
