@@ -2,7 +2,7 @@
 
 pub module
 
-part business_hours, clock_changes, to_local, to_universal, wall_clock
+part business_hours, clock_changes, to_local, to_universal, wall_clock, week
 
 import masks
 import parallel

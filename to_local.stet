@@ -117,6 +117,7 @@ simd fn Zone.blocks_to_local(
   simd512.enable()
   simd.enable_gathers()
   stretch = @by_moment.stretch_around(moments[0].micros())
+  var slot = Slot {}
   for next in 0..moments.size by block_size {
     // The last block may overlap the one before it.
     at = min(next, moments.size - block_size)
@@ -126,6 +127,7 @@ simd fn Zone.blocks_to_local(
     place_in_week(
       times[at..end],
       business,
+      edit slot,
       edit weekdays[at..end],
       edit hours[at..end],
       edit is_open[at..end],
@@ -207,24 +209,4 @@ simd fn Zone.apply_near_change(
 
 inline fn local_time_of(moment: Moment, code: Code) -> LocalTime {
   LocalTime(moment.micros() + offset_micros(code))
-}
-
-inline fn place_in_week(
-  times: [LocalTime],
-  business: BusinessHours,
-  edit weekdays: [Weekday],
-  edit hours: [u8],
-  edit is_open: [Bool],
-) {
-  require times.size == block_size
-  require weekdays.size == block_size, hours.size == block_size, is_open.size == block_size
-
-  var in_week: [MinuteOfWeek; block_size] = [0; block_size]
-  var days: [DayOfWeek; block_size] = [0; block_size]
-  var minutes: [MinuteOfDay; block_size] = [0; block_size]
-  for i in 0..block_size { in_week[i] = times[i].minute_of_week() }
-  for i in 0..block_size { (days[i], minutes[i]) = split_week(in_week[i]) }
-  for i in 0..block_size { weekdays[i] = weekday_at(days[i]) }
-  for i in 0..block_size { hours[i] = hour_at(minutes[i]) }
-  business.mark_open(days, minutes, edit is_open)
 }

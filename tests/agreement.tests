@@ -2,7 +2,7 @@
 
 import localtime { BusinessHours, ConversionError, Policy, UniversalTimes, Zone }
 import random
-import ./generated { any_local_times, any_moments, any_openings, any_table }
+import ./generated { any_local_times, any_moments, any_openings, any_table, one_of }
 import ./plain
 
 test "sorted and shuffled moments get the plain version's local times" (seed: Int) {
@@ -21,6 +21,29 @@ test "sorted and shuffled moments get the plain version's local times" (seed: In
     expect local.in_business_hours == times.map(time => plain.is_open(openings, time))
     rng.shuffle(edit moments)
   }
+}
+
+test "a busy log's hours and business hours change at the right microsecond" (seed: Int) {
+  var rng = random.new(seed)
+  openings = any_openings(edit rng)
+
+  // The log crosses an opening time, a closing time or an hour, and a few events are out of place.
+  edges = openings.flat_map(opening => [opening.opens, opening.closes]) + [rng.below(24) * 1h]
+  edge = Moment.epoch() + rng.between(-9, 9) * 24h + edges[rng.below(edges.size)]
+  gap = one_of(edit rng, [1, 1_000_000, 20_000_000]) * 1us
+  before = rng.between(100, 300)
+  var moments = List.filled_by(400, i => edge + gap * (i - before))
+  for _ in 0..rng.below(3) {
+    moments[rng.below(400)] = edge + [-1us, 0us, 2h][rng.below(3)]
+  }
+
+  if rng.chance(0.5) { moments.reverse() }
+
+  local = Zone.new(0, []).to_local(moments, BusinessHours.new(openings))
+  times = moments.map(moment => moment.micros())
+  expect local.weekdays == times.map(time => plain.weekday(time))
+  expect local.hours == times.map(time => u8(plain.hour_of_day(time)))
+  expect local.in_business_hours == times.map(time => plain.is_open(openings, time))
 }
 
 type Outcome = converted(UniversalTimes) | failed(ConversionError)

@@ -1,0 +1,92 @@
+// Finds the weekday, hour and business-hours status of a block of local times.
+
+part of localtime
+
+// `slot` is carried from one block to the next, which in a busy, sorted log is usually in it too.
+inline fn place_in_week(
+  times: [LocalTime],
+  business: BusinessHours,
+  edit slot: Slot,
+  edit weekdays: [Weekday],
+  edit hours: [u8],
+  edit is_open: [Bool],
+) {
+  require times.size == block_size
+  require weekdays.size == block_size, hours.size == block_size, is_open.size == block_size
+
+  if slot.covers(times) {
+    for i in 0..block_size { weekdays[i] = slot.weekday }
+    for i in 0..block_size { hours[i] = slot.hour }
+    for i in 0..block_size { is_open[i] = slot.is_open }
+    return
+  }
+
+  // A block that's spread over more than half an hour suggests that the next wouldn't fit a slot.
+  last = times[block_size - 1]
+  if (last.micros() - times[0].micros()).abs() < 30 * micros_per_minute and not slot.has(last) {
+    slot = Slot.around(last, business)
+  }
+
+  var in_week: [MinuteOfWeek; block_size] = [0; block_size]
+  var days: [DayOfWeek; block_size] = [0; block_size]
+  var minutes: [MinuteOfDay; block_size] = [0; block_size]
+  for i in 0..block_size { in_week[i] = times[i].minute_of_week() }
+  for i in 0..block_size { (days[i], minutes[i]) = split_week(in_week[i]) }
+  for i in 0..block_size { weekdays[i] = weekday_at(days[i]) }
+  for i in 0..block_size { hours[i] = hour_at(minutes[i]) }
+  business.mark_open(days, minutes, edit is_open)
+}
+
+// A run of local times that share their weekday, hour and business-hours status. It may be empty.
+data Slot {
+  start: Int = 0,
+  length: u64 = 0,
+  weekday: Weekday = :monday,
+  hour: u8 = 0,
+  is_open: Bool = false,
+}
+
+inline fn Slot.around(local: LocalTime, business: BusinessHours) -> Slot {
+  (day, minute) = split_week(local.minute_of_week())
+  hour = hour_at(minute)
+
+  // It ends where the hour does, or at a nearer edge of the business hours.
+  var from = Int(hour) * 60, until = from + 60, days = u8(0)
+  for edge in business.edges {
+    if edge.minute > minute {
+      until = min(until, edge.minute)
+      break
+    }
+
+    (from, days) = (max(from, edge.minute), edge.days)
+  }
+
+  Slot {
+    start: (local.micros().floor_div(micros_per_minute) - minute + from) * micros_per_minute,
+    length: u64((until - from) * micros_per_minute),
+    weekday: weekday_at(day),
+    hour,
+    is_open: (days >> day) & 1 == 1,
+  }
+}
+
+// A time before the slot wraps to a large number, so one comparison tests both ends.
+inline fn Slot.since_start(self, local: LocalTime) -> u64 { u64.wrap(local.micros() -% @start) }
+
+inline fn Slot.has(self, local: LocalTime) -> Bool { @since_start(local) < @length }
+
+inline fn Slot.covers(self, times: [LocalTime]) -> Bool {
+  require times.size == block_size
+
+  // One time is enough to turn away nearly every block that isn't in it.
+  if not @has(times[block_size - 1]) { return false }
+
+  var furthest = [u64(0); 16]
+  for row in 0..4 {
+    for k in 0..16 {
+      furthest[k] = max(furthest[k], @since_start(times[row * 16 + k]))
+    }
+  }
+
+  masks.bitmask_x16(k => furthest[k] >= @length) == 0
+}
