@@ -30,12 +30,16 @@ pub fn Zone.new(first_offset_seconds: OffsetSeconds, changes: [Change]) -> Zone 
 }
 
 // Returns the size of the parts in which the cores share a list.
-fn part_size_for(size: Size) -> PartSize { size.ceil_div(16).clamp(min_part_size, max_part_size) }
+fn part_size_for(size: Size) -> Size {
+  var part_size = size.ceil_div(16).clamp(min_part_size, max_part_size)
 
-type PartSize = Int where min_part_size <= it <= max_part_size
+  // The last part has to hold a block too.
+  while 0 < size % part_size < block_size { part_size += 1 }
+  part_size
+}
 
-// A list of this size stays on the caller's core, since moving its results between caches would
-// take longer than working them out.
+// A list up to this size stays on the caller's core, since moving its results between caches would
+// take longer than working them out. Its times are appended, which saves clearing a new list first.
 const min_part_size = 16_384
 
 // This many times fill two huge pages. With smaller parts, several cores reach a new page together,
@@ -56,6 +60,12 @@ fn resize<T: Plain>(edit list: List<T>, size: Size, zero: T) {
 }
 
 inline fn offset_micros(code: Code) -> Int { offset_of(code) * micros_per_second }
+
+// Makes `block` the items from `at` on.
+inline fn append_at<T: Plain>(edit list: List<T>, at: Size, block: [T; block_size]) {
+  list.truncate(at)
+  list.extend(block)
+}
 
 // Fills a block from a list that's too short for one, by repeating its last item.
 fn padded<T: Plain>(items: [T]) -> [T; block_size] {

@@ -30,23 +30,52 @@ pub fn Zone.to_local_into(
   business: BusinessHours,
   edit local: LocalTimes,
 ) {
-  resize(edit local.times, moments.size, LocalTime(0))
+  size = moments.size
+  if size >= block_size { return @fill_local(moments, business, edit local) }
+  if size > 0 { @fill_local(padded(moments), business, edit local) }
+
+  local.times.truncate(size)
+  local.occurrences.truncate(size)
+  local.weekdays.truncate(size)
+  local.hours.truncate(size)
+  local.in_business_hours.truncate(size)
+}
+
+fn Zone.fill_local(self, moments: [Moment], business: BusinessHours, edit local: LocalTimes) {
+  require moments.size >= block_size
+
   resize(edit local.occurrences, moments.size, Occurrence.once)
   resize(edit local.weekdays, moments.size, Weekday.monday)
   resize(edit local.hours, moments.size, u8(0))
   resize(edit local.in_business_hours, moments.size, false)
 
-  edit times = local.times[..]
   edit occurrences = local.occurrences[..]
   edit weekdays = local.weekdays[..]
   edit hours = local.hours[..]
   edit is_open = local.in_business_hours[..]
+  if moments.size <= min_part_size {
+    local.times.clear()
+    local.times.reserve_exact(moments.size)
+    return @blocks_to_local(
+      moments,
+      business,
+      (at, block) => append_at(edit local.times, at, block),
+      edit occurrences,
+      edit weekdays,
+      edit hours,
+      edit is_open,
+    )
+  }
+
+  resize(edit local.times, moments.size, LocalTime(0))
+  edit times = local.times[..]
   part_size = part_size_for(moments.size)
   parallel.each_index(moments.size.ceil_div(part_size), part => {
-    @part_to_local(
+    edit part_times = times.chunk_up_to(part, part_size)
+    @blocks_to_local(
       moments.chunk_up_to(part, part_size),
       business,
-      edit times.chunk_up_to(part, part_size),
+      (at, block) => part_times[at..at + block_size].copy_from(block),
       edit occurrences.chunk_up_to(part, part_size),
       edit weekdays.chunk_up_to(part, part_size),
       edit hours.chunk_up_to(part, part_size),
@@ -55,83 +84,50 @@ pub fn Zone.to_local_into(
   })
 }
 
-fn Zone.part_to_local(
-  self,
-  moments: [Moment],
-  business: BusinessHours,
-  edit times: [LocalTime],
-  edit occurrences: [Occurrence],
-  edit weekdays: [Weekday],
-  edit hours: [u8],
-  edit is_open: [Bool],
-) {
-  require moments.size >= 1, times.size == moments.size, occurrences.size == moments.size
-  require weekdays.size == moments.size, hours.size == moments.size, is_open.size == moments.size
-
-  size = moments.size
-  if size >= block_size {
-    return @blocks_to_local(
-      moments,
-      business,
-      edit times,
-      edit occurrences,
-      edit weekdays,
-      edit hours,
-      edit is_open,
-    )
-  }
-
-  var block_times = [LocalTime(0); block_size], block_occurrences = [Occurrence.once; block_size]
-  var block_weekdays = [Weekday.monday; block_size], block_hours = [u8(0); block_size]
-  var block_is_open = [false; block_size]
-  @blocks_to_local(
-    padded(moments),
-    business,
-    edit block_times,
-    edit block_occurrences,
-    edit block_weekdays,
-    edit block_hours,
-    edit block_is_open,
-  )
-
-  times.copy_from(block_times[..size])
-  occurrences.copy_from(block_occurrences[..size])
-  weekdays.copy_from(block_weekdays[..size])
-  hours.copy_from(block_hours[..size])
-  is_open.copy_from(block_is_open[..size])
-}
-
+// `put_times` is given each block's local times in turn, and their index.
 simd fn Zone.blocks_to_local(
   self,
   moments: [Moment],
   business: BusinessHours,
-  edit times: [LocalTime],
+  put_times: fn(Size, [LocalTime; block_size]),
   edit occurrences: [Occurrence],
   edit weekdays: [Weekday],
   edit hours: [u8],
   edit is_open: [Bool],
 ) {
-  require moments.size >= block_size, times.size == moments.size, occurrences.size == moments.size
+  require moments.size >= block_size, occurrences.size == moments.size
   require weekdays.size == moments.size, hours.size == moments.size, is_open.size == moments.size
 
   simd512.enable()
   simd.enable_gathers()
   stretch = @by_moment.stretch_around(moments[0].micros())
-  var slot = Slot {}
+  var times = [LocalTime(0); block_size], slot = Slot {}
   for next in 0..moments.size by block_size {
     // The last block may overlap the one before it.
     at = min(next, moments.size - block_size)
     end = at + block_size
     prefetch_ahead(moments, at)
-    @apply_offsets(stretch, moments[at..end], edit times[at..end], edit occurrences[at..end])
+    @apply_offsets(stretch, moments[at..end], edit times, edit occurrences[at..end])
+    put_times(at, times)
+
+    // In a busy, sorted log, a block is usually in the same slot as the one before. This tests the
+    // moments, because reading one of the local times back would wait for all of them to be stored.
+    is_brief = (moments[end - 1] - moments[at]).abs() < 30m
+    if is_brief and slot.covers(times) {
+      slot.fill(edit weekdays[at..end], edit hours[at..end], edit is_open[at..end])
+      continue
+    }
+
     place_in_week(
-      times[at..end],
+      times,
       business,
-      edit slot,
       edit weekdays[at..end],
       edit hours[at..end],
       edit is_open[at..end],
     )
+    if is_brief and not slot.has(times[block_size - 1]) {
+      slot = Slot.around(times[block_size - 1], business)
+    }
   }
 }
 

@@ -79,89 +79,96 @@ type Resolver = policy(Policy) | markers([Occurrence])
 
 fn Zone.resolve(self, times: [LocalTime], resolver: Resolver, edit universal: UniversalTimes)
     fails ConversionError {
-  resize(edit universal.moments, times.size, Moment.epoch())
-  resize(edit universal.statuses, times.size, Status.ordinary)
-
-  // If several parts fail, the loop fails as the first of them did.
-  edit moments = universal.moments[..]
-  edit statuses = universal.statuses[..]
-  part_size = part_size_for(times.size)
-  parallel.each_index(times.size.ceil_div(part_size), part => {
-    @part_to_universal(
-      part * part_size,
-      times.chunk_up_to(part, part_size),
-      resolver.part(part, part_size),
-      edit moments.chunk_up_to(part, part_size),
-      edit statuses.chunk_up_to(part, part_size),
-    )
-  }) catch error {
+  {
+    if times.size >= block_size { return @fill_universal(times, resolver, edit universal) }
+    if times.size > 0 { @fill_from_padded(times, resolver, edit universal) }
+  } catch error {
     // Some of these are guesses, and some are left from an earlier call.
     universal.moments.clear()
     universal.statuses.clear()
     fail error
   }
+
+  universal.moments.truncate(times.size)
+  universal.statuses.truncate(times.size)
 }
 
-// Converts one part, which is at `start` in the caller's list.
-fn Zone.part_to_universal(
+// The padding repeats the last time and its marker, so it's never the first to fail.
+fn Zone.fill_from_padded(
   self,
-  start: Size,
   times: [LocalTime],
   resolver: Resolver,
-  edit moments: [Moment],
-  edit statuses: [Status],
+  edit universal: UniversalTimes,
 ) fails ConversionError {
-  require times.size >= 1, moments.size == times.size, statuses.size == times.size
+  require 1 <= times.size <= block_size
 
-  if times.size >= block_size {
-    return @blocks_to_universal(start, times, resolver, edit moments, edit statuses)
+  match resolver {
+    :policy(_) => @fill_universal(padded(times), resolver, edit universal)
+    :markers(all) => @fill_universal(padded(times), :markers(padded(all)), edit universal)
   }
-
-  var block_moments = [Moment.epoch(); block_size], block_statuses = [Status.ordinary; block_size]
-  var markers = [Occurrence.once; block_size]
-  if resolver is :markers(given) { markers = padded(given) }
-  block_resolver: Resolver = if resolver is :markers(_) { :markers(markers) } else { resolver }
-  @blocks_to_universal(
-    start,
-    padded(times),
-    block_resolver,
-    edit block_moments,
-    edit block_statuses,
-  )
-  moments.copy_from(block_moments[..times.size])
-  statuses.copy_from(block_statuses[..times.size])
 }
 
+fn Zone.fill_universal(self, times: [LocalTime], resolver: Resolver, edit universal: UniversalTimes)
+    fails ConversionError {
+  require times.size >= block_size
+
+  resize(edit universal.statuses, times.size, Status.ordinary)
+  edit statuses = universal.statuses[..]
+  if times.size <= min_part_size {
+    universal.moments.clear()
+    universal.moments.reserve_exact(times.size)
+    return @blocks_to_universal(
+      0,
+      times,
+      resolver,
+      (at, block) => append_at(edit universal.moments, at, block),
+      edit statuses,
+    )
+  }
+
+  // If several parts fail, the loop fails as the first of them did.
+  resize(edit universal.moments, times.size, Moment.epoch())
+  edit moments = universal.moments[..]
+  part_size = part_size_for(times.size)
+  parallel.each_index(times.size.ceil_div(part_size), part => {
+    edit part_moments = moments.chunk_up_to(part, part_size)
+    @blocks_to_universal(
+      part * part_size,
+      times.chunk_up_to(part, part_size),
+      resolver.part(part, part_size),
+      (at, block) => part_moments[at..at + block_size].copy_from(block),
+      edit statuses.chunk_up_to(part, part_size),
+    )
+  })
+}
+
+// `put_moments` is given each block's moments in turn, and their index.
 simd fn Zone.blocks_to_universal(
   self,
   start: Size,
   times: [LocalTime],
   resolver: Resolver,
-  edit moments: [Moment],
+  put_moments: fn(Size, [Moment; block_size]),
   edit statuses: [Status],
 ) fails ConversionError {
-  require times.size >= block_size, moments.size == times.size, statuses.size == times.size
+  require times.size >= block_size, statuses.size == times.size
 
   simd512.enable()
   simd.enable_gathers()
   stretch = @earlier_by_local.stretch_around(times[0].micros())
+  var moments = [Moment.epoch(); block_size]
   for next in 0..times.size by block_size {
     // The last block may overlap the one before it.
     at = min(next, times.size - block_size)
     end = at + block_size
     prefetch_ahead(times, at)
-    if resolver.has_no_marks(at) and @try_ordinary(stretch, times[at..end], edit moments[at..end]) {
+    if resolver.has_no_marks(at) and @try_ordinary(stretch, times[at..end], edit moments) {
       for i in 0..block_size { statuses[at + i] = :ordinary }
     } else {
-      @resolve_block(
-        start,
-        at,
-        times[at..end],
-        resolver,
-        edit moments[at..end],
-        edit statuses[at..end],
-      )
+      @resolve_block(start, at, times[at..end], resolver, edit moments, edit statuses[at..end])
     }
+
+    put_moments(at, moments)
   }
 }
 
@@ -209,7 +216,7 @@ inline fn remove_offsets(
   all == 0
 }
 
-fn Resolver.part(self, part: Size, part_size: PartSize) -> Resolver {
+fn Resolver.part(self, part: Size, part_size: Size) -> Resolver {
   if self is :markers(all) { :markers(all.chunk_up_to(part, part_size)) } else { self }
 }
 

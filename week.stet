@@ -2,30 +2,15 @@
 
 part of localtime
 
-// `slot` is carried from one block to the next, which in a busy, sorted log is usually in it too.
 inline fn place_in_week(
   times: [LocalTime],
   business: BusinessHours,
-  edit slot: Slot,
   edit weekdays: [Weekday],
   edit hours: [u8],
   edit is_open: [Bool],
 ) {
   require times.size == block_size
   require weekdays.size == block_size, hours.size == block_size, is_open.size == block_size
-
-  if slot.covers(times) {
-    for i in 0..block_size { weekdays[i] = slot.weekday }
-    for i in 0..block_size { hours[i] = slot.hour }
-    for i in 0..block_size { is_open[i] = slot.is_open }
-    return
-  }
-
-  // A block that's spread over more than half an hour suggests that the next wouldn't fit a slot.
-  last = times[block_size - 1]
-  if (last.micros() - times[0].micros()).abs() < 30 * micros_per_minute and not slot.has(last) {
-    slot = Slot.around(last, business)
-  }
 
   var in_week: [MinuteOfWeek; block_size] = [0; block_size]
   var days: [DayOfWeek; block_size] = [0; block_size]
@@ -78,9 +63,6 @@ inline fn Slot.has(self, local: LocalTime) -> Bool { @since_start(local) < @leng
 inline fn Slot.covers(self, times: [LocalTime]) -> Bool {
   require times.size == block_size
 
-  // One time is enough to turn away nearly every block that isn't in it.
-  if not @has(times[block_size - 1]) { return false }
-
   var furthest = [u64(0); 16]
   for row in 0..4 {
     for k in 0..16 {
@@ -89,4 +71,12 @@ inline fn Slot.covers(self, times: [LocalTime]) -> Bool {
   }
 
   masks.bitmask_x16(k => furthest[k] >= @length) == 0
+}
+
+inline fn Slot.fill(self, edit weekdays: [Weekday], edit hours: [u8], edit is_open: [Bool]) {
+  require weekdays.size == block_size, hours.size == block_size, is_open.size == block_size
+
+  for i in 0..block_size { weekdays[i] = @weekday }
+  for i in 0..block_size { hours[i] = @hour }
+  for i in 0..block_size { is_open[i] = @is_open }
 }

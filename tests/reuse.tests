@@ -1,7 +1,7 @@
 import localtime { BusinessHours, LocalTimes, Policy, UniversalTimes, Zone }
 import random
 import ./generated { any_moments, any_openings, any_table }
-import ./samples { new_york, wall }
+import ./samples { new_york, nine_to_five, utc, wall }
 
 test "reused lists keep nothing from the batch before" (seed: Int) {
   var rng = random.new(seed), local = LocalTimes {}, universal = UniversalTimes {}
@@ -27,4 +27,18 @@ test "a rejection leaves no guess behind" {
   strict = Policy { repeated: :reject, skipped: :reject }
   expect zone.to_universal_into(times, strict, edit universal) fails :skipped(1)
   expect universal == UniversalTimes {}
+}
+
+test "reused lists may be longer or shorter than the next batch, or have to be emptied" {
+  var local = LocalTimes {}, universal = UniversalTimes {}
+  (zone, business) = (new_york(), nine_to_five())
+  for size in [3, 20_000, 100, 0, 16_385, 63, 64, 0] {
+    moments = List.filled_by(size, i => utc("2027-11-07T05:00") + (size + i) * 1s)
+    zone.to_local_into(moments, business, edit local)
+    expect local == zone.to_local(moments, business)
+    expect [local.occurrences.size, local.weekdays.size, local.hours.size] == [size; 3]
+    zone.restore_into(local.times, local.occurrences, edit universal)
+    expect universal.moments == moments
+    expect local.in_business_hours.size == size and universal.statuses.size == size
+  }
 }
