@@ -76,7 +76,21 @@ fn padded<T: Plain>(items: [T]) -> [T; block_size] {
   block
 }
 
-// Starts loading a later block of times, eight to a cache line. One past the end is ignored.
+// Starts loading a block's worth of the times ahead of `at`, eight to a cache line. It takes a line
+// from each of the next eight pages, since a core reads several pages at once faster than one. A
+// line past the end is harmless.
 inline fn prefetch_ahead<T>(times: [T], at: Size) {
-  for line in 0..8 { times.prefetch(at + 512 + line * 8) }
+  page = at - at % times_per_page
+  line = at % times_per_page / 8
+  for eighth in 0..8 {
+    times.prefetch(page + (8 - eighth) * times_per_page + eighth * 64 + line)
+  }
+}
+
+const times_per_page = 512
+
+// Stores a block in a core's part of a long list.
+inline fn store_at<T: Plain>(edit part: [T], at: Size, block: [T; block_size]) {
+  prefetch_ahead(part, at)
+  part[at..at + block_size].copy_from(block)
 }

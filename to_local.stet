@@ -75,7 +75,7 @@ fn Zone.fill_local(self, moments: [Moment], business: BusinessHours, edit local:
     @blocks_to_local(
       moments.chunk_up_to(part, part_size),
       business,
-      (at, block) => part_times[at..at + block_size].copy_from(block),
+      (at, block) => store_at(edit part_times, at, block),
       edit occurrences.chunk_up_to(part, part_size),
       edit weekdays.chunk_up_to(part, part_size),
       edit hours.chunk_up_to(part, part_size),

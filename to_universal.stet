@@ -136,7 +136,7 @@ fn Zone.fill_universal(self, times: [LocalTime], resolver: Resolver, edit univer
       part * part_size,
       times.chunk_up_to(part, part_size),
       resolver.part(part, part_size),
-      (at, block) => part_moments[at..at + block_size].copy_from(block),
+      (at, block) => store_at(edit part_moments, at, block),
       edit statuses.chunk_up_to(part, part_size),
     )
   })
