@@ -7,20 +7,27 @@
 part of timeline
 
 // A coarse time's place is `time >> shift`. Places `first` and `last` also stand for all earlier
-// and all later time. `passed` has the number of steps before each group of buckets.
-type Buckets { shift: Shift, first: i32, last: i32, all: List<Bucket>, passed: List<Size> }
+// and all later time. For the times that a bucket doesn't know, the places are also cut into
+// groups, a few for each step, and `passed` has the number of steps before each group.
+type Buckets {
+  shift: Shift,
+  first: i32,
+  last: i32,
+  all: List<Bucket>,
+  group_shift: Shift,
+  passed: List<Size>,
+}
   where first <= last,
     Int(last) - Int(first) < all.size * places_per_bucket,
-    all.size <= max_buckets,
-    all.size <= passed.size * buckets_per_group
+    all.size <= max_buckets
 
 type Shift = Int where 0 <= it <= 31
 
 const places_per_bucket = 128
-const buckets_per_group = 8
 
 // These keep the places short and the table small. They don't limit the timeline.
 const buckets_per_step = 32
+const groups_per_step = 2
 const max_buckets = 1 << 16
 
 pub inline fn micros_in(offset: Quarters) -> Int { Int(offset) * (seconds_per_quarter * 1_000_000) }
@@ -68,26 +75,43 @@ fn Buckets.new(starts: [Int], codes: [Code]) -> Buckets {
   // The places run from the one before the first step's to the one after the last step's.
   (first, last) = ((low >> shift).saturating_sub(1), (high >> shift).saturating_add(1))
   places = starts.map(start => Int(coarse(start) >> shift) - Int(first))
-  count = (Int(last) - Int(first)) / places_per_bucket + 1
+  last_place = Int(last) - Int(first)
 
-  var all = List<Bucket>(), passed = List<Size>(), next: Size = 0
-  all.reserve_exact(count)
-  for bucket in 0..count {
-    if bucket % buckets_per_group == 0 { passed.push(next) }
-
-    (begins, earlier) = (bucket * places_per_bucket, next)
-    while next < places.size and places[next] < begins + places_per_bucket { next += 1 }
-
-    (from, until) = if next == earlier {
-      (0, 0)
-    } else {
-      (places[earlier] - begins, places[next - 1] - begins + 1)
-    }
-
-    all.push(Bucket.new(codes[earlier], u8(from), u8(until), codes[next]))
+  var group_shift: Shift = 0
+  while group_shift < 31 and last_place >> group_shift > starts.size * groups_per_step {
+    group_shift += 1
   }
 
-  Buckets { shift, first, last, all, passed }
+  var passed = List<Size>()
+  for index, place in places { passed.grow_to((place >> group_shift) + 1, index) }
+  passed.grow_to((last_place >> group_shift) + 1, places.size)
+
+  all = fill_buckets(places, codes, last_place / places_per_bucket + 1)
+  Buckets { shift, first, last, all, group_shift, passed }
+}
+
+// `places` has the place of each step.
+fn fill_buckets(places: [Int], codes: [Code], count: Int) -> List<Bucket> {
+  require codes.size == places.size + 1
+
+  var all = List<Bucket>(), next: Size = 0
+  all.reserve_exact(count)
+  while next < places.size {
+    (bucket, from) = (places[next] / places_per_bucket, places[next] % places_per_bucket)
+    before = codes[next]
+    all.grow_to(bucket, Bucket.new(before, 0, 0, before))
+
+    var until = from
+    while next < places.size and places[next] / places_per_bucket == bucket {
+      until = places[next] % places_per_bucket + 1
+      next += 1
+    }
+
+    all.push(Bucket.new(before, u8(from), u8(until), codes[next]))
+  }
+
+  all.grow_to(count, Bucket.new(codes[next], 0, 0, codes[next]))
+  all
 }
 
 // Counts from the first place.
@@ -98,8 +122,8 @@ inline fn Buckets.place_of(self, time: i32) -> i32 {
 }
 
 // Returns a number of steps that have certainly started by a time.
-inline fn Buckets.steps_passed(self, micros: Int) -> Size {
-  @passed[Int(@place_of(coarse(micros))) / (places_per_bucket * buckets_per_group)]
+inline fn Buckets.steps_before_group(self, micros: Int) -> Size {
+  @passed[Int(@place_of(coarse(micros))) >> @group_shift]
 }
 
 // Finds each time's offset, if its bucket knows it. None of those times has a tag. It returns a

@@ -52,7 +52,7 @@ pub type Stretch { first: i32, length: u32, pub readonly code: Code }
 // Narrows the timeline to the steps on either side of a time. In a sorted list, nearly all the
 // blocks that follow that time are between them too.
 pub fn Timeline.stretch_around(self, micros: Int) -> Stretch {
-  passed = @starts.partition_point(start => start <= micros)
+  passed = @steps_passed(micros)
   before = if passed > 0 { coarse(@starts[passed - 1]) } else { i32.min_value() }
   after = if passed < @starts.size { coarse(@starts[passed]) } else { i32.max_value() }
   if after <= before {
@@ -87,19 +87,44 @@ pub inline fn Timeline.look_up<T>(self, times: [T], micros: fn(T) -> Int) -> [Co
   require times.size == block_size
 
   var offsets: [Quarters; block_size] = [0; block_size], codes: [Code; block_size] = [0; block_size]
-  var unknown = @known_offsets(times, micros, edit offsets)
-  if unknown.count_ones() > max_single_times and @compare(times, micros, edit codes) {
-    return codes
-  }
-
+  unknown = @known_offsets(times, micros, edit offsets)
   for i in 0..block_size { codes[i] = encode(offsets[i] * seconds_per_quarter, 0) }
-  while unknown != 0 {
-    i = masks.first_set_bit(unknown)
-    codes[i] = @code_at(micros(times[i]))
-    unknown = masks.clear_first_set_bit(unknown)
+  @replace_codes(times, micros, unknown, edit codes)
+  codes
+}
+
+// Finds the code for each time whose bit is set in `chosen`, and leaves the others alone.
+pub inline fn Timeline.replace_codes<T>(
+  self,
+  times: [T],
+  micros: fn(T) -> Int,
+  chosen: u64,
+  edit codes: [Code; block_size],
+) {
+  require times.size == block_size
+
+  var compared: [Code; block_size] = [0; block_size]
+  if chosen.count_ones() > max_single_times and @compare(times, micros, edit compared) {
+    for half in 0..2 {
+      bits = u32.wrap(chosen >> (half * 32))
+      for k in 0..32 {
+        codes[half * 32 + k] = if bits & (u32(1) << k) != 0 {
+          compared[half * 32 + k]
+        } else {
+          codes[half * 32 + k]
+        }
+      }
+    }
+
+    return
   }
 
-  codes
+  var left = chosen
+  while left != 0 {
+    i = masks.first_set_bit(left)
+    codes[i] = @codes[@steps_passed(micros(times[i]))]
+    left = masks.clear_first_set_bit(left)
+  }
 }
 
 // Up to this many of a block's times are quicker to look up singly than to compare.
@@ -123,7 +148,7 @@ inline fn Timeline.compare<T>(
     (low, high) = (min(low, micros(times[i])), max(high, micros(times[i])))
   }
 
-  first = @starts.partition_point(start => start <= low)
+  first = @steps_passed(low)
   if @starts.get(first + max_compared_steps) is some(start) and start <= high { return false }
 
   codes.fill(@codes[first])
@@ -138,15 +163,17 @@ inline fn Timeline.compare<T>(
   true
 }
 
-// Finds one time's code. A group of buckets seldom has more than one change, which is up to three
-// steps, so those are tried before a search.
-inline fn Timeline.code_at(self, micros: Int) -> Code {
-  passed = @buckets.steps_passed(micros)
+// Counts the steps that have started by a time. A group of places seldom has more than one change,
+// which is up to three steps, so those are tried before a search.
+inline fn Timeline.steps_passed(self, micros: Int) -> Size {
+  claim result <= @starts.size
+
+  passed = @buckets.steps_before_group(micros)
   if @starts.slice(passed, passed + 4) is some(next) and micros < next[3] {
-    return @codes[passed + Int(next[0] <= micros) + Int(next[1] <= micros) + Int(next[2] <= micros)]
+    return passed + Int(next[0] <= micros) + Int(next[1] <= micros) + Int(next[2] <= micros)
   }
 
-  @codes[@starts.partition_point(start => start <= micros)]
+  passed + @starts[passed..].partition_point(start => start <= micros)
 }
 
 // Rounds a time down to a unit of about 72 minutes. A vector holds twice as many of these, and has

@@ -299,12 +299,8 @@ simd fn Zone.resolve_block(
   for i in 0..block_size { statuses[i] = status_of(codes[i]) }
   resolver.choose(at, statuses, edit choices)
 
-  if masks.bitmask_x64(i => choices[i] is :later) != 0 {
-    later = @later_by_local.look_up(times, local => local.micros())
-    for i in 0..block_size {
-      codes[i] = if choices[i] is :later { later[i] } else { codes[i] }
-    }
-  }
+  later = masks.bitmask_x64(i => choices[i] is :later)
+  @later_by_local.replace_codes(times, local => local.micros(), later, edit codes)
 
   is_in_range = remove_offsets(times, i => offset_micros(codes[i]), edit moments)
   if is_in_range and masks.bitmask_x64(i => choices[i] is :reject) == 0 { return }
