@@ -29,18 +29,20 @@ pub fn Zone.new(first_offset_seconds: OffsetSeconds, changes: [Change]) -> Zone 
   }
 }
 
-// Returns the size of the parts in which the cores share a list.
+// A list up to this size stays on the caller's core, since moving its results between caches would
+// take longer than working them out. Its times are appended, which saves clearing a new list first.
+const max_short_size = 131_072
+
+// Returns the size of the parts in which the cores share a longer list.
 fn part_size_for(size: Size) -> Size {
-  var part_size = size.ceil_div(16).clamp(min_part_size, max_part_size)
+  require size > max_short_size
+
+  var part_size = min(size.ceil_div(16), max_part_size)
 
   // The last part has to hold a block too.
   while 0 < size % part_size < block_size { part_size += 1 }
   part_size
 }
-
-// A list up to this size stays on the caller's core, since moving its results between caches would
-// take longer than working them out. Its times are appended, which saves clearing a new list first.
-const min_part_size = 16_384
 
 // This many times fill two huge pages. With smaller parts, several cores reach a new page together,
 // and the system clears one for each of them.

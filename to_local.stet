@@ -53,7 +53,7 @@ fn Zone.fill_local(self, moments: [Moment], business: BusinessHours, edit local:
   edit weekdays = local.weekdays[..]
   edit hours = local.hours[..]
   edit is_open = local.in_business_hours[..]
-  if moments.size <= min_part_size {
+  if moments.size <= max_short_size {
     local.times.clear()
     local.times.reserve_exact(moments.size)
     return @blocks_to_local(

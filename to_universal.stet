@@ -114,7 +114,7 @@ fn Zone.fill_universal(self, times: [LocalTime], resolver: Resolver, edit univer
 
   resize(edit universal.statuses, times.size, Status.ordinary)
   edit statuses = universal.statuses[..]
-  if times.size <= min_part_size {
+  if times.size <= max_short_size {
     universal.moments.clear()
     universal.moments.reserve_exact(times.size)
     return @blocks_to_universal(

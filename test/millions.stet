@@ -17,10 +17,14 @@ fn main() {
   region = workload.new_york()
   zone = Zone.new(region.first_offset_seconds, region.changes)
   office = BusinessHours.new([Opening { days: monday_to_friday, opens: 9h, closes: 17h }])
+  policy = Policy { repeated: :later, skipped: :later }
   var rng = random.new(1)
   for years in [1, 120] {
     var moments = workload.sorted_moments(3_000_001, years)
-    for order in ["sorted", "shuffled"] {
+    for order in ["sorted", "nearly sorted", "shuffled"] {
+      if order == "nearly sorted" { workload.delay_some(edit moments, edit rng) }
+      if order == "shuffled" { rng.shuffle(edit moments) }
+
       load = "{years} years, {order}"
       local = zone.to_local(moments, office)
       if local != region.to_local(moments) { panic("to_local differs: {load}") }
@@ -30,14 +34,23 @@ fn main() {
 
       // Unlike the times above, some of these were skipped.
       times = moments.map(moment => LocalTime(moment.micros()))
-      universal = zone.to_universal(times, Policy { repeated: :later, skipped: :later })
+      universal = zone.to_universal(times, policy)
       if universal != region.to_universal(times) { panic("to_universal differs: {load}") }
 
-      // Blocks fail on several cores at once, and the first time at fault is still the one named.
+      // Parts fail on several cores at once, and the first time at fault is still the one named.
       first = universal.statuses.find(:skipped) else panic("some times were skipped")
       if first_skipped(zone, times) != first { panic("the wrong time is rejected: {load}") }
 
-      rng.shuffle(edit moments)
+      // Short lists take another path.
+      for at in 0..moments.size by 3999 {
+        end = min(at + 3999, moments.size)
+        batch = zone.to_local(moments[at..end], office)
+        if batch != region.to_local(moments[at..end])
+            or zone.restore(batch.times, batch.occurrences).moments != moments[at..end]
+            or zone.to_universal(times[at..end], policy) != region.to_universal(times[at..end]) {
+          panic("the batch at {at} differs: {load}")
+        }
+      }
     }
   }
 }

@@ -49,7 +49,7 @@ test "the earliest and the latest moments are restored, even if the clocks go ba
 }
 
 test "a wrong marker is found wherever it is, in a list of any length" {
-  size = each(1, 63, 64, 65, 130, 16_385, 16_450)
+  size = each(1, 63, 64, 65, 130, 16_385, 16_450, 131_073)
   index = each(0, size / 2, size - 1)
   var markers = List.filled(size, Occurrence.once)
   markers[index] = :second

@@ -32,7 +32,7 @@ test "a rejection leaves no guess behind" {
 test "reused lists may be longer or shorter than the next batch, or have to be emptied" {
   var local = LocalTimes {}, universal = UniversalTimes {}
   (zone, business) = (new_york(), nine_to_five())
-  for size in [3, 20_000, 100, 0, 16_385, 63, 64, 0] {
+  for size in [3, 140_000, 100, 0, 131_073, 63, 64, 0] {
     moments = List.filled_by(size, i => utc("2027-11-07T05:00") + (size + i) * 1s)
     zone.to_local_into(moments, business, edit local)
     expect local == zone.to_local(moments, business)

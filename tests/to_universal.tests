@@ -53,11 +53,11 @@ test "a time whose moment would be out of range is refused, and not clamped" {
 }
 
 test "a rejection names the first time at fault in a list that the cores share" {
-  var times = List.filled(40_000, wall("2027-01-07T12:00"))
-  times[39_999] = wall("2027-03-14T02:00")
-  expect new_york().to_universal(times, strict) fails :skipped(39_999)
-  times[16_384] = wall("2027-11-07T01:00")
-  expect new_york().to_universal(times, strict) fails :repeated(16_384)
+  var times = List.filled(140_000, wall("2027-01-07T12:00"))
+  times[139_999] = wall("2027-03-14T02:00")
+  expect new_york().to_universal(times, strict) fails :skipped(139_999)
+  times[70_000] = wall("2027-11-07T01:00")
+  expect new_york().to_universal(times, strict) fails :repeated(70_000)
 }
 
 test "a time that's out of range is found wherever it is in a block" {
