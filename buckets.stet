@@ -23,7 +23,8 @@ type Buckets {
 
 type Shift = Int where 0 <= it <= 31
 
-const places_per_bucket = 128
+const place_bits = 7
+const places_per_bucket = 1 << place_bits
 
 // These keep the places short and the table small. They don't limit the timeline.
 const buckets_per_step = 32
@@ -114,7 +115,7 @@ fn fill_buckets(places: [Int], codes: [Code], count: Int) -> List<Bucket> {
   all
 }
 
-// Counts from the first place.
+// Counts from the first place. The clamp is how the end places stand for all the time beyond them.
 inline fn Buckets.place_of(self, time: i32) -> i32 {
   claim 0 <= result < @all.size * places_per_bucket
 
@@ -143,7 +144,7 @@ pub inline fn Timeline.known_offsets<T>(
       places[k] = @buckets.place_of(coarse(micros(times[row * 16 + k])))
     }
 
-    for k in 0..16 { found[k] = @buckets.all[Int(places[k] >> 7)] }
+    for k in 0..16 { found[k] = @buckets.all[Int(places[k] >> place_bits)] }
     for k in 0..16 { places[k] &= places_per_bucket - 1 }
     for k in 0..16 { offsets[row * 16 + k] = found[k].offset_at(places[k]) }
 

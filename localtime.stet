@@ -2,7 +2,7 @@
 
 pub module
 
-part business_hours, clock_changes, to_local, to_universal, wall_clock, week
+part business_hours, clock_changes, lists, to_local, to_universal, wall_clock, week
 
 import masks
 import parallel
@@ -29,70 +29,4 @@ pub fn Zone.new(first_offset_seconds: OffsetSeconds, changes: [Change]) -> Zone 
   }
 }
 
-// A list up to this size stays on the caller's core, since moving its results between caches would
-// take longer than working them out. Its times are appended, which saves clearing a new list first.
-const max_short_size = 131_072
-
-// Returns the size of the parts in which the cores share a longer list.
-fn part_size_for(size: Size) -> Size {
-  require size > max_short_size
-
-  var part_size = min(size.ceil_div(16), max_part_size)
-
-  // The last part has to hold a block too.
-  while 0 < size % part_size < block_size { part_size += 1 }
-  part_size
-}
-
-// This many times fill two huge pages. With smaller parts, several cores reach a new page together,
-// and the system clears one for each of them.
-const max_part_size = 524_288
-
-// Gives a list its size before every item is overwritten. A new list of zeros isn't written to
-// here, so the cores that fill it also share the cost of its fresh pages.
-fn resize<T: Plain>(edit list: List<T>, size: Size, zero: T) {
-  claim list.size == size
-
-  if list.is_empty() {
-    list = List.filled(size, zero)
-  } else {
-    list.truncate(size)
-    list.grow_to(size, zero)
-  }
-}
-
 inline fn offset_micros(code: Code) -> Int { offset_of(code) * micros_per_second }
-
-// Makes `block` the items from `at` on.
-inline fn append_at<T: Plain>(edit list: List<T>, at: Size, block: [T; block_size]) {
-  list.truncate(at)
-  list.extend(block)
-}
-
-// Fills a block from a list that's too short for one, by repeating its last item.
-fn padded<T: Plain>(items: [T]) -> [T; block_size] {
-  require 1 <= items.size <= block_size
-
-  var block = [items[items.size - 1]; block_size]
-  block[..items.size].copy_from(items)
-  block
-}
-
-// Starts loading a block's worth of the times ahead of `at`, eight to a cache line. It takes a line
-// from each of the next eight pages, since a core reads several pages at once faster than one. A
-// line past the end is harmless.
-inline fn prefetch_ahead<T>(times: [T], at: Size) {
-  page = at - at % times_per_page
-  line = at % times_per_page / 8
-  for eighth in 0..8 {
-    times.prefetch(page + (8 - eighth) * times_per_page + eighth * 64 + line)
-  }
-}
-
-const times_per_page = 512
-
-// Stores a block in a core's part of a long list.
-inline fn store_at<T: Plain>(edit part: [T], at: Size, block: [T; block_size]) {
-  prefetch_ahead(part, at)
-  part[at..at + block_size].copy_from(block)
-}

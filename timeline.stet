@@ -176,6 +176,5 @@ inline fn Timeline.steps_passed(self, micros: Int) -> Size {
   passed + @starts[passed..].partition_point(start => start <= micros)
 }
 
-// Rounds a time down to a unit of about 72 minutes. A vector holds twice as many of these, and has
-// an instruction for their minimum.
+// Rounds a time down to a unit of about 72 minutes. A vector holds twice as many of these.
 inline fn coarse(micros: Int) -> i32 { i32(micros >> 32) }

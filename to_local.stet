@@ -195,7 +195,6 @@ simd fn Zone.apply_near_change(
 ) {
   require moments.size == block_size, times.size == block_size, occurrences.size == block_size
 
-  hint.no_inline()
   simd512.enable()
   simd.enable_gathers()
   codes = @by_moment.look_up(moments, moment => moment.micros())

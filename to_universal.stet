@@ -2,8 +2,6 @@
 
 part of localtime
 
-import hint
-
 // Whether the clocks showed a local time once, twice or never.
 pub type Status = ordinary | repeated | skipped
 
@@ -291,7 +289,6 @@ simd fn Zone.resolve_block(
 ) fails ConversionError {
   require times.size == block_size, moments.size == block_size, statuses.size == block_size
 
-  hint.no_inline()
   simd512.enable()
   simd.enable_gathers()
   var codes = @earlier_by_local.look_up(times, local => local.micros())

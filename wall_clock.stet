@@ -58,7 +58,7 @@ pub LocalTime is Shown {
 // bits, and works out what's left in 32 bits.
 inline fn LocalTime.minute_of_week(self) -> MinuteOfWeek {
   // 1970 began on a Thursday.
-  tested claim result == (@micros().floor_div(60_000_000) + 3 * 24 * 60).floor_mod(7 * 24 * 60)
+  claim result == (@micros().floor_div(60_000_000) + 3 * 24 * 60).floor_mod(7 * 24 * 60)
 
   // The factor is 2^64 / micros_per_week, rounded. The estimate counts weeks from a Thursday, and
   // is only wrong within a few hours of one, so what's left is under a week and a half from Monday.
@@ -72,7 +72,7 @@ inline fn LocalTime.minute_of_week(self) -> MinuteOfWeek {
 }
 
 inline fn split_week(minute: MinuteOfWeek) -> (DayOfWeek, MinuteOfDay) {
-  tested claim result.0 == minute / (24 * 60) and result.1 == minute % (24 * 60)
+  claim result.0 == minute / (24 * 60) and result.1 == minute % (24 * 60)
 
   day = minute / minutes_per_day
   (u8(day), minute - day * minutes_per_day)
@@ -80,7 +80,7 @@ inline fn split_week(minute: MinuteOfWeek) -> (DayOfWeek, MinuteOfDay) {
 
 // This becomes vector comparisons, which an index into Weekday.all wouldn't.
 inline fn weekday_at(day: DayOfWeek) -> Weekday {
-  tested claim Int(result) == day
+  claim Int(result) == day
 
   if day < 4 {
     if day < 2 {
@@ -96,7 +96,7 @@ inline fn weekday_at(day: DayOfWeek) -> Weekday {
 }
 
 inline fn hour_at(minute: MinuteOfDay) -> u8 {
-  tested claim result == minute / 60
+  claim result == minute / 60
 
   u8(minute / 60)
 }
