@@ -53,28 +53,37 @@ A policy makes one choice for repeated times and another for skipped ones. With 
 | `reject` | Fails with `repeated(index)` | Fails with `skipped(index)` |
 
 ## Speed
-The list is cut into blocks of 512, which all cores share. Each block's earliest and latest times narrow the table to the changes that it could meet, and vector comparisons apply those. A shuffled block that could meet many changes reads a table of time buckets instead, and searches only for the times that are near a change.
+The list is cut into blocks of 64, and the table is narrowed to the changes that each could meet.
+- A sorted block nearly always lies between two changes. Vector comparisons confirm that, and one offset is applied. In a busy log, the same goes for its hour and business-hours status.
+- In a shuffled block, each time reads a small bucket that has its nearest change, and is compared with that.
+- Times within an hour or two of a change are compared with its exact microseconds.
 
-These are nanoseconds for each of ten million timestamps in New York, on a 2.1 GHz Xeon. The ordinary loop does a binary search for each, on one core. To time your own machine, run `stet build bench/main.stet -o tmp/bench && tmp/bench`.
+These are nanoseconds for each of ten million timestamps in New York, with a lunch break and a short Saturday, on four cores of a 2 GHz Xeon with AVX-512. An ordinary loop, with a binary search for each, takes about 30 on one core.
 
-| Call | Input | Ordinary loop | One core | Four cores | Four cores, `_into` |
-|-|-|-:|-:|-:|-:|
-| `to_local` | A year, sorted | 33 | 4.8 | 2.7 | 1.3 |
-| `to_local` | 50 years, shuffled | 30 | 6.5 | 3.4 | 1.5 |
-| `to_universal` | A year, sorted | 27 | 3.5 | 1.6 | 0.9 |
-| `to_universal` | 50 years, shuffled | 25 | 4.2 | 2.6 | 1.4 |
+| Input | Converted as | `to_local` | `restore` | `to_universal` |
+|-|-|-:|-:|-:|
+| 2 years, nearly sorted | One list | 1.4 | 1.1 | 1.1 |
+| 2 years, nearly sorted | Batches of 4,000 | 1.3 | 0.6 | 0.5 |
+| 30 years, shuffled | One list | 1.4 | 1.1 | 1.2 |
+| 30 years, shuffled | Batches of 4,000 | 2.1 | 1.1 | 1.1 |
 
-`restore` takes about as long as `to_universal`. Inside a server's request, a call uses one core.
+To time your own machine, run `stet build bench/report.stet -o tmp/report && tmp/report`. bench/main.stet compares the calls with the ordinary loop.
+
+- A list of more than 131,072 is shared among all cores, except inside a server's request. Much of its time goes on fresh memory, so the `_into` calls are about twice as fast. They make little difference to a batch.
+- With only AVX2, batches take up to twice as long.
+- Some input is slower. A shuffled night around a change takes about 3 ns a time. Shuffled decades take 6 to 10 if the table's offsets aren't whole quarter hours, if it changes daily, or if it spans thousands of years.
+
+The results take 12 bytes a timestamp from `to_local`, and 9 from the others. A list of fewer than 64 still gets room for 64. A call needs no other buffers, and New York's Zone takes about 125 KB.
 
 ## What's proved
 - The arithmetic that finds a local time's weekday and hour is right for every local time, including those before 1970.
-- An offset and its flag, which are packed into one number for the vector code, are unpacked unchanged.
+- An offset and its flag, which are packed into one number for the vector code, are unpacked unchanged. The buckets pack their offsets another way, which is only tested.
 
 ## What's only tested
-Everything else is tested and not proved, including the vector loops that use that arithmetic.
+Everything else is tested and not proved, including the vector loops that use that arithmetic, and the shortcut that gives a whole block the same weekday and hour.
 - Offsets, flags, policies and business hours match a plain version (tests/plain.tests), for sorted and shuffled input on generated tables.
 - Converting to local time and back restores every timestamp, including the earliest and the latest Moment.
 - Every region in `tzdata` is accepted from 1800 to 2039, and matches the `zone` library around each of its changes.
-- test/millions.stet compares lists of three million with the ordinary loop.
+- test/millions.stet compares lists of three million with the ordinary loop, whole and in batches.
 
-These are checked at run time, and panic if they're broken: an offset is within 26 hours, a `LocalTime(micros)` is within about 18,000 years of 1970, `restore` gets as many markers as times, and a few facts about the package's own tables, such as that they're in order. For a number from outside, use `OffsetSeconds.of(n)` or `LocalTime.of(n)`, which return none if it's out of range.
+These are checked at run time, and panic if they're broken: an offset is within 26 hours, a `LocalTime(micros)` is within about 18,000 years of 1970, `restore` gets as many markers as times, and some facts about the package's own tables and blocks, such as that the tables are in order. For a number from outside, use `OffsetSeconds.of(n)` or `LocalTime.of(n)`, which return none if it's out of range.
