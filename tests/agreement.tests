@@ -1,9 +1,10 @@
 // Compares the package with the plain version.
 
-import localtime { BusinessHours, ConversionError, Policy, UniversalTimes, Zone }
+import localtime { BusinessHours, LocalTime, Policy, Zone }
 import random
 import ./generated { any_local_times, any_moments, any_openings, any_table, one_of }
 import ./plain
+import ./samples { outcome }
 
 test "sorted and shuffled moments get the plain version's local times" (seed: Int) {
   var rng = random.new(seed)
@@ -46,12 +47,6 @@ test "a busy log's hours and business hours change at the right microsecond" (se
   expect local.in_business_hours == times.map(time => plain.is_open(openings, time))
 }
 
-type Outcome = converted(UniversalTimes) | failed(ConversionError)
-
-fn outcome(convert: fn() -> UniversalTimes fails ConversionError) -> Outcome {
-  :converted(convert() catch error { return :failed(error) })
-}
-
 test "sorted and shuffled local times get the plain version's moments" (seed: Int, policy: Policy) {
   var rng = random.new(seed)
   rules = any_table(edit rng)
@@ -61,5 +56,19 @@ test "sorted and shuffled local times get the plain version's moments" (seed: In
     expected = outcome(() => rules.to_universal(times.map(time => time.micros()), policy))
     expect outcome(() => zone.to_universal(times, policy)) == expected
     rng.shuffle(edit times)
+  }
+}
+
+// The lists above straddle changes. These have whole blocks inside one skipped or repeated stretch.
+test "a burst of times in the middle of a change is flagged" (seed: Int, policy: Policy) {
+  var rng = random.new(seed)
+  rules = any_table(edit rng)
+  zone = Zone.new(rules.first_offset_seconds, rules.changes)
+  for change in rules.changes.first_items(5) {
+    at = change.at.micros()
+    middle = (rules.local_at(at - 1) + rules.local_at(at)) / 2
+    burst = List.filled_by(one_of(edit rng, [1, 64, 70]), _ => middle - rng.below(1000))
+    expect outcome(() => zone.to_universal(burst.map(micros => LocalTime(micros)), policy))
+      == outcome(() => rules.to_universal(burst, policy))
   }
 }

@@ -1,6 +1,9 @@
-// Tables and times that several test files share.
+// Tables, times and helpers that several test files share.
 
-import localtime { BusinessHours, Change, LocalTime, Opening, Zone, monday_to_friday }
+import localtime {
+  BusinessHours, Change, ConversionError, LocalTime, Opening, UniversalTimes, Zone,
+  monday_to_friday,
+}
 import time
 
 pub fn utc(text: Str) -> Moment {
@@ -22,4 +25,10 @@ pub fn new_york() -> Zone {
 
 pub fn nine_to_five() -> BusinessHours {
   BusinessHours.new([Opening { days: monday_to_friday, opens: 9h, closes: 17h }])
+}
+
+pub type Outcome = converted(UniversalTimes) | failed(ConversionError)
+
+pub fn outcome(convert: fn() -> UniversalTimes fails ConversionError) -> Outcome {
+  :converted(convert() catch error { return :failed(error) })
 }

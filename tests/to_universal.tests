@@ -1,5 +1,5 @@
-import localtime { Choice, LocalTime, Policy, Zone }
-import ./samples { new_york, utc, wall }
+import localtime { Change, Choice, LocalTime, Occurrence, Policy, Status, Zone }
+import ./samples { new_york, outcome, utc, wall }
 
 const strict = Policy { repeated: :reject, skipped: :reject }
 
@@ -71,4 +71,26 @@ test "a time that's out of range is found wherever it is in a block" {
   }
 
   expect false
+}
+
+test "every time in a day that Samoa skipped is flagged, however many are converted together" {
+  samoa = Zone.new(-36_000, [Change { at: utc("2011-12-30T10:00"), offset_seconds: 50_400 }])
+  noon = wall("2011-12-30T12:00")
+  times = List.filled_by(each(1, 64, 200), i => LocalTime(noon.micros() + i * 1_000_000))
+  expect samoa.to_universal(times, strict) fails :skipped(0)
+  expect samoa.restore(times, times.map(_ => Occurrence.once)) fails :skipped(0)
+
+  (skipped, first) = each((Choice.earlier, "2011-12-29T22:00"), (Choice.later, "2011-12-30T22:00"))
+  universal = samoa.to_universal(times, Policy { repeated: :reject, skipped })
+  expect universal.statuses == times.map(_ => Status.skipped)
+  expect universal.moments == List.filled_by(times.size, i => utc(first) + i * 1s)
+}
+
+test "a time that's out of range is named by its index in a list that the cores share" {
+  var times = List.filled(140_000, wall("2027-01-07T12:00"))
+  index = each(8_750, 70_001, 139_999)
+  times[index] = LocalTime((1 << 59) + 1)
+  (zone, markers) = (Zone.new(0, []), times.map(_ => Occurrence.once))
+  expect outcome(() => zone.to_universal(times, strict)) == :failed(:out_of_range(index))
+  expect outcome(() => zone.restore(times, markers)) == :failed(:out_of_range(index))
 }
