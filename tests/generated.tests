@@ -34,11 +34,14 @@ pub fn any_table(edit rng: Rng) -> Table {
 }
 
 pub fn any_openings(edit rng: Rng) -> List<Opening> {
+  // Many long openings would merge into one, while brief ones put several edges in an hour.
+  are_brief = rng.chance(0.3)
   var openings = List<Opening>()
-  for _ in 0..rng.below(4) {
+  for _ in 0..one_of(edit rng, [0, 1, 2, 3, 10, 150]) {
     days = rng.sample(Weekday.all, Size(rng.below(8)))
     opens = rng.below(24 * 60) * 1m
-    closes = rng.between(0, 24 * 60) * 1m
+    brief = min(opens + rng.between(1, 5) * 1m, 24h)
+    closes = if are_brief { brief } else { rng.between(0, 24 * 60) * 1m }
     if opens != closes { openings.push(Opening { days, opens, closes }) }
   }
 
