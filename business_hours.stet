@@ -9,6 +9,24 @@ pub const monday_to_friday: List<Weekday> = [:monday, :tuesday, :wednesday, :thu
 // `24h`. If it's the earlier of the two, as for a night shift, it's on the next day.
 pub data Opening { days: List<Weekday>, opens: Duration, closes: Duration }
 
+// Says whether an opening has the business open in a minute of a day. Monday is 0.
+pub spec fn Opening.covers(self, day: Int, minute: Int) -> Bool {
+  clock = minute * 60_000_000
+  (has_opened, has_closed) = (@opens.micros() <= clock, @closes.micros() <= clock)
+  is_today = any listed in @days { Int(listed) == day }
+  was_yesterday = any listed in @days { (Int(listed) + 1) % 7 == day }
+  if @opens < @closes { return is_today and has_opened and not has_closed }
+  (is_today and has_opened) or (was_yesterday and not has_closed)
+}
+
+pub spec fn Opening.is_valid(self) -> Bool {
+  0h <= @opens < 24h
+    and 0h <= @closes <= 24h
+    and @opens != @closes
+    and @opens.micros() % 60_000_000 == 0
+    and @closes.micros() % 60_000_000 == 0
+}
+
 // Each case holds the index of the opening that's at fault.
 pub type HoursError = not_a_clock_time(Int) | closes_as_it_opens(Int)
 
@@ -29,12 +47,44 @@ data Edge { minute: u16, days: u8 }
 
 // Before the first edge, it's closed every day.
 pub type BusinessHours { edges: List<Edge> }
+  claim are_in_order(@edges)
+
+pub spec fn BusinessHours.is_open_at(self, local: LocalTime) -> Bool {
+  has_bit(days_open(@edges, local.minute_of_day()), local.day_of_week())
+}
+
+spec fn are_in_order(edges: [Edge]) -> Bool {
+  every j in 0..edges.size {
+    every i in 0..j { edges[i].minute < edges[j].minute }
+  }
+}
+
+// The days of the last edge that isn't after a minute.
+spec fn days_open(edges: [Edge], minute: Int) -> u8 {
+  last = edges.last() else return 0
+  if last.minute <= minute { last.days } else { days_open(edges[..edges.size - 1], minute) }
+}
 
 // The business is open whenever any of the openings says so. They may overlap, and with none it's
 // never open.
 pub fn BusinessHours.new(openings: [Opening]) -> BusinessHours fails HoursError {
+  claim succeeds == every opening in openings { opening.is_valid() }
+  claim if succeeds {
+    every local: LocalTime {
+      result.is_open_at(local)
+        == any opening in openings { opening.covers(local.day_of_week(), local.minute_of_day()) }
+    }
+  }
+
   var is_open = [false; minutes_per_week]
   for index, opening in openings {
+    invariant every i in 0..index { openings[i].is_valid() }
+    invariant every minute in 0..minutes_per_week {
+      is_open[minute] == any i in 0..index {
+        openings[i].covers(minute / minutes_per_day, minute % minutes_per_day)
+      }
+    }
+
     opens = minute_of_day(opening.opens) else fail :not_a_clock_time(index)
     closes = minute_of_day(opening.closes) else fail :not_a_clock_time(index)
     if opens == minutes_per_day { fail :not_a_clock_time(index) }
@@ -43,14 +93,51 @@ pub fn BusinessHours.new(openings: [Opening]) -> BusinessHours fails HoursError 
     if opens == closes { fail :closes_as_it_opens(index) }
 
     end = if closes < opens { closes + minutes_per_day } else { closes }
-    for day in opening.days {
-      for minute in opens..end {
-        is_open[(Int(day) * minutes_per_day + minute) % minutes_per_week] = true
-      }
+    mark_shifts(edit is_open, opening.days, opens, end)
+    prove every minute in 0..minutes_per_week {
+      opening.covers(minute / minutes_per_day, minute % minutes_per_day)
+        == any day in opening.days { is_in_shift(minute, day, opens, end) }
+    } by {
+      shifts_cover(opening, opens, end, minute)
     }
   }
 
-  BusinessHours { edges: edges_of(is_open) }
+  business = BusinessHours { edges: edges_of(is_open) }
+  prove every local: LocalTime {
+    business.is_open_at(local)
+      == is_open[local.day_of_week() * minutes_per_day + local.minute_of_day()]
+  }
+
+  business
+}
+
+// Opens the business on each of `days`, from `opens` until `end` minutes after that day began.
+fn mark_shifts(edit is_open: [Bool; minutes_per_week], days: [Weekday], opens: Int, end: Int) {
+  proved require 0 <= opens < end <= 2 * minutes_per_day
+  claim every minute in 0..minutes_per_week {
+    is_open[minute]
+      == ((old is_open)[minute] or any day in days { is_in_shift(minute, day, opens, end) })
+  }
+
+  for done, day in days {
+    invariant every minute in 0..minutes_per_week {
+      is_open[minute]
+        == ((old is_open)[minute] or any i in 0..done { is_in_shift(minute, days[i], opens, end) })
+    }
+
+    spec before = is_open
+    for minute in opens..end {
+      invariant every other in 0..minutes_per_week {
+        is_open[other] == (before[other] or is_in_shift(other, day, opens, minute))
+      }
+
+      is_open[(Int(day) * minutes_per_day + minute) % minutes_per_week] = true
+    }
+  }
+}
+
+spec fn is_in_shift(minute_of_week: Int, day: Weekday, opens: Int, end: Int) -> Bool {
+  opens <= (minute_of_week - Int(day) * minutes_per_day).floor_mod(minutes_per_week) < end
 }
 
 fn minute_of_day(since_midnight: Duration) -> Int? {
@@ -61,15 +148,31 @@ fn minute_of_day(since_midnight: Duration) -> Int? {
 
 // Each edge costs every timestamp a comparison, so days that open or close together share one.
 fn edges_of(is_open: [Bool; minutes_per_week]) -> List<Edge> {
+  claim are_in_order(result)
+  claim every minute in 0..minutes_per_day { has_days(days_open(result, minute), is_open, minute) }
+
   var edges = List<Edge>(), before = u8(0)
   for minute in 0..minutes_per_day {
+    invariant are_in_order(edges) and every edge in edges { edge.minute < minute }
+    invariant before == days_open(edges, minute) and edges.size <= minute
+    invariant every done in 0..minute { has_days(days_open(edges, done), is_open, done) }
+
     var days = u8(0)
     for day in 0..7 { days |= u8(is_open[day * minutes_per_day + minute]) << day }
+    prove has_days(days, is_open, minute)
     if days != before { edges.push(Edge { minute: u16(minute), days }) }
     before = days
   }
 
   edges
+}
+
+spec fn has_days(days: u8, is_open: [Bool; minutes_per_week], minute: Int) -> Bool {
+  require 0 <= minute < minutes_per_day
+
+  every day in 0..7 {
+    has_bit(days, day) == is_open[day * minutes_per_day + minute]
+  }
 }
 
 // Says of each of a block's days and minutes whether the business is open then.
@@ -80,9 +183,14 @@ inline fn BusinessHours.mark_open(
   edit is_open: [Bool],
 ) {
   require is_open.size == block_size
+  claim every i in 0..block_size {
+    is_open[i] == has_bit(days_open(@edges, minutes[i]), days[i])
+  }
 
   var open_days = [u8(0); block_size]
-  for edge in @edges {
+  for done, edge in @edges {
+    invariant every i in 0..block_size { open_days[i] == days_open(@edges[..done], minutes[i]) }
+
     for i in 0..block_size {
       open_days[i] = if minutes[i] >= edge.minute { edge.days } else { open_days[i] }
     }

@@ -3,6 +3,7 @@
 pub module
 
 part business_hours, clock_changes, lists, to_local, to_universal, wall_clock, week
+part proofs/week
 
 import masks
 import parallel

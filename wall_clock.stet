@@ -54,11 +54,29 @@ pub LocalTime is Shown {
   }
 }
 
+// Where a local time falls in the week, for claims. Monday is 0, and 1970 began on a Thursday.
+pub spec fn LocalTime.day_of_week(self) -> Int {
+  opaque
+
+  claim 0 <= result < 7
+
+  (Int(self).floor_div(86_400_000_000) + 3).floor_mod(7)
+}
+
+pub spec fn LocalTime.minute_of_day(self) -> Int {
+  opaque
+
+  claim 0 <= result < 24 * 60
+
+  Int(self).floor_mod(86_400_000_000) / 60_000_000
+}
+
 // Vectors can't divide 64-bit numbers, so this estimates the number of whole weeks from the top
 // bits, and works out what's left in 32 bits.
 inline fn LocalTime.minute_of_week(self) -> MinuteOfWeek {
   // 1970 began on a Thursday.
   claim result == (@micros().floor_div(60_000_000) + 3 * 24 * 60).floor_mod(7 * 24 * 60)
+  claim result / (24 * 60) == @day_of_week() and result % (24 * 60) == @minute_of_day()
 
   // The factor is 2^64 / micros_per_week, rounded. The estimate counts weeks from a Thursday, and
   // is only wrong within a few hours of one, so what's left is under a week and a half from Monday.
