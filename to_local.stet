@@ -133,8 +133,26 @@ simd fn Zone.blocks_to_local(
 
 // Its times are universal, and its tags are Occurrences.
 fn universal_timeline(first_offset: OffsetSeconds, jumps: [Jump]) -> Timeline {
+  proved require are_in_sequence(first_offset, jumps)
+  claim every moment: Int {
+    offset_of(result.code_at(moment)) == offset_among(first_offset, jumps, moment)
+      and occurrence_of(result.code_at(moment)) == marker_among(jumps, moment)
+  }
+
+  first = Occurrence.once.code(first_offset)
   var steps = List<Step>()
-  for jump in jumps {
+  for done, jump in jumps {
+    invariant steps.is_sorted_by(step => step.start) and steps.size <= 3 * done
+    invariant steps.is_empty() == (done == 0)
+    invariant done == 0
+      or steps[steps.size - 1].start
+        == jumps[done - 1].window_end() - jumps[done - 1].after * micros_per_second
+    invariant every moment: Int {
+      offset_of(code_after(first, steps, moment))
+          == offset_among(first_offset, jumps[..done], moment)
+        and occurrence_of(code_after(first, steps, moment)) == marker_among(jumps[..done], moment)
+    }
+
     at = jump.at.micros()
     repeated = max(jump.before - jump.after, 0) * micros_per_second
     if repeated > 0 {
@@ -145,7 +163,22 @@ fn universal_timeline(first_offset: OffsetSeconds, jumps: [Jump]) -> Timeline {
     steps.push(Step { start: at + repeated, code: Occurrence.once.code(jump.after) })
   }
 
-  Timeline.new(Occurrence.once.code(first_offset), steps)
+  Timeline.new(first, steps)
+}
+
+spec fn marker_among(jumps: [Jump], moment: Int) -> Occurrence {
+  last = jumps.last() else return :once
+  if last.at.micros() <= moment {
+    return if moment + last.after * micros_per_second < last.window_end()
+        and last.after < last.before {
+      :second
+    } else {
+      :once
+    }
+  }
+
+  if moment + last.before * micros_per_second >= last.window_start() { return :first }
+  marker_among(jumps[..jumps.size - 1], moment)
 }
 
 fn Occurrence.code(self, offset: OffsetSeconds) -> Code {
