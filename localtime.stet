@@ -2,8 +2,8 @@
 
 pub module
 
-part business_hours, clock_changes, lists, to_local, to_universal, wall_clock, week
-part proofs/clock_changes, proofs/week
+part business_hours, clock, clock_changes, lists, to_local, to_universal, wall_clock, week
+part proofs/clock, proofs/clock_changes, proofs/week
 
 import masks
 import parallel
@@ -16,13 +16,35 @@ import ./timeline {
 }
 
 // A region's clock changes, checked and prepared for converting. Make it once, and reuse it.
-pub type Zone { by_moment: Timeline, earlier_by_local: Timeline, later_by_local: Timeline }
+pub type Zone {
+  by_moment: Timeline,
+  earlier_by_local: Timeline,
+  later_by_local: Timeline,
+  first_offset: ProofOnly<OffsetSeconds>,
+  jumps: ProofOnly<List<Jump>>,
+}
+  claim are_made_from(@by_moment, @earlier_by_local, @later_by_local, @first_offset, @jumps)
 
-// The region's offset at a moment, in seconds. `Zone.new` claims that it's the table's.
-pub spec fn Zone.offset_at(self, moment: Int) -> Int { offset_of(@by_moment.code_at(moment)) }
+spec fn are_made_from(
+  by_moment: Timeline,
+  earlier_by_local: Timeline,
+  later_by_local: Timeline,
+  first_offset: OffsetSeconds,
+  jumps: [Jump],
+) -> Bool {
+  opaque
 
-// What the region's clocks show at a moment.
-pub spec fn Zone.clock_at(self, moment: Int) -> Int { moment + @offset_at(moment) * 1_000_000 }
+  are_in_sequence(first_offset, jumps)
+    and (every moment: Int {
+      is_universal_code(by_moment.code_at(moment), first_offset, jumps, moment)
+    })
+    and every local: Int {
+      sides = sides_among(first_offset, jumps, local)
+      status_of(earlier_by_local.code_at(local)) == sides.status()
+        and offset_of(earlier_by_local.code_at(local)) == max(sides.before, sides.after)
+        and offset_of(later_by_local.code_at(local)) == min(sides.before, sides.after)
+    }
+}
 
 // `first_offset_seconds` applies before the earliest change, and the latest change's offset applies
 // forever after it. The changes may be in any order.
@@ -41,6 +63,8 @@ pub fn Zone.new(first_offset_seconds: OffsetSeconds, changes: [Change]) -> Zone 
     // The larger offset gives the earlier moment.
     earlier_by_local: local_timeline(first_offset_seconds, jumps, (a, b) => max(a, b)),
     later_by_local: local_timeline(first_offset_seconds, jumps, (a, b) => min(a, b)),
+    first_offset: proof_only(first_offset_seconds),
+    jumps: proof_only(jumps),
   }
 }
 

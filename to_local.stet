@@ -135,8 +135,7 @@ simd fn Zone.blocks_to_local(
 fn universal_timeline(first_offset: OffsetSeconds, jumps: [Jump]) -> Timeline {
   proved require are_in_sequence(first_offset, jumps)
   claim every moment: Int {
-    offset_of(result.code_at(moment)) == offset_among(first_offset, jumps, moment)
-      and occurrence_of(result.code_at(moment)) == marker_among(jumps, moment)
+    is_universal_code(result.code_at(moment), first_offset, jumps, moment)
   }
 
   first = Occurrence.once.code(first_offset)
@@ -148,9 +147,7 @@ fn universal_timeline(first_offset: OffsetSeconds, jumps: [Jump]) -> Timeline {
       or steps[steps.size - 1].start
         == jumps[done - 1].window_end() - jumps[done - 1].after * micros_per_second
     invariant every moment: Int {
-      offset_of(code_after(first, steps, moment))
-          == offset_among(first_offset, jumps[..done], moment)
-        and occurrence_of(code_after(first, steps, moment)) == marker_among(jumps[..done], moment)
+      is_universal_code(code_after(first, steps, moment), first_offset, jumps[..done], moment)
     }
 
     at = jump.at.micros()
@@ -164,6 +161,16 @@ fn universal_timeline(first_offset: OffsetSeconds, jumps: [Jump]) -> Timeline {
   }
 
   Timeline.new(first, steps)
+}
+
+spec fn is_universal_code(
+  code: Code,
+  first_offset: OffsetSeconds,
+  jumps: [Jump],
+  moment: Int,
+) -> Bool {
+  offset_of(code) == offset_among(first_offset, jumps, moment)
+    and occurrence_of(code) == marker_among(jumps, moment)
 }
 
 spec fn marker_among(jumps: [Jump], moment: Int) -> Occurrence {

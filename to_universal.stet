@@ -255,15 +255,45 @@ fn local_timeline(
   jumps: [Jump],
   pick: fn(OffsetSeconds, OffsetSeconds) -> OffsetSeconds,
 ) -> Timeline {
+  proved require are_in_sequence(first_offset, jumps)
+  claim every local: Int {
+    sides = sides_among(first_offset, jumps, local)
+    status_of(result.code_at(local)) == sides.status()
+      and offset_of(result.code_at(local)) == pick(sides.before, sides.after)
+  }
+
+  first = Status.ordinary.code(first_offset)
   var steps = List<Step>()
-  for jump in jumps {
+  for done, jump in jumps {
+    invariant steps.is_sorted_by(step => step.start) and steps.size == 2 * done
+    invariant done == 0 or steps[steps.size - 1].start == jumps[done - 1].window_end()
+    invariant every local: Int {
+      sides = sides_among(first_offset, jumps[..done], local)
+      status_of(code_after(first, steps, local)) == sides.status()
+        and offset_of(code_after(first, steps, local)) == pick(sides.before, sides.after)
+    }
+
     status: Status = if jump.after < jump.before { :repeated } else { :skipped }
     in_window = status.code(pick(jump.before, jump.after))
     steps.push(Step { start: jump.window_start(), code: in_window })
     steps.push(Step { start: jump.window_end(), code: Status.ordinary.code(jump.after) })
   }
 
-  Timeline.new(Status.ordinary.code(first_offset), steps)
+  Timeline.new(first, steps)
+}
+
+// The two offsets that a local time can be read with. They're equal unless it's in a jump's window.
+spec data Sides { before: OffsetSeconds, after: OffsetSeconds }
+
+spec fn Sides.status(self) -> Status {
+  if @after == @before { :ordinary } else if @after < @before { :repeated } else { :skipped }
+}
+
+spec fn sides_among(first_offset: OffsetSeconds, jumps: [Jump], local: Int) -> Sides {
+  last = jumps.last() else return Sides { before: first_offset, after: first_offset }
+  if last.window_end() <= local { return Sides { before: last.after, after: last.after } }
+  if last.window_start() <= local { return Sides { before: last.before, after: last.after } }
+  sides_among(first_offset, jumps[..jumps.size - 1], local)
 }
 
 fn Status.code(self, offset: OffsetSeconds) -> Code {
