@@ -9,6 +9,14 @@ pub spec fn Zone.offset_at(self, moment: Int) -> Int { offset_of(@by_moment.code
 // What the region's clocks show at a moment.
 pub spec fn Zone.clock_at(self, moment: Int) -> Int { moment + @offset_at(moment) * 1_000_000 }
 
+pub spec fn Zone.time_at(self, moment: Moment) -> LocalTime {
+  opaque
+
+  claim Int(result) == @clock_at(moment.micros())
+
+  LocalTime(@clock_at(moment.micros()))
+}
+
 // These four read the Zone's timelines. The lemmas below say what they mean, by `clock_at` alone.
 pub spec fn Zone.marker_at(self, moment: Int) -> Occurrence {
   occurrence_of(@by_moment.code_at(moment))

@@ -9,6 +9,7 @@ const max_short_size = 131_072
 // Returns the size of the parts in which the cores share a longer list.
 fn part_size_for(size: Size) -> Size {
   require size > max_short_size
+  claim block_size <= result <= size and not (0 < size % result < block_size)
 
   var part_size = min(size.ceil_div(16), max_part_size)
 
@@ -41,12 +42,23 @@ fn resize<T: Plain>(edit list: List<T>, size: Size, zero: T) {
 
 // Makes `block` the items from `at` on.
 inline fn append_at<T: Plain>(edit list: List<T>, at: Size, block: [T; block_size]) {
+  proved require at <= list.size
+  claim list.size == at + block_size
+  claim every i in 0..list.size {
+    identical(list[i], if i < at { (old list)[i] } else { block[i - at] })
+  }
+
   list.truncate(at)
   list.extend(block)
 }
 
 // Stores a block in a core's part of a long list.
 inline fn store_at<T: Plain>(edit part: [T], at: Size, block: [T; block_size]) {
+  proved require at + block_size <= part.size
+  claim every i in 0..part.size {
+    identical(part[i], if at <= i < at + block_size { block[i - at] } else { (old part)[i] })
+  }
+
   prefetch_ahead(part, at)
   part[at..at + block_size].copy_from(block)
 }
@@ -54,6 +66,7 @@ inline fn store_at<T: Plain>(edit part: [T], at: Size, block: [T; block_size]) {
 // Fills a block from a list that's too short for one, by repeating its last item.
 fn padded<T: Plain>(items: [T]) -> [T; block_size] {
   require 1 <= items.size <= block_size
+  claim every i in 0..block_size { identical(result[i], items[min(i, items.size - 1)]) }
 
   var block = [items[items.size - 1]; block_size]
   block[..items.size].copy_from(items)

@@ -15,9 +15,51 @@ pub data LocalTimes {
   in_business_hours: List<Bool> = [],
 }
 
+// Says that `local` has the right answers for these moments, and nothing else.
+pub spec fn Zone.are_local_times(
+  self,
+  moments: [Moment],
+  business: BusinessHours,
+  local: LocalTimes,
+) -> Bool {
+  local.times.size == moments.size
+    and local.occurrences.size == moments.size
+    and local.weekdays.size == moments.size
+    and local.hours.size == moments.size
+    and local.in_business_hours.size == moments.size
+    and every i, moment in moments {
+      local.times[i] == @time_at(moment)
+        and @describes(
+          moment,
+          business,
+          local.occurrences[i],
+          local.weekdays[i],
+          local.hours[i],
+          local.in_business_hours[i],
+        )
+    }
+}
+
+pub spec fn Zone.describes(
+  self,
+  moment: Moment,
+  business: BusinessHours,
+  occurrence: Occurrence,
+  weekday: Weekday,
+  hour: u8,
+  is_open: Bool,
+) -> Bool {
+  opaque
+
+  occurrence == @marker_at(moment.micros())
+    and is_placed(@time_at(moment), business, weekday, hour, is_open)
+}
+
 // Returns the local time of each moment, and where it falls in the week. The moments may be in any
 // order.
 pub fn Zone.to_local(self, moments: [Moment], business: BusinessHours) -> LocalTimes {
+  claim @are_local_times(moments, business, result)
+
   var local = LocalTimes {}
   @to_local_into(moments, business, edit local)
   local
@@ -30,6 +72,8 @@ pub fn Zone.to_local_into(
   business: BusinessHours,
   edit local: LocalTimes,
 ) {
+  claim @are_local_times(moments, business, local)
+
   size = moments.size
   if size >= block_size { return @fill_local(moments, business, edit local) }
   if size > 0 { @fill_local(padded(moments), business, edit local) }
@@ -43,6 +87,7 @@ pub fn Zone.to_local_into(
 
 fn Zone.fill_local(self, moments: [Moment], business: BusinessHours, edit local: LocalTimes) {
   require moments.size >= block_size
+  claim @are_local_times(moments, business, local)
 
   resize(edit local.occurrences, moments.size, Occurrence.once)
   resize(edit local.weekdays, moments.size, Weekday.monday)
@@ -59,7 +104,12 @@ fn Zone.fill_local(self, moments: [Moment], business: BusinessHours, edit local:
     return @blocks_to_local(
       moments,
       business,
-      (at, block) => append_at(edit local.times, at, block),
+      (at, block) => {
+        invariant 0 <= at <= local.times.size <= moments.size
+        invariant every i, time in local.times { time == @time_at(moments[i]) }
+
+        append_at(edit local.times, at, block)
+      },
       edit occurrences,
       edit weekdays,
       edit hours,
@@ -71,11 +121,15 @@ fn Zone.fill_local(self, moments: [Moment], business: BusinessHours, edit local:
   edit times = local.times[..]
   part_size = part_size_for(moments.size)
   parallel.each_index(moments.size.ceil_div(part_size), part => {
-    edit part_times = times.chunk_up_to(part, part_size)
-    @blocks_to_local(
+    invariant every i in 0..min(part * part_size, moments.size) {
+      times[i] == @time_at(moments[i])
+        and @describes(moments[i], business, occurrences[i], weekdays[i], hours[i], is_open[i])
+    }
+
+    @part_to_local(
       moments.chunk_up_to(part, part_size),
       business,
-      (at, block) => store_at(edit part_times, at, block),
+      edit times.chunk_up_to(part, part_size),
       edit occurrences.chunk_up_to(part, part_size),
       edit weekdays.chunk_up_to(part, part_size),
       edit hours.chunk_up_to(part, part_size),
@@ -84,12 +138,45 @@ fn Zone.fill_local(self, moments: [Moment], business: BusinessHours, edit local:
   })
 }
 
+// Converts one core's part of a long list.
+fn Zone.part_to_local(
+  self,
+  moments: [Moment],
+  business: BusinessHours,
+  edit times: [LocalTime],
+  edit occurrences: [Occurrence],
+  edit weekdays: [Weekday],
+  edit hours: [u8],
+  edit is_open: [Bool],
+) {
+  require moments.size >= block_size, times.size == moments.size, occurrences.size == moments.size
+  require weekdays.size == moments.size, hours.size == moments.size, is_open.size == moments.size
+  claim every i, moment in moments {
+    times[i] == @time_at(moment)
+      and @describes(moment, business, occurrences[i], weekdays[i], hours[i], is_open[i])
+  }
+
+  @blocks_to_local(
+    moments,
+    business,
+    (at, block) => {
+      invariant every i in 0..at { times[i] == @time_at(moments[i]) }
+
+      store_at(edit times, at, block)
+    },
+    edit occurrences,
+    edit weekdays,
+    edit hours,
+    edit is_open,
+  )
+}
+
 // `put_times` is given each block's local times in turn, and their index.
 simd fn Zone.blocks_to_local(
   self,
   moments: [Moment],
   business: BusinessHours,
-  put_times: fn(Size, [LocalTime; block_size]),
+  put_times: fn(Int, [LocalTime; block_size]),
   edit occurrences: [Occurrence],
   edit weekdays: [Weekday],
   edit hours: [u8],
@@ -97,12 +184,20 @@ simd fn Zone.blocks_to_local(
 ) {
   require moments.size >= block_size, occurrences.size == moments.size
   require weekdays.size == moments.size, hours.size == moments.size, is_open.size == moments.size
+  claim every i, moment in moments {
+    @describes(moment, business, occurrences[i], weekdays[i], hours[i], is_open[i])
+  }
 
   simd512.enable()
   simd.enable_gathers()
   stretch = @by_moment.stretch_around(moments[0].micros())
   var times = [LocalTime(0); block_size], slot = Slot {}
   for next in 0..moments.size by block_size {
+    invariant slot.is_right(business)
+    invariant every i in 0..min(next, moments.size) {
+      @describes(moments[i], business, occurrences[i], weekdays[i], hours[i], is_open[i])
+    }
+
     // The last block may overlap the one before it.
     at = min(next, moments.size - block_size)
     end = at + block_size
@@ -207,6 +302,10 @@ inline fn Zone.apply_offsets(
   edit occurrences: [Occurrence],
 ) {
   require moments.size == block_size, times.size == block_size, occurrences.size == block_size
+  proved require @by_moment.has_stretch(stretch)
+  claim every i, moment in moments {
+    times[i] == @time_at(moment) and occurrences[i] == @marker_at(moment.micros())
+  }
 
   if stretch.covers(moments, moment => moment.micros()) {
     for i in 0..block_size { times[i] = local_time_of(moments[i], stretch.code) }
@@ -234,6 +333,9 @@ simd fn Zone.apply_near_change(
   edit occurrences: [Occurrence],
 ) {
   require moments.size == block_size, times.size == block_size, occurrences.size == block_size
+  claim every i, moment in moments {
+    times[i] == @time_at(moment) and occurrences[i] == @marker_at(moment.micros())
+  }
 
   simd512.enable()
   simd.enable_gathers()
