@@ -2,7 +2,15 @@
 
 pub module
 
-part business_hours, clock, clock_changes, lists, to_local, to_universal, wall_clock, week
+part business_hours
+part clock
+part clock_changes
+part lists
+part resolving
+part to_local
+part to_universal
+part wall_clock
+part week
 part proofs/clock, proofs/clock_changes, proofs/week
 
 import masks

@@ -32,6 +32,9 @@ pub ConversionError is Shown {
 // may be in any order.
 pub fn Zone.to_universal(self, times: [LocalTime], policy: Policy) -> UniversalTimes
     fails ConversionError {
+  claim if succeeds { @are_moments(times, :policy(policy), result) }
+  claim if fails error { @is_first_fault(times, :policy(policy), 0, error) }
+
   var universal = UniversalTimes {}
   @to_universal_into(times, policy, edit universal)
   universal
@@ -45,6 +48,12 @@ pub fn Zone.to_universal_into(
   policy: Policy,
   edit universal: UniversalTimes,
 ) fails ConversionError {
+  claim if succeeds { @are_moments(times, :policy(policy), universal) }
+  claim if fails error { @is_first_fault(times, :policy(policy), 0, error) }
+  claim if fails {
+    universal.moments.is_empty() and universal.statuses.is_empty()
+  }
+
   @resolve(times, :policy(policy), edit universal)
 }
 
@@ -53,6 +62,8 @@ pub fn Zone.to_universal_into(
 pub fn Zone.restore(self, times: [LocalTime], occurrences: [Occurrence]) -> UniversalTimes
     fails ConversionError {
   require occurrences.size == times.size
+  claim if succeeds { @are_moments(times, :markers(occurrences), result) }
+  claim if fails error { @is_first_fault(times, :markers(occurrences), 0, error) }
 
   var universal = UniversalTimes {}
   @restore_into(times, occurrences, edit universal)
@@ -68,6 +79,11 @@ pub fn Zone.restore_into(
   edit universal: UniversalTimes,
 ) fails ConversionError {
   require occurrences.size == times.size
+  claim if succeeds { @are_moments(times, :markers(occurrences), universal) }
+  claim if fails error { @is_first_fault(times, :markers(occurrences), 0, error) }
+  claim if fails {
+    universal.moments.is_empty() and universal.statuses.is_empty()
+  }
 
   @resolve(times, :markers(occurrences), edit universal)
 }
@@ -77,6 +93,13 @@ type Resolver = policy(Policy) | markers([Occurrence])
 
 fn Zone.resolve(self, times: [LocalTime], resolver: Resolver, edit universal: UniversalTimes)
     fails ConversionError {
+  proved require resolver.fits(times)
+  claim if succeeds { @are_moments(times, resolver, universal) }
+  claim if fails error { @is_first_fault(times, resolver, 0, error) }
+  claim if fails {
+    universal.moments.is_empty() and universal.statuses.is_empty()
+  }
+
   {
     if times.size >= block_size { return @fill_universal(times, resolver, edit universal) }
     if times.size > 0 { @fill_from_padded(times, resolver, edit universal) }
@@ -99,6 +122,18 @@ fn Zone.fill_from_padded(
   edit universal: UniversalTimes,
 ) fails ConversionError {
   require 1 <= times.size <= block_size
+  proved require resolver.fits(times)
+  claim if succeeds {
+    universal.moments.size == block_size and universal.statuses.size == block_size
+  }
+
+  claim if succeeds {
+    every i, local in times {
+      @converts(local, @choice_for(resolver, i, local), universal.moments[i], universal.statuses[i])
+    }
+  }
+
+  claim if fails error { @is_first_fault(times, resolver, 0, error) }
 
   match resolver {
     :policy(_) => @fill_universal(padded(times), resolver, edit universal)
@@ -109,35 +144,114 @@ fn Zone.fill_from_padded(
 fn Zone.fill_universal(self, times: [LocalTime], resolver: Resolver, edit universal: UniversalTimes)
     fails ConversionError {
   require times.size >= block_size
+  proved require resolver.fits(times)
+  claim if succeeds { @are_moments(times, resolver, universal) }
+  claim if fails error { @is_first_fault(times, resolver, 0, error) }
 
   resize(edit universal.statuses, times.size, Status.ordinary)
   edit statuses = universal.statuses[..]
   if times.size <= max_short_size {
     universal.moments.clear()
     universal.moments.reserve_exact(times.size)
-    return @blocks_to_universal(
-      0,
-      times,
-      resolver,
-      (at, block) => append_at(edit universal.moments, at, block),
-      edit statuses,
-    )
+    return @blocks_to_universal(0, times, resolver, (at, block) => {
+      invariant 0 <= at <= universal.moments.size <= times.size
+      invariant every i, moment in universal.moments {
+        moment.micros() == @reading(times[i], @choice_for(resolver, i, times[i]))
+      }
+
+      append_at(edit universal.moments, at, block)
+    }, edit statuses)
   }
 
-  // If several parts fail, the loop fails as the first of them did.
   resize(edit universal.moments, times.size, Moment.epoch())
-  edit moments = universal.moments[..]
+  @parts_to_universal(times, resolver, edit universal.moments, edit statuses)
+}
+
+// Shares a long list among the cores. If several parts fail, it fails as the first of them did.
+fn Zone.parts_to_universal(
+  self,
+  times: [LocalTime],
+  resolver: Resolver,
+  edit moments: [Moment],
+  edit statuses: [Status],
+) fails ConversionError {
+  require times.size > max_short_size, moments.size == times.size, statuses.size == times.size
+  proved require resolver.fits(times)
+  claim if succeeds {
+    every i, local in times {
+      @converts(local, @choice_for(resolver, i, local), moments[i], statuses[i])
+    }
+  }
+
+  claim if fails error { @is_first_fault(times, resolver, 0, error) }
+
+  // Each part keeps its own failure, since a parallel loop that can fail can't have an invariant.
   part_size = part_size_for(times.size)
-  parallel.each_index(times.size.ceil_div(part_size), part => {
-    edit part_moments = moments.chunk_up_to(part, part_size)
-    @blocks_to_universal(
+  var errors = List<ConversionError?>.filled(times.size.ceil_div(part_size), none)
+  parallel.each_index(errors.size, part => {
+    invariant every later in part..errors.size { errors[later] is none }
+    invariant if have_succeeded(errors, part) {
+      every i in 0..min(part * part_size, times.size) {
+        @converts(times[i], @choice_for(resolver, i, times[i]), moments[i], statuses[i])
+      }
+    }
+
+    invariant every done in 0..part {
+      if errors[done] is some(error) and have_succeeded(errors, done) {
+        @is_first_fault(times, resolver, 0, error)
+      }
+    }
+
+    @part_to_universal(
       part * part_size,
       times.chunk_up_to(part, part_size),
       resolver.part(part, part_size),
-      (at, block) => store_at(edit part_moments, at, block),
+      edit moments.chunk_up_to(part, part_size),
       edit statuses.chunk_up_to(part, part_size),
-    )
+    ) catch error {
+      errors[part] = error
+    }
   })
+
+  for done, outcome in errors {
+    invariant have_succeeded(errors, done)
+
+    if outcome is some(error) { fail error }
+  }
+}
+
+spec fn have_succeeded(errors: [ConversionError?], count: Int) -> Bool {
+  require count <= errors.size
+
+  every part in 0..count { errors[part] is none }
+}
+
+// Converts one core's part of a long list, which is at `start` in that list.
+fn Zone.part_to_universal(
+  self,
+  start: Size,
+  times: [LocalTime],
+  resolver: Resolver,
+  edit moments: [Moment],
+  edit statuses: [Status],
+) fails ConversionError {
+  require times.size >= block_size, moments.size == times.size, statuses.size == times.size
+  proved require resolver.fits(times)
+  claim if succeeds {
+    every i, local in times {
+      @converts(local, @choice_for(resolver, i, local), moments[i], statuses[i])
+    }
+  }
+
+  claim if fails error { @is_first_fault(times, resolver, start, error) }
+
+  @blocks_to_universal(start, times, resolver, (at, block) => {
+    invariant every i in 0..at {
+      moments[i].micros() == @reading(times[i], @choice_for(resolver, i, times[i]))
+    }
+
+    store_at(edit moments, at, block)
+  }, edit statuses)
 }
 
 // `put_moments` is given each block's moments in turn, and their index.
@@ -146,16 +260,29 @@ simd fn Zone.blocks_to_universal(
   start: Size,
   times: [LocalTime],
   resolver: Resolver,
-  put_moments: fn(Size, [Moment; block_size]),
+  put_moments: fn(Int, [Moment; block_size]),
   edit statuses: [Status],
 ) fails ConversionError {
   require times.size >= block_size, statuses.size == times.size
+  proved require resolver.fits(times)
+  claim if succeeds {
+    every i, local in times {
+      @accepts(local, @choice_for(resolver, i, local)) and statuses[i] == @status_at(Int(local))
+    }
+  }
+
+  claim if fails error { @is_first_fault(times, resolver, start, error) }
 
   simd512.enable()
   simd.enable_gathers()
   stretch = @earlier_by_local.stretch_around(times[0].micros())
   var moments = [Moment.epoch(); block_size]
   for next in 0..times.size by block_size {
+    invariant every i in 0..min(next, times.size) {
+      @accepts(times[i], @choice_for(resolver, i, times[i]))
+        and statuses[i] == @status_at(Int(times[i]))
+    }
+
     // The last block may overlap the one before it.
     at = min(next, times.size - block_size)
     end = at + block_size
@@ -179,6 +306,10 @@ inline fn Zone.try_ordinary(
   edit moments: [Moment],
 ) -> Bool {
   require times.size == block_size, moments.size == block_size
+  proved require @earlier_by_local.has_stretch(stretch)
+  claim if result {
+    every i, local in times { @converts(local, :earlier, moments[i], :ordinary) }
+  }
 
   if status_of(stretch.code) is :ordinary and stretch.covers(times, local => local.micros()) {
     return remove_offsets(times, _ => offset_micros(stretch.code), edit moments)
@@ -197,29 +328,75 @@ inline fn remove_offsets(
   edit moments: [Moment],
 ) -> Bool {
   require times.size == block_size, moments.size == block_size
+  claim result == every i in 0..block_size { moments[i].micros() == times[i].micros() - offset(i) }
+  claim every i in 0..block_size {
+    moments[i] == (Moment.checked_from_micros(times[i].micros() - offset(i)) else Moment.epoch())
+  }
 
   var lost_bits = [0; 8]
+  spec var are_kept = true
   for row in 0..8 {
+    invariant are_kept == every j in 0..8 { lost_bits[j] == 0 }
+    invariant are_kept
+      == every i in 0..row * 8 { moments[i].micros() == times[i].micros() - offset(i) }
+    invariant every i in 0..row * 8 {
+      moments[i] == (Moment.checked_from_micros(times[i].micros() - offset(i)) else Moment.epoch())
+    }
+
     for k in 0..8 {
+      invariant are_kept == every j in 0..8 { lost_bits[j] == 0 }
+      invariant are_kept
+        == every i in 0..row * 8 + k { moments[i].micros() == times[i].micros() - offset(i) }
+      invariant every i in 0..row * 8 + k {
+        moments[i]
+          == (Moment.checked_from_micros(times[i].micros() - offset(i)) else Moment.epoch())
+      }
+
       i = row * 8 + k
       micros = times[i].micros() - offset(i)
       moment = Moment.checked_from_micros(micros) else Moment.epoch()
+      proof differences_add_up(lost_bits[k], moment.micros(), micros)
       lost_bits[k] |= moment.micros() ^ micros
       moments[i] = moment
+      spec are_kept = are_kept and moment.micros() == micros
     }
   }
 
   var all = 0
-  for k in 0..8 { all |= lost_bits[k] }
+  for k in 0..8 {
+    invariant (all == 0) == every j in 0..k { lost_bits[j] == 0 }
+
+    proof differences_add_up(all, lost_bits[k], 0)
+    all |= lost_bits[k]
+  }
+
   all == 0
 }
 
+proof fn differences_add_up(bits: Int, a: Int, b: Int) {
+  require Int.min_value() <= min(bits, min(a, b)), max(bits, max(a, b)) <= Int.max_value()
+  claim (bits | (a ^ b) == 0) == (bits == 0 and a == b) by bits
+  claim (bits | a == 0) == (bits == 0 and a == 0) by bits
+}
+
 fn Resolver.part(self, part: Size, part_size: Size) -> Resolver {
+  proved require if self is :markers(all) { 0 < part_size and part * part_size <= all.size }
+  claim every i in 0..part_size {
+    every status: Status {
+      result.choice_for(i, status) == @choice_for(part * part_size + i, status)
+    }
+  }
+
   if self is :markers(all) { :markers(all.chunk_up_to(part, part_size)) } else { self }
 }
 
 // Says whether no time in the block at `at` is marked as repeated.
 inline fn Resolver.has_no_marks(self, at: Size) -> Bool {
+  proved require if self is :markers(all) { at + block_size <= all.size }
+  claim if result {
+    every i in 0..block_size { @choice_for(at + i, :ordinary) is :earlier }
+  }
+
   :markers(all) = self else return true
   markers = all[at..at + block_size]
   masks.bitmask_x64(i => markers[i] is not :once) == 0
@@ -229,6 +406,8 @@ inline fn Resolver.has_no_marks(self, at: Size) -> Bool {
 // the earlier.
 inline fn Resolver.choose(self, at: Size, statuses: [Status], edit choices: [Choice; block_size]) {
   require statuses.size == block_size
+  proved require if self is :markers(all) { at + block_size <= all.size }
+  claim every i in 0..block_size { choices[i] == @choice_for(at + i, statuses[i]) }
 
   match self {
     :policy(policy) => for i in 0..block_size { choices[i] = policy.choose(statuses[i]) }
@@ -318,6 +497,19 @@ simd fn Zone.resolve_block(
   edit statuses: [Status],
 ) fails ConversionError {
   require times.size == block_size, moments.size == block_size, statuses.size == block_size
+  proved require if resolver is :markers(all) { at + block_size <= all.size }
+  claim if succeeds {
+    every i, local in times {
+      @converts(local, @choice_for(resolver, at + i, local), moments[i], statuses[i])
+    }
+  }
+
+  claim if fails error {
+    index = error.index() - start - at
+    0 <= index < block_size
+      and @is_fault(times[index], @choice_for(resolver, at + index, times[index]), error)
+      and every i in 0..index { @accepts(times[i], @choice_for(resolver, at + i, times[i])) }
+  }
 
   simd512.enable()
   simd.enable_gathers()
@@ -332,6 +524,8 @@ simd fn Zone.resolve_block(
   is_in_range = remove_offsets(times, i => offset_micros(codes[i]), edit moments)
   if is_in_range and masks.bitmask_x64(i => choices[i] is :reject) == 0 { return }
   for i, local in times {
+    invariant every j in 0..i { @converts(times[j], choices[j], moments[j], statuses[j]) }
+
     if choices[i] is :reject { fail rejection(statuses[i], start + at + i) }
     if moments[i].micros() != local.micros() - offset_micros(codes[i]) {
       fail :out_of_range(start + at + i)
