@@ -2,6 +2,9 @@
 
 pub module
 
+// No input that meets a call's types and its `require` can reach a guard that fails.
+must not panic
+
 part business_hours
 part clock
 part clock_changes

@@ -65,7 +65,7 @@ pub spec fn code_after(first: Code, steps: [Step], micros: Int) -> Code {
 
 // `first` applies before the first step. Of steps that start together, the last one counts.
 pub fn Timeline.new(first: Code, steps: [Step]) -> Timeline {
-  require steps.is_sorted_by(step => step.start)
+  proved require steps.is_sorted_by(step => step.start)
   claim every micros: Int { result.code_at(micros) == code_after(first, steps, micros) }
 
   var codes: List<Code> = [first]
