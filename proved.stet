@@ -1,0 +1,240 @@
+// The rules in NOTES.md, each stated of the public calls. This file is only here for its proofs,
+// and the package's users can't import it. `clock_at` is a moment plus the table's offset.
+
+import ./localtime {
+  BusinessHours, Change, ConversionError, HoursError, LocalTime, LocalTimes, Occurrence,
+  OffsetSeconds, Opening, Policy, TableError, UniversalTimes, Zone, markers_are_true,
+  skipped_times_are_jumped_over, statuses_are_true, table_gives,
+}
+
+// Rule 1: each timestamp gets the offset that my table gives for that moment.
+pub fn offsets_are_the_tables(
+  first_offset: OffsetSeconds,
+  changes: [Change],
+  moments: [Moment],
+  business: BusinessHours,
+) -> LocalTimes fails TableError {
+  claim if succeeds { result.times.size == moments.size }
+  claim if succeeds {
+    every i, moment in moments {
+      ahead = Int(result.times[i]) - moment.micros()
+      ahead % 1_000_000 == 0
+        and table_gives(first_offset, changes, moment.micros(), ahead / 1_000_000)
+    }
+  }
+
+  // A table is accepted if its changes are 52 hours apart.
+  claim if every one in changes {
+    every other in changes {
+      one == other or (one.at.micros() - other.at.micros()).abs() >= 52 * 3_600_000_000
+    }
+  } {
+    succeeds
+  }
+
+  Zone.new(first_offset, changes).to_local(moments, business)
+}
+
+spec fn is_shown(zone: Zone, local: LocalTime) -> Bool {
+  any moment: Int { zone.clock_at(moment) == Int(local) }
+}
+
+spec fn is_shown_before(zone: Zone, local: LocalTime, moment: Moment) -> Bool {
+  any other: Int {
+    other < moment.micros() and zone.clock_at(other) == Int(local)
+  }
+}
+
+spec fn is_shown_after(zone: Zone, local: LocalTime, moment: Moment) -> Bool {
+  any other: Int {
+    other > moment.micros() and zone.clock_at(other) == Int(local)
+  }
+}
+
+// Rule 2, on the way to local time: a time that the clocks show twice is marked, and no other is.
+pub fn repeats_are_marked(
+  zone: Zone,
+  moments: [Moment],
+  business: BusinessHours,
+  i: Size,
+) -> LocalTimes {
+  require i < moments.size
+  claim (result.occurrences[i] is :first) == is_shown_after(zone, result.times[i], moments[i])
+  claim (result.occurrences[i] is :second) == is_shown_before(zone, result.times[i], moments[i])
+
+  local = zone.to_local(moments, business)
+  proof markers_are_true(zone, moments[i])
+  proof readings_are_all(zone, local.times[i], moments[i])
+  local
+}
+
+// Rule 2, on the way back: under any policy, a time is flagged just if it happened twice or never.
+pub fn flags_are_true(zone: Zone, times: [LocalTime], policy: Policy, i: Size) -> UniversalTimes
+    fails ConversionError {
+  require i < times.size
+  claim if succeeds {
+    (result.statuses[i] is :skipped) == not is_shown(zone, times[i])
+  }
+
+  claim if succeeds {
+    (result.statuses[i] is :repeated)
+      == (is_shown_before(zone, times[i], result.moments[i])
+        or is_shown_after(zone, times[i], result.moments[i]))
+  }
+
+  universal = zone.to_universal(times, policy)
+  proof readings_are_all(zone, times[i], universal.moments[i])
+  universal
+}
+
+// Rule 3: converting to local time and back, with the markers kept, restores every timestamp.
+pub fn round_trip(zone: Zone, moments: [Moment], business: BusinessHours) -> UniversalTimes
+    fails ConversionError {
+  claim succeeds and result.moments == moments
+
+  local = zone.to_local(moments, business)
+  prove every i, moment in moments {
+    micros = Int(local.times[i])
+    match local.occurrences[i] {
+      :once => zone.status_at(micros) is :ordinary and moment.micros() == zone.earlier_at(micros)
+      :first => zone.status_at(micros) is :repeated and moment.micros() == zone.earlier_at(micros)
+      :second => zone.status_at(micros) is :repeated and moment.micros() == zone.later_at(micros)
+    }
+  } by {
+    markers_are_true(zone, moment)
+  }
+
+  zone.restore(local.times, local.occurrences)
+}
+
+// `restore` only accepts a time and a marker that `to_local` gives for the moment that it returns.
+pub fn restore_invents_nothing(
+  zone: Zone,
+  times: [LocalTime],
+  markers: [Occurrence],
+  business: BusinessHours,
+  i: Size,
+) -> LocalTimes fails ConversionError {
+  require markers.size == times.size, i < times.size
+  claim if succeeds {
+    result.times[i] == times[i] and result.occurrences[i] == markers[i]
+  }
+
+  universal = zone.restore(times, markers)
+  proof statuses_are_true(zone, times[i])
+  proof markers_are_true(zone, universal.moments[i])
+  zone.to_local(universal.moments, business)
+}
+
+// Rule 4: a repeated or skipped time is resolved as I asked, and never if I asked to reject it.
+pub fn policy_is_followed(zone: Zone, times: [LocalTime], policy: Policy, i: Size) -> UniversalTimes
+    fails ConversionError {
+  require i < times.size
+  claim if succeeds and is_shown(zone, times[i]) {
+    moment = result.moments[i]
+    zone.clock_at(moment.micros()) == Int(times[i])
+      and (policy.repeated is :later or not is_shown_before(zone, times[i], moment))
+      and (policy.repeated is :earlier or not is_shown_after(zone, times[i], moment))
+  }
+
+  // The offset from after the jump gives the earlier moment.
+  claim if succeeds and not is_shown(zone, times[i]) {
+    policy.skipped is not :reject and any change: Moment {
+      side = if policy.skipped is :earlier { change.micros() } else { change.micros() - 1 }
+      zone.clock_at(change.micros() - 1) < Int(times[i]) < zone.clock_at(change.micros())
+        and result.moments[i].micros() == Int(times[i]) - zone.offset_at(side) * 1_000_000
+    }
+  }
+
+  universal = zone.to_universal(times, policy)
+  proof readings_are_all(zone, times[i], universal.moments[i])
+  proof skipped_times_are_jumped_over(zone, times[i])
+  universal
+}
+
+// A time is only refused if I asked for that, or if it's within 26 hours of the ends of time.
+pub fn refusals_have_a_reason(zone: Zone, times: [LocalTime], policy: Policy) -> UniversalTimes
+    fails ConversionError {
+  claim if fails error {
+    0 <= error.index() < times.size and match error {
+      :repeated(i) => policy.repeated is :reject and zone.status_at(Int(times[i])) is :repeated
+      :skipped(i) => policy.skipped is :reject and zone.status_at(Int(times[i])) is :skipped
+      :out_of_range(i) => Int(times[i]).abs() > (1 << 59) - 26 * 3_600_000_000
+      :not_repeated(_) => false
+    }
+  }
+
+  zone.to_universal(times, policy)
+}
+
+// Rule 5: the weekday, the hour and the business-hours status are those of the local clock.
+pub fn week_is_local(zone: Zone, moments: [Moment], openings: [Opening], i: Size) -> LocalTimes
+    fails HoursError {
+  require i < moments.size
+  claim if succeeds {
+    (day, minute) = (result.times[i].day_of_week(), result.times[i].minute_of_day())
+    Int(result.weekdays[i]) == day
+      and result.hours[i] == minute / 60
+      and result.in_business_hours[i] == any opening in openings { opening.covers(day, minute) }
+  }
+
+  zone.to_local(moments, BusinessHours.new(openings))
+}
+
+// Rule 6: a timestamp gets the same answer in any list as it does by itself.
+pub fn local_time_stands_alone(
+  zone: Zone,
+  moments: [Moment],
+  business: BusinessHours,
+  i: Size,
+) -> Bool {
+  require i < moments.size
+  claim result
+
+  (all, alone) = (zone.to_local(moments, business), zone.to_local([moments[i]], business))
+  all.times[i] == alone.times[0]
+    and all.occurrences[i] == alone.occurrences[0]
+    and all.weekdays[i] == alone.weekdays[0]
+    and all.hours[i] == alone.hours[0]
+    and all.in_business_hours[i] == alone.in_business_hours[0]
+}
+
+// So does a local time, and a list only fails at a time that would fail by itself.
+pub fn moment_stands_alone(zone: Zone, times: [LocalTime], policy: Policy, i: Size) -> Bool {
+  require i < times.size
+  claim result
+
+  alone = zone.to_universal([times[i]], policy) catch _ {
+    _ = zone.to_universal(times, policy) catch error { return index_of(error) <= i }
+    return false
+  }
+
+  all = zone.to_universal(times, policy) catch error { return index_of(error) != i }
+  all.moments[i] == alone.moments[0] and all.statuses[i] == alone.statuses[0]
+}
+
+fn index_of(error: ConversionError) -> Int {
+  match error {
+    :repeated(index) | :skipped(index) | :not_repeated(index) | :out_of_range(index) => index
+  }
+}
+
+// The clocks show a local time at its two readings, unless it's skipped, and at no other moment.
+proof fn readings_are_all(zone: Zone, local: LocalTime, moment: Moment) {
+  spec is_real = zone.status_at(Int(local)) is not :skipped
+  spec earlier = zone.earlier_at(Int(local))
+  spec later = zone.later_at(Int(local))
+  claim if zone.status_at(Int(local)) is :ordinary { earlier == later } else { earlier < later }
+  claim if is_real {
+    zone.clock_at(earlier) == Int(local) and zone.clock_at(later) == Int(local)
+  }
+
+  claim is_shown(zone, local) == is_real
+  claim is_shown_before(zone, local, moment) == (is_real and earlier < moment.micros())
+  claim is_shown_after(zone, local, moment) == (is_real and later > moment.micros())
+
+  statuses_are_true(zone, local)
+  prove if is_real {
+    zone.clock_at(earlier) == Int(local) and zone.clock_at(later) == Int(local)
+  }
+}
