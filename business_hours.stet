@@ -30,6 +30,12 @@ pub spec fn Opening.is_valid(self) -> Bool {
 // Each case holds the index of the opening that's at fault.
 pub type HoursError = not_a_clock_time(Int) | closes_as_it_opens(Int)
 
+pub spec fn HoursError.index(self) -> Int {
+  match self {
+    :not_a_clock_time(index) | :closes_as_it_opens(index) => index
+  }
+}
+
 pub HoursError is Shown {
   fn text(self) -> Text {
     match self {
@@ -69,6 +75,10 @@ spec fn days_open(edges: [Edge], minute: Int) -> u8 {
 // never open.
 pub fn BusinessHours.new(openings: [Opening]) -> BusinessHours fails HoursError {
   claim succeeds == every opening in openings { opening.is_valid() }
+  claim if fails error {
+    error.index() == openings.find_where(opening => not opening.is_valid())
+  }
+
   claim if succeeds {
     every local: LocalTime {
       result.is_open_at(local)

@@ -4,6 +4,7 @@ pub module
 
 // No input that meets a call's types and its `require` can reach a guard that fails.
 must not panic
+must terminate
 
 part business_hours
 part clock
