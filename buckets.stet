@@ -124,14 +124,20 @@ fn Bucket.new(before: Code, from: u8, until: u8, after: Code) -> Bucket {
   Bucket.pack(unknown_from, known_from, early else 0, late else 0)
 }
 
-fn Bucket.pack(unknown_from: Edge, known_from: Edge, early: Quarters, late: Quarters) -> Bucket {
+fn Bucket.pack(
+  unknown_from: Boundary,
+  known_from: Boundary,
+  early: Quarters,
+  late: Quarters,
+) -> Bucket {
   claim result.unknown_from() == unknown_from and result.known_from() == known_from
   claim (i32(result) <<% 8) >> 24 == early and i32(result) >> 24 == late
 
   Bucket(unknown_from | (known_from << 8) | ((early & 255) << 16) | (late << 24))
 }
 
-type Edge = i32 where 0 <= it <= places_per_bucket
+// A place in a bucket, or the end of its last place.
+type Boundary = i32 where 0 <= it <= places_per_bucket
 
 fn quarters_of(code: Code) -> Quarters? {
   claim if result is some(offset) { code == code_of(offset) }
@@ -160,23 +166,10 @@ fn Buckets.new(starts: [Int], codes: [Code]) -> Buckets {
     group_shift += 1
   }
 
-  prove every start in starts { low <= coarse(start) <= high }
-  prove every start in starts { first <= coarse(start) >> shift <= last } by {
-    shift_keeps_order(low, coarse(start), shift)
-    shift_keeps_order(coarse(start), high, shift)
-  }
-
-  prove every j in 0..starts.size {
-    every i in 0..j { places[i] <= places[j] }
-  } by {
-    shift_keeps_order(coarse(starts[i]), coarse(starts[j]), shift)
-  }
-
   passed = count_groups(places, last_place, group_shift)
   all = fill_buckets(places, codes, last_place / places_per_bucket + 1)
   buckets = Buckets { shift, first, last, all, group_shift, passed }
   prove every i, start in starts { buckets.place(start) == places[i] }
-  prove starts.map(start => buckets.place(start)) == places
   buckets
 }
 
@@ -187,13 +180,7 @@ fn count_groups(places: [Int], last_place: Int, group_shift: Shift) -> List<Size
   claim last_place >> group_shift < result.size and are_groups(result, group_shift, places)
 
   var passed = List<Size>()
-  for index, place in places {
-    invariant are_groups(passed, group_shift, places)
-    invariant index == 0 or places[index - 1] >> group_shift < passed.size
-
-    passed.grow_to((place >> group_shift) + 1, index)
-  }
-
+  for index, place in places { passed.grow_to((place >> group_shift) + 1, index) }
   passed.grow_to((last_place >> group_shift) + 1, places.size)
   passed
 }
@@ -208,6 +195,7 @@ fn fill_buckets(places: [Int], codes: [Code], count: Int) -> List<Bucket> {
   var all = List<Bucket>(), next: Size = 0
   all.reserve_exact(count)
   while next < places.size {
+    // The buckets so far are right, and hold just the steps before `next`.
     invariant next <= places.size and all.size <= count and are_buckets(all, places, codes)
     invariant next == 0 or places[next - 1] < all.size * places_per_bucket
     invariant next == places.size or all.size * places_per_bucket <= places[next]
@@ -219,17 +207,13 @@ fn fill_buckets(places: [Int], codes: [Code], count: Int) -> List<Bucket> {
     spec passed = next
     var until = from
     while next < places.size and places[next] / places_per_bucket == bucket {
-      invariant passed <= next <= places.size and from <= until <= places_per_bucket
       invariant next == passed or places[next - 1] == bucket * places_per_bucket + until - 1
 
       until = places[next] % places_per_bucket + 1
       next += 1
     }
 
-    made = Bucket.new(before, u8(from), u8(until), codes[next])
-    prove next > passed
-    prove made.is_right(bucket, places, codes)
-    all.push(made)
+    all.push(Bucket.new(before, u8(from), u8(until), codes[next]))
   }
 
   add_empty_buckets(edit all, count, places, codes, next)
@@ -250,9 +234,7 @@ fn add_empty_buckets(
   proved require passed == places.size or count * places_per_bucket <= places[passed]
   claim all.size == count and are_buckets(all, places, codes)
 
-  empty = Bucket.new(codes[passed], 0, 0, codes[passed])
-  prove every index in all.size..count { empty.is_right(index, places, codes) }
-  all.grow_to(count, empty)
+  all.grow_to(count, Bucket.new(codes[passed], 0, 0, codes[passed]))
 }
 
 // Counts from the first place. The clamp is how the end places stand for all the time beyond them.
@@ -288,10 +270,6 @@ pub inline fn Timeline.known_offsets<T>(
 
   var unknown = u64(0)
   for row in 0..4 {
-    invariant every i in 0..row * 16 {
-      has_bit(unknown, i) or @code_at(micros(times[i])) == code_of(offsets[i])
-    }
-
     var places = [i32(0); 16], found = [Bucket(0); 16]
     for k in 0..16 {
       places[k] = @buckets.place_of(coarse(micros(times[row * 16 + k])))
@@ -309,7 +287,6 @@ pub inline fn Timeline.known_offsets<T>(
       bucket_agrees(self, micros(times[row * 16 + k]))
     }
 
-    proof row_of_bits(unknown, is_past, is_short, row)
     unknown |= u64(is_past & is_short) << (row * 16)
   }
 

@@ -88,7 +88,6 @@ pub fn BusinessHours.new(openings: [Opening]) -> BusinessHours fails HoursError 
 
   var is_open = [false; minutes_per_week]
   for index, opening in openings {
-    invariant every i in 0..index { openings[i].is_valid() }
     invariant every minute in 0..minutes_per_week {
       is_open[minute] == any i in 0..index {
         openings[i].covers(minute / minutes_per_day, minute % minutes_per_day)
@@ -104,12 +103,6 @@ pub fn BusinessHours.new(openings: [Opening]) -> BusinessHours fails HoursError 
 
     end = if closes < opens { closes + minutes_per_day } else { closes }
     mark_shifts(edit is_open, opening.days, opens, end)
-    prove every minute in 0..minutes_per_week {
-      opening.covers(minute / minutes_per_day, minute % minutes_per_day)
-        == any day in opening.days { is_in_shift(minute, day, opens, end) }
-    } by {
-      shifts_cover(opening, opens, end, minute)
-    }
   }
 
   business = BusinessHours { edges: edges_of(is_open) }
@@ -129,12 +122,7 @@ fn mark_shifts(edit is_open: [Bool; minutes_per_week], days: [Weekday], opens: I
       == ((old is_open)[minute] or any day in days { is_in_shift(minute, day, opens, end) })
   }
 
-  for done, day in days {
-    invariant every minute in 0..minutes_per_week {
-      is_open[minute]
-        == ((old is_open)[minute] or any i in 0..done { is_in_shift(minute, days[i], opens, end) })
-    }
-
+  for day in days {
     spec before = is_open
     for minute in opens..end {
       invariant every other in 0..minutes_per_week {
@@ -165,7 +153,6 @@ fn edges_of(is_open: [Bool; minutes_per_week]) -> List<Edge> {
   for minute in 0..minutes_per_day {
     invariant are_in_order(edges) and every edge in edges { edge.minute < minute }
     invariant before == days_open(edges, minute) and edges.size <= minute
-    invariant every done in 0..minute { has_days(days_open(edges, done), is_open, done) }
 
     var days = u8(0)
     for day in 0..7 { days |= u8(is_open[day * minutes_per_day + minute]) << day }

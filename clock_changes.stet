@@ -87,44 +87,15 @@ fn checked_jumps(first_offset: OffsetSeconds, changes: [Change]) -> List<Jump> f
 
   var jumps = List<Jump>(), offset = first_offset
   in_order = changes.sorted_by(change => change.at)
-  prove every change in in_order { changes.has(change) }
-  prove every change in changes { in_order.has(change) }
   for index, change in in_order {
     invariant are_in_sequence(first_offset, jumps) and jumps.size <= index
     invariant offset == (jumps.last()?.after else first_offset)
-    invariant index == 0 or offset == in_order[index - 1].offset_seconds
     invariant every jump in jumps { jump.at <= in_order[index - 1].at }
-    invariant jumps.is_empty() or any i in 0..index { in_order[i].at == jumps[jumps.size - 1].at }
-    invariant every moment: Int {
-      table_gives(
-        first_offset,
-        in_order[..index],
-        moment,
-        offset_among(first_offset, jumps, moment),
-      )
-    }
 
-    prove every moment: Int {
-      if change.offset_seconds == offset or index == 0 or in_order[index - 1].at < change.at {
-        table_gives(
-          first_offset,
-          in_order[..index + 1],
-          moment,
-          if change.at.micros() <= moment {
-            change.offset_seconds
-          } else {
-            offset_among(first_offset, jumps, moment)
-          },
-        )
-      }
-    } by {
-      one_more_change(
-        first_offset,
-        in_order[..index],
-        change,
-        moment,
-        offset_among(first_offset, jumps, moment),
-      )
+    // The jumps so far give the same offsets as the changes so far.
+    invariant every moment: Int {
+      offset_then = offset_among(first_offset, jumps, moment)
+      table_gives(first_offset, in_order[..index], moment, offset_then)
     }
 
     if change.offset_seconds == offset { continue }

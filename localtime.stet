@@ -23,7 +23,7 @@ import time
 import cpu/simd
 import cpu/simd512
 import ./timeline {
-  Code, Quarters, code_after, Step, Stretch, Timeline, block_size, encode, micros_in, offset_of,
+  Code, Quarters, Step, Stretch, Timeline, block_size, code_after, encode, micros_in, offset_of,
   tag_of,
 }
 
@@ -37,6 +37,7 @@ pub type Zone {
 }
   claim are_made_from(@by_moment, @earlier_by_local, @later_by_local, @first_offset, @jumps)
 
+// Says that all three timelines describe the same jumps. Only proofs keep those.
 spec fn are_made_from(
   by_moment: Timeline,
   earlier_by_local: Timeline,

@@ -234,7 +234,4 @@ proof fn readings_are_all(zone: Zone, local: LocalTime, moment: Moment) {
   claim is_shown_after(zone, local, moment) == (is_real and later > moment.micros())
 
   statuses_are_true(zone, local)
-  prove if is_real {
-    zone.clock_at(earlier) == Int(local) and zone.clock_at(later) == Int(local)
-  }
 }

@@ -71,7 +71,6 @@ pub fn Timeline.new(first: Code, steps: [Step]) -> Timeline {
   var codes: List<Code> = [first]
   for done, step in steps {
     invariant codes.size == done + 1 and codes[0] == first
-    invariant every i in 0..done { codes[i + 1] == steps[i].code }
 
     codes.push(step.code)
   }
@@ -113,8 +112,6 @@ pub fn Timeline.stretch_around(self, micros: Int) -> Stretch {
   passed = @steps_passed(micros)
   prove every time: Int {
     if has_passed(@starts, passed, time) { @code_at(time) == @codes[passed] }
-  } by {
-    code_between(self, passed, time)
   }
 
   before = if passed > 0 { coarse(@starts[passed - 1]) } else { i32.min_value() }
@@ -141,8 +138,6 @@ pub inline fn Stretch.covers<T>(self, times: [T], micros: fn(T) -> Int) -> Bool 
     invariant every i in 0..row * 16 { @place_of(micros(times[i])) <= furthest[i % 16] }
 
     for k in 0..16 {
-      invariant every i in 0..row * 16 + k { @place_of(micros(times[i])) <= furthest[i % 16] }
-
       furthest[k] = max(furthest[k], @place_of(micros(times[row * 16 + k])))
     }
   }
@@ -185,10 +180,6 @@ pub inline fn Timeline.replace_codes<T>(
   var compared: [Code; block_size] = [0; block_size]
   if chosen.count_ones() > max_single_times and @compare(times, micros, edit compared) {
     for half in 0..2 {
-      invariant every i in 0..block_size {
-        codes[i] == if i < half * 32 and has_bit(chosen, i) { compared[i] } else { (old codes)[i] }
-      }
-
       bits = u32.wrap(chosen >> (half * 32))
       for k in 0..32 {
         invariant every i in 0..block_size {
@@ -196,7 +187,6 @@ pub inline fn Timeline.replace_codes<T>(
             == if i < half * 32 + k and has_bit(chosen, i) { compared[i] } else { (old codes)[i] }
         }
 
-        prove (bits & (u32(1) << k) != 0) == has_bit(chosen, half * 32 + k) by bits
         codes[half * 32 + k] = if bits & (u32(1) << k) != 0 {
           compared[half * 32 + k]
         } else {
@@ -211,7 +201,6 @@ pub inline fn Timeline.replace_codes<T>(
   var left = chosen
   spec var from = 0
   while left != 0 {
-    invariant 0 <= from <= block_size
     invariant every k in 0..block_size { has_bit(left, k) == (k >= from and has_bit(chosen, k)) }
     invariant every k in 0..block_size {
       codes[k]
@@ -257,7 +246,6 @@ inline fn Timeline.compare<T>(
   if @starts.get(first + max_compared_steps) is some(start) and start <= high { return false }
 
   codes.fill(@codes[first])
-  prove every i in 0..block_size { @is_settled(first, micros(times[i]), codes[i]) }
   for step in first..@starts.size {
     invariant every i in 0..block_size { @is_settled(step, micros(times[i]), codes[i]) }
 

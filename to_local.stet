@@ -105,7 +105,6 @@ fn Zone.fill_local(self, moments: [Moment], business: BusinessHours, edit local:
       moments,
       business,
       (at, block) => {
-        invariant 0 <= at <= local.times.size <= moments.size
         invariant every i, time in local.times { time == @time_at(moments[i]) }
 
         append_at(edit local.times, at, block)
@@ -121,11 +120,6 @@ fn Zone.fill_local(self, moments: [Moment], business: BusinessHours, edit local:
   edit times = local.times[..]
   part_size = part_size_for(moments.size)
   parallel.each_index(moments.size.ceil_div(part_size), part => {
-    invariant every i in 0..min(part * part_size, moments.size) {
-      times[i] == @time_at(moments[i])
-        and @describes(moments[i], business, occurrences[i], weekdays[i], hours[i], is_open[i])
-    }
-
     @part_to_local(
       moments.chunk_up_to(part, part_size),
       business,
@@ -171,7 +165,8 @@ fn Zone.part_to_local(
   )
 }
 
-// `put_times` is given each block's local times in turn, and their index.
+// `put_times` is given each block's local times in turn, and their index. That's an Int, since a
+// closure's invariant can't name a Size.
 simd fn Zone.blocks_to_local(
   self,
   moments: [Moment],
@@ -237,7 +232,6 @@ fn universal_timeline(first_offset: OffsetSeconds, jumps: [Jump]) -> Timeline {
   var steps = List<Step>()
   for done, jump in jumps {
     invariant steps.is_sorted_by(step => step.start) and steps.size <= 3 * done
-    invariant steps.is_empty() == (done == 0)
     invariant done == 0
       or steps[steps.size - 1].start
         == jumps[done - 1].window_end() - jumps[done - 1].after * micros_per_second

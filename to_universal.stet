@@ -154,7 +154,6 @@ fn Zone.fill_universal(self, times: [LocalTime], resolver: Resolver, edit univer
     universal.moments.clear()
     universal.moments.reserve_exact(times.size)
     return @blocks_to_universal(0, times, resolver, (at, block) => {
-      invariant 0 <= at <= universal.moments.size <= times.size
       invariant every i, moment in universal.moments {
         moment.micros() == @reading(times[i], @choice_for(resolver, i, times[i]))
       }
@@ -336,21 +335,10 @@ inline fn remove_offsets(
   var lost_bits = [0; 8]
   spec var are_kept = true
   for row in 0..8 {
-    invariant are_kept == every j in 0..8 { lost_bits[j] == 0 }
-    invariant are_kept
-      == every i in 0..row * 8 { moments[i].micros() == times[i].micros() - offset(i) }
-    invariant every i in 0..row * 8 {
-      moments[i] == (Moment.checked_from_micros(times[i].micros() - offset(i)) else Moment.epoch())
-    }
-
     for k in 0..8 {
       invariant are_kept == every j in 0..8 { lost_bits[j] == 0 }
       invariant are_kept
         == every i in 0..row * 8 + k { moments[i].micros() == times[i].micros() - offset(i) }
-      invariant every i in 0..row * 8 + k {
-        moments[i]
-          == (Moment.checked_from_micros(times[i].micros() - offset(i)) else Moment.epoch())
-      }
 
       i = row * 8 + k
       micros = times[i].micros() - offset(i)
@@ -366,17 +354,16 @@ inline fn remove_offsets(
   for k in 0..8 {
     invariant (all == 0) == every j in 0..k { lost_bits[j] == 0 }
 
-    proof differences_add_up(all, lost_bits[k], 0)
     all |= lost_bits[k]
   }
 
   all == 0
 }
 
+// The gathered bits stay zero just as long as every pair of numbers is equal.
 proof fn differences_add_up(bits: Int, a: Int, b: Int) {
   require Int.min_value() <= min(bits, min(a, b)), max(bits, max(a, b)) <= Int.max_value()
   claim (bits | (a ^ b) == 0) == (bits == 0 and a == b) by bits
-  claim (bits | a == 0) == (bits == 0 and a == 0) by bits
 }
 
 fn Resolver.part(self, part: Size, part_size: Size) -> Resolver {
@@ -444,7 +431,6 @@ fn local_timeline(
   first = Status.ordinary.code(first_offset)
   var steps = List<Step>()
   for done, jump in jumps {
-    invariant steps.is_sorted_by(step => step.start) and steps.size == 2 * done
     invariant done == 0 or steps[steps.size - 1].start == jumps[done - 1].window_end()
     invariant every local: Int {
       sides = sides_among(first_offset, jumps[..done], local)

@@ -117,8 +117,6 @@ inline fn Slot.covers(self, times: [LocalTime]) -> Bool {
     invariant every i in 0..row * 16 { @since_start(times[i]) <= furthest[i % 16] }
 
     for k in 0..16 {
-      invariant every i in 0..row * 16 + k { @since_start(times[i]) <= furthest[i % 16] }
-
       furthest[k] = max(furthest[k], @since_start(times[row * 16 + k]))
     }
   }

@@ -6,18 +6,6 @@ spec fn clock_among(first_offset: OffsetSeconds, jumps: [Jump], moment: Int) -> 
   moment + offset_among(first_offset, jumps, moment) * micros_per_second
 }
 
-// Until the last jump, the clock stays short of the end of that jump's window.
-proof fn clock_stays_behind(first_offset: OffsetSeconds, jumps: [Jump], moment: Int) {
-  require are_in_sequence(first_offset, jumps)
-  claim if jumps.last() is some(last) and moment < last.at.micros() {
-    clock_among(first_offset, jumps, moment) < last.window_end()
-  }
-
-  if jumps.size > 0 {
-    clock_stays_behind(first_offset, jumps[..jumps.size - 1], moment)
-  }
-}
-
 proof fn shown_by_sides(first_offset: OffsetSeconds, jumps: [Jump], local: Int, moment: Int) {
   require are_in_sequence(first_offset, jumps)
 
@@ -29,7 +17,6 @@ proof fn shown_by_sides(first_offset: OffsetSeconds, jumps: [Jump], local: Int, 
 
   if jumps.size > 0 {
     shown_by_sides(first_offset, jumps[..jumps.size - 1], local, moment)
-    clock_stays_behind(first_offset, jumps[..jumps.size - 1], moment)
   }
 }
 
@@ -46,7 +33,6 @@ proof fn marked_by_sides(first_offset: OffsetSeconds, jumps: [Jump], moment: Int
 
   if jumps.size > 0 {
     marked_by_sides(first_offset, jumps[..jumps.size - 1], moment)
-    clock_stays_behind(first_offset, jumps[..jumps.size - 1], moment)
   }
 }
 

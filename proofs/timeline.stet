@@ -27,34 +27,12 @@ proof fn last_started(first: Code, steps: [Step], passed: Int, micros: Int) {
   if passed < steps.size { last_started(first, steps[..steps.size - 1], passed, micros) }
 }
 
-proof fn shift_keeps_order(a: Int, b: Int, shift: Shift) {
-  claim if a <= b { a >> shift <= b >> shift }
-}
-
-proof fn place_keeps_order(buckets: Buckets, a: Int, b: Int) {
-  claim if a <= b { buckets.place(a) <= buckets.place(b) }
-
-  shift_keeps_order(a >> 32, b >> 32, buckets.shift)
-}
-
 // The steps that come before a time's group have all started by that time.
 proof fn group_has_started(timeline: Timeline, micros: Int) {
   spec buckets = timeline.buckets
   spec group = buckets.place(micros) >> buckets.group_shift
   claim 0 <= group < buckets.passed.size and buckets.passed[group] <= timeline.starts.size
   claim buckets.passed[group] == 0 or timeline.starts[buckets.passed[group] - 1] <= micros
-
-  shift_keeps_order(
-    buckets.place(micros),
-    Int(buckets.last) - Int(buckets.first),
-    buckets.group_shift,
-  )
-  prove 0 <= group < buckets.passed.size and buckets.passed[group] <= timeline.starts.size
-  if buckets.passed[group] > 0 {
-    start = timeline.starts[buckets.passed[group] - 1]
-    place_keeps_order(buckets, micros, start)
-    shift_keeps_order(buckets.place(micros), buckets.place(start), buckets.group_shift)
-  }
 }
 
 // If a time's bucket knows its place, it gives that time's code.
@@ -65,31 +43,5 @@ proof fn bucket_agrees(timeline: Timeline, micros: Int) {
     timeline.code_at(micros),
   )
 
-  (buckets, starts) = (timeline.buckets, timeline.starts)
-  places = starts.map(start => buckets.place(start))
-  passed = starts.count(start => start <= micros)
-  count_has_passed(starts, micros)
-  if passed > 0 { place_keeps_order(buckets, starts[passed - 1], micros) }
-  if passed < starts.size { place_keeps_order(buckets, micros, starts[passed]) }
-  prove may_pass(places, passed, place)
-  prove timeline.code_at(micros) == timeline.codes[passed]
-  prove buckets.all[place / places_per_bucket].is_right(
-    place / places_per_bucket,
-    places,
-    timeline.codes,
-  )
-}
-
-// Adding a row's bits to a mask keeps those that it had.
-proof fn row_of_bits(mask: u64, a: u16, b: u16, row: Int) {
-  require 0 <= row < 4
-
-  spec joined = mask | (u64(a & b) <<% (row * 16))
-  claim every i in 0..64 {
-    if has_bit(mask, i) { has_bit(joined, i) }
-  } by bits
-
-  claim every k in 0..16 {
-    if has_bit(a, k) and has_bit(b, k) { has_bit(joined, row * 16 + k) }
-  } by bits
+  count_has_passed(timeline.starts, micros)
 }
