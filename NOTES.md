@@ -14,13 +14,14 @@ SPEC.md is a brief, so these were decided here. Each is the owner's to overrule.
 4. A repeated or skipped time is resolved as I asked. If I asked to reject it, I never get a guess.
 5. The weekday, the hour and the business-hours status are those of the local clock.
 6. A timestamp's answer doesn't depend on the rest of the list. Sorted and shuffled inputs both match a plain version.
+7. A caller's valid input never causes a panic.
 
 ## Other rules
 - A table may be in any order, may list a change twice, and may have changes that keep the offset. Two different offsets for one moment are refused.
 - Offsets are whole seconds.
 - Both passes through a repeated hour are marked. A repeated or skipped stretch includes its first microsecond, and ends just before the clock reaches its end.
 - A conversion that fails gives no results, and names the first time at fault. An `_into` call then leaves its lists empty.
-- A local time whose moment would be outside Moment's range fails with `out_of_range`.
+- A local time whose moment would be outside Moment's range fails with `out_of_range`. A repeated time is still flagged if only one of its two moments is in that range.
 - A business is open at its opening time, and closed at its closing time. A night shift belongs to the day on which it opens.
 - An opening that closes as it opens is refused, since it could mean no time or a whole day.
 - A LocalTime prints like a Moment without the Z. Within 26 hours of the ends of its range, it prints as microseconds.

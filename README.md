@@ -73,17 +73,32 @@ To time your own machine, run `stet build bench/report.stet -o tmp/report && tmp
 - With only AVX2, batches take up to twice as long.
 - Some input is slower. A shuffled night around a change takes about 3 ns a time. Shuffled decades take 6 to 10 if the table's offsets aren't whole quarter hours, if it changes daily, or if it spans thousands of years.
 
-The results take 12 bytes a timestamp from `to_local`, and 9 from the others. A list of fewer than 64 still gets room for 64. A call needs no other buffers, and New York's Zone takes about 125 KB.
+The results take 12 bytes a timestamp from `to_local`, and 9 from the others. A list of fewer than 64 still gets room for 64. A call needs no other buffers, apart from a few bytes for each part of a long list, and New York's Zone takes about 125 KB.
 
 ## What's proved
-- The arithmetic that finds a local time's weekday and hour is right for every local time, including those before 1970.
-- An offset and its flag, which are packed into one number for the vector code, are unpacked unchanged. The buckets pack their offsets another way, which is only tested.
+These hold for every table, every list and every order, whether the list is padded, converted in blocks or shared among the cores. They cover the stretches, the buckets, the vector loops and the same-hour shortcut. proved.stet states the first six of the public calls, and the `_into` calls have the same claims as the calls that return new lists.
+
+1. Each timestamp gets the offset of the table's latest change at or before it, or the first offset if there's none.
+2. A time is marked `first` or `second` exactly when the clocks show it again later, or showed it before. Converting back, under any policy, it's flagged `repeated` exactly when they show it twice, and `skipped` exactly when they never do.
+3. `restore` accepts whatever `to_local` gave, and returns the same timestamps. It accepts no time and marker that `to_local` couldn't have given.
+4. A repeated time gets the earlier or the later of its moments, as the policy says, and a skipped one is read with the offset from the chosen side of its jump. A call that's told to reject such a time fails.
+5. The weekday and the hour are those of the local time, and the business is open exactly when one of its openings says so.
+6. A time gets the same answer in any list as it does by itself.
+7. A conversion only fails for a time that the policy rejects, a marker that doesn't fit, or a moment that's out of range. The error names the first such time, and an `_into` call leaves its lists empty.
+8. `BusinessHours.new` accepts exactly the valid openings, and names the first that isn't. `Zone.new` only refuses a table that has two offsets for one moment, or two changes less than 52 hours apart.
+9. No call panics or runs forever, given arguments that pass the run-time checks below. Some guards are still compiled in, but they're proved never to fail.
+
+The proofs are about the source code. They rely on the compiler, and on the claims of Stet's standard library, such as that a parallel loop gives a plain loop's result. They say nothing about speed or running out of memory. The claims' terms are defined in clock.stet and resolving.stet, and beside the types that they describe.
+
+A program that adds this package proves some of these claims again in its own first `stet prove`, which takes about a minute.
 
 ## What's only tested
-Everything else is tested and not proved, including the vector loops that use that arithmetic, and the shortcut that gives a whole block the same weekday and hour.
-- Offsets, flags, policies and business hours match a plain version (tests/plain.tests), for sorted and shuffled input on generated tables.
-- Converting to local time and back restores every timestamp, including the earliest and the latest Moment.
-- Every region in `tzdata` is accepted from 1800 to 2039, and matches the `zone` library around each of its changes.
-- test/millions.stet compares lists of three million with the ordinary loop, whole and in batches.
+- Exactly which changes less than 52 hours apart are refused as `too_close`. The rules above hold for any table that's accepted.
+- Which of its two errors a bad opening gets, and the text of every error.
+- That `LocalTime.at`, `parse`, `date`, `time_of_day` and a LocalTime's text are right.
+- That the claims mean what real clocks do. Every region in `tzdata` is accepted from 1800 to 2039, and matches the `zone` library around each of its changes.
+- That the answers match a plain version which was written separately (tests/plain.tests). It's compared on generated tables, with up to 150 openings, for sorted and shuffled lists, including ones that the cores share.
+- The built vector code, on real cores. test/millions.stet compares lists of three million in New York with the ordinary loop, whole and in batches.
 
-These are checked at run time, and panic if they're broken: an offset is within 26 hours, a `LocalTime(micros)` is within about 18,000 years of 1970, `restore` gets as many markers as times, and some facts about the package's own tables and blocks, such as that the tables are in order. For a number from outside, use `OffsetSeconds.of(n)` or `LocalTime.of(n)`, which return none if it's out of range.
+## What's checked at run time
+These panic if a caller breaks them: an offset is within 26 hours, a `LocalTime(micros)` is within about 18,000 years of 1970, and `restore` gets as many markers as times. For a number from outside, use `OffsetSeconds.of(n)` or `LocalTime.of(n)`, which return none if it's out of range.

@@ -1,4 +1,4 @@
-// The rules in NOTES.md, each stated of the public calls. This file is only here for its proofs,
+// Rules 1 to 6 in NOTES.md, each stated of the public calls. This file is only here for its proofs,
 // and the package's users can't import it. `clock_at` is a moment plus the table's offset.
 
 import ./localtime {
