@@ -76,7 +76,7 @@ To time your own machine, run `stet build bench/report.stet -o tmp/report && tmp
 The results take 12 bytes a timestamp from `to_local`, and 9 from the others. A list of fewer than 64 still gets room for 64. A call needs no other buffers, apart from a few bytes for each part of a long list, and New York's Zone takes about 125 KB.
 
 ## What's proved
-These hold for every table, every list and every order, whether the list is padded, converted in blocks or shared among the cores. They cover the stretches, the buckets, the vector loops and the same-hour shortcut. proved.stet states the first six of the public calls, and the `_into` calls have the same claims as the calls that return new lists.
+These hold for every table, every list and every order, whether the list is padded, converted in blocks or shared among the cores. They cover the stretches, the buckets, the vector loops and the same-hour shortcut. proved.stet states rules 1 to 6 in terms of the public calls, and the `_into` calls have the same claims as the calls that return new lists.
 
 1. Each timestamp gets the offset of the table's latest change at or before it, or the first offset if there's none.
 2. A time is marked `first` or `second` exactly when the clocks show it again later, or showed it before. Converting back, under any policy, it's flagged `repeated` exactly when they show it twice, and `skipped` exactly when they never do.
