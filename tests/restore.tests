@@ -1,4 +1,4 @@
-import localtime { Occurrence, Status, Zone }
+import localtime { LocalTime, Occurrence, Status, Zone }
 import random
 import ./generated { any_moments, any_table }
 import ./samples { new_york, nine_to_five, utc, wall }
@@ -61,4 +61,14 @@ test "a wrong marker is found wherever it is, in a list of any length" {
   }
 
   expect false
+}
+
+test "a date that stands for \"no end\" is restored from its local time's text" {
+  paris = Zone.new(3600, [])
+  no_end = [utc("9999-12-31T23:59")]
+  local = paris.to_local(no_end, nine_to_five())
+  saved = "{local.times[0]}"
+  expect saved == "+010000-01-01T00:59:00.000"
+  expect LocalTime.parse(saved) is some(time)
+    and paris.restore([time], local.occurrences).moments == no_end
 }
