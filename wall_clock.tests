@@ -8,6 +8,18 @@ test "a local time is read, taken apart and printed" {
   expect "{noon}" == "2027-01-07T12:30:15.000250"
 }
 
+test "every local time is read back from its text" (any_time: LocalTime) {
+  expect LocalTime.parse("{any_time}") == any_time
+}
+
+test "a local time is read back on each side of a change in how it's printed" {
+  year_0 = local("0000-01-01T00:00:00").micros()
+  year_10000 = local("9999-12-31T23:59:59.999999").micros() + 1
+  edge = each(1 - max_local_micros, -(1 << 59), year_0, year_10000, 1 << 59, max_local_micros - 1)
+  near_edge = LocalTime(edge + each(-1, 0, 1))
+  expect LocalTime.parse("{near_edge}") == near_edge
+}
+
 test "text that names a moment isn't a local time" {
   expect LocalTime.parse(each("2027-01-07T12:30:15Z", "2027-01-07T12:30:15+01:00", "")) is none
 }
