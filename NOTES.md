@@ -24,4 +24,4 @@ SPEC.md is a brief, so these were decided here. Each is the owner's to overrule.
 - A local time whose moment would be outside Moment's range fails with `out_of_range`. A repeated time is still flagged if only one of its two moments is in that range.
 - A business is open at its opening time, and closed at its closing time. A night shift belongs to the day on which it opens.
 - An opening that closes as it opens is refused, since it could mean no time or a whole day.
-- A LocalTime prints like a Moment without the Z. Within 26 hours of the ends of its range, it prints as microseconds.
+- A LocalTime prints like a Moment without the Z. Within 26 hours of the ends of its range, it prints as microseconds. `LocalTime.parse` reads back whatever it prints.

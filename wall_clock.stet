@@ -30,9 +30,17 @@ pub fn LocalTime.at(date: time.Date, time_of_day: time.TimeOfDay) -> LocalTime {
   LocalTime(date.at(time_of_day).micros())
 }
 
-// Reads a time such as "2027-03-14T02:30:00", which may have a fraction. It returns none for one
-// that ends in Z or an offset, since that names a Moment.
-pub fn LocalTime.parse(text: Str) -> LocalTime? { LocalTime((try time.parse("{text}Z")).micros()) }
+// Reads a time such as "2027-03-14T02:30:00", which may have a fraction, or anything else that a
+// LocalTime prints as. It returns none for one that ends in Z or an offset, since that names a
+// Moment.
+pub fn LocalTime.parse(text: Str) -> LocalTime? {
+  if time.parse_moment("{text}Z") is some(moment) { return LocalTime(moment.micros()) }
+
+  // Only a time beyond Moment's range prints as microseconds, so a duration such as 5us is refused.
+  digits = try text.strip_suffix("us")
+  local = try LocalTime.of(try digits.to_int())
+  if "{local}" == text { local } else { none }
+}
 
 // Returns the microseconds since the clock showed the start of 1970.
 pub inline fn LocalTime.micros(self) -> Int { Int(self) }

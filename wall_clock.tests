@@ -24,6 +24,10 @@ test "text that names a moment isn't a local time" {
   expect LocalTime.parse(each("2027-01-07T12:30:15Z", "2027-01-07T12:30:15+01:00", "")) is none
 }
 
+test "a duration, or a number beyond the range, isn't a local time" {
+  expect LocalTime.parse(each("5us", "us", "{1 << 59}us", "{max_local_micros + 1}us")) is none
+}
+
 test "a date and a time of day come back as they went in" (date: time.Date, clock: time.TimeOfDay) {
   both = LocalTime.at(date, clock)
   expect both.date() == date and both.time_of_day() == clock
