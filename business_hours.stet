@@ -4,6 +4,10 @@ part of localtime
 
 pub const monday_to_friday: List<Weekday> = [:monday, :tuesday, :wednesday, :thursday, :friday]
 
+claim every day: Weekday {
+  monday_to_friday.has(day) == (day is not :saturday | :sunday)
+}
+
 // On each of its days, the business is open from `opens` until just before `closes`. Those are
 // times on the local clock in whole minutes, such as `9h` or `17h + 30m`, and `closes` may be
 // `24h`. If it's the earlier of the two, as for a night shift, it's on the next day.
