@@ -3,8 +3,11 @@
 ## Open questions
 SPEC.md is a brief, so these were decided here. Each is the owner's to overrule.
 - **What is a timestamp?** A `Moment`, which counts microseconds and ignores leap seconds.
+- **Should `LocalTime.parse` read a leap second?** It doesn't know the region, so it follows UTC. It reads 23:59:60 on June 30 or December 31 as the next midnight, and refuses any other :60, such as New York's 2016-12-31T18:59:60. It could refuse them all instead.
+- **What if a timestamp is after the table's last change?** It gets that change's offset, with no flag. So if New York's table stops in 2026, July 2027 is an hour out. A table could have an end instead, after which a conversion fails.
 - **Which policies are there?** Earlier, later and reject, chosen separately for repeated and for skipped times. There is no default.
-- **What if two changes are so close that their repeated or skipped hours overlap?** A local time could then happen three times, which "twice or never" doesn't cover, so the table is refused.
+- **What if two changes are so close that their repeated or skipped hours overlap?** A local time could then happen three times, which "twice or never" doesn't cover, so the table is refused. That also refuses a few tables where none does, such as an hour forward that's undone 30 minutes later.
+- **Should `restore` fail if it gets more or fewer markers than times?** It panics, since that's taken as the caller's mistake. A caller that reads the two lists from files has to compare their sizes first.
 - **Are holidays part of business hours?** No. Business hours are a weekly pattern on the local clock.
 
 ## Rules that must always hold

@@ -42,7 +42,7 @@ demo/main.stet is a similar program, which `stet build demo/main.stet -o tmp/dem
 | `zone.to_universal(times, policy)` | Converts local times that have no markers. Like `restore`, it returns `moments`, and `statuses` of `ordinary`, `repeated` or `skipped`. |
 | `to_local_into`, `restore_into`, `to_universal_into` | Do the same into a `LocalTimes {}` or `UniversalTimes {}` that you keep, which is faster from the second batch on. |
 
-A universal time is a `Moment`, and a local one is a `LocalTime`. Both count microseconds, and lists of them may be in any order. Make a LocalTime with `LocalTime.at(date, time_of_day)`, `LocalTime.parse(text)` or `LocalTime(micros)`, and read it with `date()`, `time_of_day()` or `micros()`.
+A universal time is a `Moment`, and a local one is a `LocalTime`. Both count microseconds, and lists of them may be in any order. Make a LocalTime with `LocalTime.at(date, time_of_day)`, `LocalTime.parse(text)` or `LocalTime(micros)`, and read it with `date()`, `time_of_day()` or `micros()`. To save one exactly, keep its text or its `micros()`, since `time_of_day()` rounds down to a millisecond.
 
 A policy makes one choice for repeated times and another for skipped ones. With New York's changes:
 
@@ -76,16 +76,16 @@ To time your own machine, run `stet build bench/report.stet -o tmp/report && tmp
 The results take 12 bytes a timestamp from `to_local`, and 9 from the others. A list of fewer than 64 still gets room for 64. A call needs no other buffers, apart from a few bytes for each part of a long list, and New York's Zone takes about 125 KB.
 
 ## What's proved
-These hold for every table, every list and every order, whether the list is padded, converted in blocks or shared among the cores. They cover the stretches, the buckets, the vector loops and the same-hour shortcut. proved.stet states rules 1 to 6 in terms of the public calls, and the `_into` calls have the same claims as the calls that return new lists.
+These hold for every table, every list and every order, however short or long the list is. They cover all the shortcuts described under Speed. proved.stet states rules 1 to 6 in terms of the public calls, and the `_into` calls have the same claims as the calls that return new lists.
 
 1. Each timestamp gets the offset of the table's latest change at or before it, or the first offset if there's none.
 2. A time is marked `first` or `second` exactly when the clocks show it again later, or showed it before. Converting back, under any policy, it's flagged `repeated` exactly when they show it twice, and `skipped` exactly when they never do.
 3. `restore` accepts whatever `to_local` gave, and returns the same timestamps. It accepts no time and marker that `to_local` couldn't have given.
-4. A repeated time gets the earlier or the later of its moments, as the policy says, and a skipped one is read with the offset from the chosen side of its jump. A call that's told to reject such a time fails.
+4. A repeated time gets the earlier or the later of its moments, as the policy says. A skipped one is moved back by the length of the jump for `earlier`, and forward by it for `later`. A call that's told to reject such a time fails.
 5. The weekday and the hour are those of the local time, and the business is open exactly when one of its openings says so.
 6. A time gets the same answer in any list as it does by itself.
 7. A conversion only fails for a time that the policy rejects, a marker that doesn't fit, or a moment that's out of range. The error names the first such time, and an `_into` call leaves its lists empty.
-8. `BusinessHours.new` accepts exactly the valid openings, and names the first that isn't. `Zone.new` only refuses a table that has two offsets for one moment, or two changes less than 52 hours apart.
+8. `BusinessHours.new` only refuses an opening that closes as it opens, or whose times aren't whole minutes of a day, and it names the first one. `Zone.new` only refuses a table that has two offsets for one moment, or two changes less than 52 hours apart.
 9. No call panics or runs forever, given arguments that pass the run-time checks below. Some guards are still compiled in, but they're proved never to fail.
 
 The proofs are about the source code. They rely on the compiler, and on the claims of Stet's standard library, such as that a parallel loop gives a plain loop's result. They say nothing about speed or running out of memory. The claims' terms are defined in clock.stet and resolving.stet, and beside the types that they describe.
@@ -95,7 +95,7 @@ A program that adds this package proves some of these claims again in its own fi
 ## What's only tested
 - Exactly which changes less than 52 hours apart are refused as `too_close`. The rules above hold for any table that's accepted.
 - Which of its two errors a bad opening gets, and the text of every error.
-- That `LocalTime.at`, `parse`, `date`, `time_of_day` and a LocalTime's text are right.
+- That `LocalTime.at`, `parse`, `date`, `time_of_day` and a LocalTime's text are right, and that `parse` reads back whatever a LocalTime prints.
 - That the claims mean what real clocks do. Every region in `tzdata` is accepted from 1800 to 2039, and matches the `zone` library around each of its changes.
 - That the answers match a plain version which was written separately (tests/plain.tests). It's compared on generated tables, with up to 150 openings, for sorted and shuffled lists, including ones that the cores share.
 - The built vector code, on real cores. test/millions.stet compares lists of three million in New York with the ordinary loop, whole and in batches.
