@@ -81,11 +81,11 @@ These hold for every table, every list and every order, however short or long th
 1. Each timestamp gets the offset of the table's latest change at or before it, or the first offset if there's none.
 2. A time is marked `first` or `second` exactly when the clocks show it again later, or showed it before. Converting back, under any policy, it's flagged `repeated` exactly when they show it twice, and `skipped` exactly when they never do.
 3. `restore` accepts whatever `to_local` gave, and returns the same timestamps. It accepts no time and marker that `to_local` couldn't have given.
-4. A repeated time gets the earlier or the later of its moments, as the policy says. A skipped one is moved back by the length of the jump for `earlier`, and forward by it for `later`. A call that's told to reject such a time fails.
+4. A repeated time gets the earlier or the later of its moments, as the policy says. A skipped one is read with the offset from after its jump for `earlier`, and from before it for `later`, which gives the answers in the table above. A call that's told to reject such a time fails.
 5. The weekday and the hour are those of the local time, and the business is open exactly when one of its openings says so.
 6. A time gets the same answer in any list as it does by itself.
 7. A conversion only fails for a time that the policy rejects, a marker that doesn't fit, or a moment that's out of range. The error names the first such time, and an `_into` call leaves its lists empty.
-8. `BusinessHours.new` only refuses an opening that closes as it opens, or whose times aren't whole minutes of a day, and it names the first one. `Zone.new` only refuses a table that has two offsets for one moment, or two changes less than 52 hours apart.
+8. `BusinessHours.new` refuses exactly the openings that close as they open, or whose times aren't whole minutes from 00:00 to 23:59 (or 24:00 to close), and it names the first. `Zone.new` only refuses a table that has two offsets for one moment, or two changes less than 52 hours apart.
 9. No call panics or runs forever, given arguments that pass the run-time checks below. Some guards are still compiled in, but they're proved never to fail.
 
 The proofs are about the source code. They rely on the compiler, and on the claims of Stet's standard library, such as that a parallel loop gives a plain loop's result. They say nothing about speed or running out of memory. The claims' terms are defined in clock.stet and resolving.stet, and beside the types that they describe.
