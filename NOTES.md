@@ -2,29 +2,32 @@
 
 ## Open questions
 SPEC.md is a brief, so these were decided here. Each is the owner's to overrule.
-- **What is a timestamp?** A `Moment`, which counts microseconds and ignores leap seconds.
 - **Should `LocalTime.parse` read a leap second?** It doesn't know the region, so it follows UTC. It reads 23:59:60 on June 30 or December 31 as the next midnight, and refuses any other :60, such as New York's 2016-12-31T18:59:60. It could refuse them all instead.
-- **What if a timestamp is after the table's last change?** It gets that change's offset, with no flag. So if New York's table stops in 2026, July 2027 is an hour out. A table could have an end instead, after which a conversion fails.
-- **Which policies are there?** Earlier, later and reject, chosen separately for repeated and for skipped times. There is no default.
-- **What if two changes are so close that their repeated or skipped hours overlap?** A local time could then happen three times, which "twice or never" doesn't cover, so the table is refused. That also refuses a few tables where none does, such as an hour forward that's undone 30 minutes later.
 - **Should `restore` fail if it gets more or fewer markers than times?** It panics, since that's taken as the caller's mistake. A caller that reads the two lists from files has to compare their sizes first.
-- **Are holidays part of business hours?** No. Business hours are a weekly pattern on the local clock.
 
 ## Rules that must always hold
 1. Each timestamp gets the offset that my table gives for that moment.
 2. A repeated or skipped local time is always flagged, whichever policy resolves it, and no other time is.
-3. Converting to local time and back, with the repeat marker kept, restores every timestamp exactly.
+3. Converting to local time and back, with the repeat marker kept, restores every timestamp exactly, under any span.
 4. A repeated or skipped time is resolved as I asked. If I asked to reject it, I never get a guess.
 5. The weekday, the hour and the business-hours status are those of the local clock.
 6. A timestamp's answer doesn't depend on the rest of the list. Sorted and shuffled inputs both match a plain version.
 7. A caller's valid input never causes a panic.
+8. I never get an answer for a moment outside the span that I gave. Inside it, I get the answer that I'd get with no span.
 
 ## Other rules
+- A timestamp is a `Moment`, which counts microseconds and ignores leap seconds.
+- A policy is earlier, later or reject, chosen separately for repeated and for skipped times. There is no default.
 - A table may be in any order, may list a change twice, and may have changes that keep the offset. Two different offsets for one moment are refused.
+- A table is refused as `too_close` if the repeated or skipped hours of two changes overlap, since a local time could then happen three times. That also refuses a few tables where none does, such as an hour forward that's undone 30 minutes later.
 - Offsets are whole seconds.
+- A span includes its start and not its end, and either may be left out. A start that isn't before the end is refused. If the changes are at fault too, their error comes first.
+- Converting back, it's the moment that the policy or the marker picks that has to be in the span. A time that would also fail without the span keeps that error.
+- Changes outside the span are allowed, and still count for offsets, markers and flags.
 - Both passes through a repeated hour are marked. A repeated or skipped stretch includes its first microsecond, and ends just before the clock reaches its end.
-- A conversion that fails gives no results, and names the first time at fault. An `_into` call then leaves its lists empty.
+- A conversion that fails gives no results, and names the first time at fault for any reason. An `_into` call then leaves its lists empty.
 - A local time whose moment would be outside Moment's range fails with `out_of_range`. A repeated time is still flagged if only one of its two moments is in that range.
+- Business hours are a weekly pattern on the local clock, with no holidays.
 - A business is open at its opening time, and closed at its closing time. A night shift belongs to the day on which it opens.
 - An opening that closes as it opens is refused, since it could mean no time or a whole day.
 - A LocalTime prints like a Moment without the Z. Within 26 hours of the ends of its range, it prints as microseconds. `LocalTime.parse` reads back whatever it prints.
