@@ -20,6 +20,24 @@ test "a local time is read back on each side of a change in how it's printed" {
   expect LocalTime.parse("{near_edge}") == near_edge
 }
 
+test "a text whose second is 60 isn't a local time" {
+  text = each(
+    "2026-06-30T23:59:60",
+    "2026-06-30T23:59:60.500",
+    "2026-03-31T23:59:60",
+    "2016-12-31T23:59:60",
+    "2016-12-31T18:59:60",
+    "9999-12-31T23:59:60",
+  )
+  expect LocalTime.parse(text) is none
+}
+
+test "a day's last microsecond, a space for the T and a long year are read" {
+  expect local("2026-06-30T23:59:59.999999").micros() == 1_782_863_999_999_999
+  expect local("2026-03-08 02:30:00").micros() == 1_772_937_000_000_000
+  expect local("+010000-01-01T00:59:00.000").micros() == 253_402_304_340_000_000
+}
+
 test "text that names a moment isn't a local time" {
   expect LocalTime.parse(each("2027-01-07T12:30:15Z", "2027-01-07T12:30:15+01:00", "")) is none
 }
