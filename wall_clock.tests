@@ -20,6 +20,43 @@ test "a local time is read back on each side of a change in how it's printed" {
   expect LocalTime.parse("{near_edge}") == near_edge
 }
 
+test "a text is read as just the date and the time of day that it names, if they exist" (
+  year: time.Year,
+  has_long_year: Bool,
+  has_space: Bool,
+  has_fraction: Bool,
+) {
+  year_text = if has_long_year { "+{year.zero_pad(6)}" } else { year.zero_pad(4) }
+  separator = if has_space { " " } else { "T" }
+  (fraction, micros) = if has_fraction { (".606060", 606_060) } else { ("", 0) }
+
+  // Each field is tried on both sides of its limit, where it could carry into the next.
+  clocks = [
+    (0, 0, 0),
+    (23, 59, 59),
+    (23, 59, 60),
+    (23, 59, 61),
+    (9, 0, 60),
+    (23, 60, 0),
+    (24, 0, 0),
+  ]
+  for month in 0..=13 {
+    for day in [0, 1, 28, 29, 30, 31, 32] {
+      for (hour, minute, second) in clocks {
+        date_text = "{year_text}-{month.zero_pad(2)}-{day.zero_pad(2)}"
+        clock_text = "{hour.zero_pad(2)}:{minute.zero_pad(2)}:{second.zero_pad(2)}"
+        text = "{date_text}{separator}{clock_text}{fraction}"
+        if time.Date.of(year, month, day) is some(date)
+            and time.TimeOfDay.of(hour, minute, second) is some(clock) {
+          expect local(text).micros() == LocalTime.at(date, clock).micros() + micros
+        } else {
+          expect LocalTime.parse(text) is none
+        }
+      }
+    }
+  }
+}
+
 test "a text whose second is 60 isn't a local time" {
   text = each(
     "2026-06-30T23:59:60",
