@@ -2,7 +2,6 @@
 
 ## Open questions
 SPEC.md is a brief, so these were decided here. Each is the owner's to overrule.
-- **Should `LocalTime.parse` read a leap second?** It doesn't know the region, so it follows UTC. It reads 23:59:60 on June 30 or December 31 as the next midnight, and refuses any other :60, such as New York's 2016-12-31T18:59:60. It could refuse them all instead.
 - **Should `restore` fail if it gets more or fewer markers than times?** It panics, since that's taken as the caller's mistake. A caller that reads the two lists from files has to compare their sizes first.
 
 ## Rules that must always hold
@@ -30,4 +29,4 @@ SPEC.md is a brief, so these were decided here. Each is the owner's to overrule.
 - Business hours are a weekly pattern on the local clock, with no holidays.
 - A business is open at its opening time, and closed at its closing time. A night shift belongs to the day on which it opens.
 - An opening that closes as it opens is refused, since it could mean no time or a whole day.
-- A LocalTime prints like a Moment without the Z. Within 26 hours of the ends of its range, it prints as microseconds. `LocalTime.parse` reads back whatever it prints.
+- A LocalTime prints like a Moment without the Z. Within 26 hours of the ends of its range, it prints as microseconds. `LocalTime.parse` reads back whatever it prints, and gives none for any text whose second is 60.

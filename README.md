@@ -95,7 +95,7 @@ A program that adds this package proves some of these claims again in its own fi
 ## What's only tested
 - Exactly which changes less than 52 hours apart are refused as `too_close`. The rules above hold for any table that's accepted.
 - Which of its two errors a bad opening gets, and the text of every error.
-- That `LocalTime.at`, `parse`, `date`, `time_of_day` and a LocalTime's text are right, and that `parse` reads back whatever a LocalTime prints.
+- That `LocalTime.at`, `parse`, `date`, `time_of_day` and a LocalTime's text are right, that `parse` reads back whatever a LocalTime prints, and that it refuses a date or a time of day that doesn't exist, such as 23:59:60.
 - That the claims mean what real clocks do. Every region in `tzdata` is accepted from 1800 to 2039, and matches the `zone` library around each of its changes.
 - That the answers match a plain version which was written separately (tests/plain.tests). It's compared on generated tables, with up to 150 openings, for sorted and shuffled lists, including ones that the cores share.
 - The built vector code, on real cores. test/millions.stet compares lists of three million in New York with the ordinary loop, whole and in batches.

@@ -32,8 +32,10 @@ pub fn LocalTime.at(date: time.Date, time_of_day: time.TimeOfDay) -> LocalTime {
 
 // Reads a time such as "2027-03-14T02:30:00", which may have a fraction, or anything else that a
 // LocalTime prints as. It returns none for one that ends in Z or an offset, since that names a
-// Moment.
+// Moment, and for one whose second is 60.
 pub fn LocalTime.parse(text: Str) -> LocalTime? {
+  // `parse_moment` would take 23:59:60 for a leap second, and give the next midnight.
+  if text.contains(":60") { return none }
   if time.parse_moment("{text}Z") is some(moment) { return LocalTime(moment.micros()) }
 
   // Only a time beyond Moment's range prints as microseconds, so a duration such as 5us is refused.
