@@ -18,6 +18,12 @@ test "a marker that doesn't fit its time is refused" {
   expect zone.restore([wall("2027-11-07T02:00")], [marker]) fails :not_repeated(0)
 }
 
+test "a list of markers that was cut off is an error" {
+  times = List.filled(3, wall("2027-01-07T12:00"))
+  markers = "once once".words().filter_map(name => Occurrence.from_name(name))
+  expect new_york().restore(times, markers) fails _
+}
+
 fn expect_round_trip(zone: Zone, moments: [Moment]) {
   local = zone.to_local(moments, nine_to_five())
   universal = zone.restore(local.times, local.occurrences)
