@@ -107,22 +107,25 @@ pub fn round_trip(zone: Zone, moments: [Moment], business: BusinessHours) -> Uni
   zone.restore(local.times, local.occurrences)
 }
 
-// `restore` only accepts a time and a marker that `to_local` gives for the moment that it returns.
+// `restore` may be given any two lists, however damaged. It only accepts those that `to_local`
+// gives for the moments that it returns.
 pub fn restore_invents_nothing(
   zone: Zone,
   times: [LocalTime],
   markers: [Occurrence],
   business: BusinessHours,
-  i: Size,
 ) -> LocalTimes fails ConversionError {
-  require markers.size == times.size, i < times.size
-  claim if succeeds {
-    result.times[i] == times[i] and result.occurrences[i] == markers[i]
-  }
+  claim never panics
+  claim if succeeds { result.times == times and result.occurrences == markers }
 
   universal = zone.restore(times, markers)
-  proof statuses_are_true(zone, times[i])
-  proof markers_are_true(zone, universal.moments[i])
+  prove every i, moment in universal.moments {
+    zone.time_at(moment) == times[i] and zone.marker_at(moment.micros()) == markers[i]
+  } by {
+    statuses_are_true(zone, times[i])
+    markers_are_true(zone, moment)
+  }
+
   zone.to_local(universal.moments, business)
 }
 
