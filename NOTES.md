@@ -1,8 +1,7 @@
 # Notes
 
 ## Open questions
-SPEC.md is a brief, so these were decided here. Each is the owner's to overrule.
-- **Should `restore` fail if it gets more or fewer markers than times?** It panics, since that's taken as the caller's mistake. A caller that reads the two lists from files has to compare their sizes first.
+None.
 
 ## Rules that must always hold
 1. Each timestamp gets the offset that my table gives for that moment.
@@ -13,6 +12,7 @@ SPEC.md is a brief, so these were decided here. Each is the owner's to overrule.
 6. A timestamp's answer doesn't depend on the rest of the list. Sorted and shuffled inputs both match a plain version.
 7. A caller's valid input never causes a panic.
 8. I never get an answer for a moment outside the span that I gave. Inside it, I get the answer that I'd get with no span.
+9. Saved times and markers that don't fit each other give an error, never a panic or a guess.
 
 ## Other rules
 - A timestamp is a `Moment`, which counts microseconds and ignores leap seconds.
@@ -25,6 +25,7 @@ SPEC.md is a brief, so these were decided here. Each is the owner's to overrule.
 - Changes outside the span are allowed, and still count for offsets, markers and flags.
 - Both passes through a repeated hour are marked. A repeated or skipped stretch includes its first microsecond, and ends just before the clock reaches its end.
 - A conversion that fails gives no results, and names the first time at fault for any reason. An `_into` call then leaves its lists empty.
+- If `restore` gets more or fewer markers than times, it fails with both counts, ahead of any fault in a single time.
 - A local time whose moment would be outside Moment's range fails with `out_of_range`. A repeated time is still flagged if only one of its two moments is in that range.
 - Business hours are a weekly pattern on the local clock, with no holidays.
 - A business is open at its opening time, and closed at its closing time. A night shift belongs to the day on which it opens.

@@ -38,7 +38,7 @@ demo/main.stet is a similar program, which `stet build demo/main.stet -o tmp/dem
 | `Zone.new(first_offset_seconds, changes)` | Checks and prepares a table. The latest change's offset applies forever, so list changes as far ahead as your data goes. |
 | `BusinessHours.new(openings)` | Takes any weekly pattern in whole minutes, including lunch breaks and night shifts. |
 | `zone.to_local(moments, business)` | Returns lists of `times`, `occurrences`, `weekdays`, `hours` and `in_business_hours`. An occurrence is the repeat marker: `once`, `first` or `second`. |
-| `zone.restore(times, occurrences)` | Undoes `to_local`. It fails if a marker doesn't fit its time. |
+| `zone.restore(times, occurrences)` | Undoes `to_local`. It fails with `counts_differ(times, markers)` if the lists aren't the same size, and otherwise if a marker doesn't fit its time. |
 | `zone.to_universal(times, policy)` | Converts local times that have no markers. Like `restore`, it returns `moments`, and `statuses` of `ordinary`, `repeated` or `skipped`. |
 | `to_local_into`, `restore_into`, `to_universal_into` | Do the same into a `LocalTimes {}` or `UniversalTimes {}` that you keep, which is faster from the second batch on. |
 
@@ -80,11 +80,11 @@ These hold for every table, every list and every order, however short or long th
 
 1. Each timestamp gets the offset of the table's latest change at or before it, or the first offset if there's none.
 2. A time is marked `first` or `second` exactly when the clocks show it again later, or showed it before. Converting back, under any policy, it's flagged `repeated` exactly when they show it twice, and `skipped` exactly when they never do.
-3. `restore` accepts whatever `to_local` gave, and returns the same timestamps. It accepts no time and marker that `to_local` couldn't have given.
+3. `restore` accepts whatever `to_local` gave, and returns the same timestamps. It accepts no lists of times and markers that `to_local` couldn't have given.
 4. A repeated time gets the earlier or the later of its moments, as the policy says. A skipped one is read with the offset from after its jump for `earlier`, and from before it for `later`, which gives the answers in the table above. A call that's told to reject such a time fails.
 5. The weekday and the hour are those of the local time, and the business is open exactly when one of its openings says so.
 6. A time gets the same answer in any list as it does by itself.
-7. A conversion only fails for a time that the policy rejects, a marker that doesn't fit, or a moment that's out of range. The error names the first such time, and an `_into` call leaves its lists empty.
+7. A conversion only fails for a time that the policy rejects, a marker that doesn't fit, or a moment that's out of range. The error names the first such time. Ahead of those, `restore` fails with both counts if it gets more or fewer markers than times. An `_into` call that fails leaves its lists empty.
 8. `BusinessHours.new` refuses exactly the openings that close as they open, or whose times aren't whole minutes from 00:00 to 23:59 (or 24:00 to close), and it names the first. `Zone.new` only refuses a table that has two offsets for one moment, or two changes less than 52 hours apart.
 9. No call panics or runs forever, given arguments that pass the run-time checks below. Some guards are still compiled in, but they're proved never to fail.
 
@@ -101,4 +101,4 @@ A program that adds this package proves some of these claims again in its own fi
 - The built vector code, on real cores. test/millions.stet compares lists of three million in New York with the ordinary loop, whole and in batches.
 
 ## What's checked at run time
-These panic if a caller breaks them: an offset is within 26 hours, a `LocalTime(micros)` is within about 18,000 years of 1970, and `restore` gets as many markers as times. For a number from outside, use `OffsetSeconds.of(n)` or `LocalTime.of(n)`, which return none if it's out of range.
+These panic if a caller breaks them: an offset is within 26 hours, and a `LocalTime(micros)` is within about 18,000 years of 1970. For a number from outside, use `OffsetSeconds.of(n)` or `LocalTime.of(n)`, which return none if it's out of range.

@@ -2,7 +2,7 @@
 
 pub module
 
-// No input that meets a call's types and its `require` can reach a guard that fails.
+// No input that meets a call's types can reach a guard that fails.
 must not panic
 must terminate
 

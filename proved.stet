@@ -163,7 +163,7 @@ pub fn refusals_have_a_reason(zone: Zone, times: [LocalTime], policy: Policy) ->
       :repeated(i) => policy.repeated is :reject and zone.status_at(Int(times[i])) is :repeated
       :skipped(i) => policy.skipped is :reject and zone.status_at(Int(times[i])) is :skipped
       :out_of_range(i) => Int(times[i]).abs() > (1 << 59) - 26 * 3_600_000_000
-      :not_repeated(_) => false
+      :not_repeated(_) | :counts_differ(_, _) => false
     }
   }
 
@@ -219,6 +219,7 @@ pub fn moment_stands_alone(zone: Zone, times: [LocalTime], policy: Policy, i: Si
 fn index_of(error: ConversionError) -> Int {
   match error {
     :repeated(index) | :skipped(index) | :not_repeated(index) | :out_of_range(index) => index
+    :counts_differ(_, _) => -1
   }
 }
 

@@ -10,7 +10,8 @@ spec fn Zone.are_moments(
   resolver: Resolver,
   universal: UniversalTimes,
 ) -> Bool {
-  universal.moments.size == times.size
+  resolver.fits(times)
+    and universal.moments.size == times.size
     and universal.statuses.size == times.size
     and every i, local in times {
       @converts(local, @choice_for(resolver, i, local), universal.moments[i], universal.statuses[i])
@@ -30,6 +31,19 @@ spec fn Zone.is_first_fault(
   0 <= index < times.size
     and @is_fault(times[index], @choice_for(resolver, index, times[index]), error)
     and every i in 0..index { @accepts(times[i], @choice_for(resolver, i, times[i])) }
+}
+
+// Lists of different sizes are refused ahead of any fault in a single time.
+spec fn Zone.is_restore_fault(
+  self,
+  times: [LocalTime],
+  markers: [Occurrence],
+  error: ConversionError,
+) -> Bool {
+  if markers.size == times.size { return @is_first_fault(times, :markers(markers), 0, error) }
+  error is :counts_differ(time_count, marker_count)
+    and time_count == times.size
+    and marker_count == markers.size
 }
 
 spec fn Zone.converts(
@@ -64,12 +78,15 @@ spec fn Zone.is_fault(self, local: LocalTime, choice: Choice, error: ConversionE
     :skipped(_) => choice is :reject and @status_at(Int(local)) is :skipped
     :not_repeated(_) => choice is :reject and @status_at(Int(local)) is :ordinary
     :out_of_range(_) => choice is not :reject and not @accepts(local, choice)
+    :counts_differ(_, _) => false
   }
 }
 
+// It's -1 for an error that isn't about a single time.
 pub spec fn ConversionError.index(self) -> Int {
   match self {
     :repeated(index) | :skipped(index) | :not_repeated(index) | :out_of_range(index) => index
+    :counts_differ(_, _) => -1
   }
 }
 

@@ -14,8 +14,18 @@ pub data Policy { repeated: Choice, skipped: Choice }
 // Item i of each list is about local time i.
 pub data UniversalTimes { moments: List<Moment> = [], statuses: List<Status> = [] }
 
-// Each case holds the index of the first local time that couldn't be converted.
-pub type ConversionError = repeated(Int) | skipped(Int) | not_repeated(Int) | out_of_range(Int)
+fn UniversalTimes.clear(edit self) {
+  @moments.clear()
+  @statuses.clear()
+}
+
+// Each case but the last holds the index of the first local time that couldn't be converted.
+pub type ConversionError =
+  | repeated(Int)
+  | skipped(Int)
+  | not_repeated(Int)
+  | out_of_range(Int)
+  | counts_differ(times: Int, markers: Int)
 
 pub ConversionError is Shown {
   fn text(self) -> Text {
@@ -24,6 +34,8 @@ pub ConversionError is Shown {
       :skipped(index) => "local time {index} never happened"
       :not_repeated(index) => "local time {index} is marked as repeated, but happened once"
       :out_of_range(index) => "local time {index} is too far from 1970 to be a Moment"
+      :counts_differ(times, markers) =>
+        "the number of local times is {times}, but the number of markers is {markers}"
     }
   }
 }
@@ -57,13 +69,12 @@ pub fn Zone.to_universal_into(
   @resolve(times, :policy(policy), edit universal)
 }
 
-// Undoes `to_local`, given its `times` and `occurrences`. It refuses a time and a marker that
+// Undoes `to_local`, given its `times` and `occurrences`. It refuses times and markers that
 // `to_local` couldn't have given, since they must come from another table or have been damaged.
 pub fn Zone.restore(self, times: [LocalTime], occurrences: [Occurrence]) -> UniversalTimes
     fails ConversionError {
-  require occurrences.size == times.size
   claim if succeeds { @are_moments(times, :markers(occurrences), result) }
-  claim if fails error { @is_first_fault(times, :markers(occurrences), 0, error) }
+  claim if fails error { @is_restore_fault(times, occurrences, error) }
 
   var universal = UniversalTimes {}
   @restore_into(times, occurrences, edit universal)
@@ -78,11 +89,15 @@ pub fn Zone.restore_into(
   occurrences: [Occurrence],
   edit universal: UniversalTimes,
 ) fails ConversionError {
-  require occurrences.size == times.size
   claim if succeeds { @are_moments(times, :markers(occurrences), universal) }
-  claim if fails error { @is_first_fault(times, :markers(occurrences), 0, error) }
+  claim if fails error { @is_restore_fault(times, occurrences, error) }
   claim if fails {
     universal.moments.is_empty() and universal.statuses.is_empty()
+  }
+
+  if occurrences.size != times.size {
+    universal.clear()
+    fail :counts_differ(times: times.size, markers: occurrences.size)
   }
 
   @resolve(times, :markers(occurrences), edit universal)
@@ -105,8 +120,7 @@ fn Zone.resolve(self, times: [LocalTime], resolver: Resolver, edit universal: Un
     if times.size > 0 { @fill_from_padded(times, resolver, edit universal) }
   } catch error {
     // Some of these are guesses, and some are left from an earlier call.
-    universal.moments.clear()
-    universal.statuses.clear()
+    universal.clear()
     fail error
   }
 

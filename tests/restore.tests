@@ -1,7 +1,7 @@
-import localtime { LocalTime, Occurrence, Status, Zone }
+import localtime { LocalTime, Occurrence, Status, UniversalTimes, Zone }
 import random
 import ./generated { any_moments, any_table }
-import ./samples { new_york, nine_to_five, utc, wall }
+import ./samples { Outcome, new_york, nine_to_five, outcome, utc, wall }
 
 test "the marker says which of a repeated time's moments is meant" {
   twice = wall("2027-11-07T01:30")
@@ -21,7 +21,24 @@ test "a marker that doesn't fit its time is refused" {
 test "a list of markers that was cut off is an error" {
   times = List.filled(3, wall("2027-01-07T12:00"))
   markers = "once once".words().filter_map(name => Occurrence.from_name(name))
-  expect new_york().restore(times, markers) fails _
+  expect new_york().restore(times, markers) fails :counts_differ(3, 2)
+}
+
+test "counts that differ come ahead of a skipped time, and leave reused lists empty" {
+  (time_count, marker_count) = each((3, 2), (2, 3), (0, 1), (1, 0), (64, 63), (131_073, 131_072))
+  times = List.filled(time_count, wall(each("2027-01-07T12:00", "2027-03-14T02:30")))
+  markers = List.filled(marker_count, Occurrence.once)
+  zone = new_york()
+  expected = Outcome.failed(:counts_differ(time_count, marker_count))
+  expect outcome(() => zone.restore(times, markers)) == expected
+
+  var universal = zone.restore([wall("2027-01-07T12:00")], [:once])
+  expect outcome(() => {
+    zone.restore_into(times, markers, edit universal)
+    universal
+  }) == expected
+
+  expect universal == UniversalTimes {}
 }
 
 fn expect_round_trip(zone: Zone, moments: [Moment]) {
