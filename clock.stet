@@ -6,6 +6,9 @@ part of localtime
 // The region's offset at a moment, in seconds. `Zone.new` claims that it's the table's.
 pub spec fn Zone.offset_at(self, moment: Int) -> Int { offset_of(@by_moment.code_at(moment)) }
 
+// Says that a moment is in the span that `Zone.new` was given.
+pub spec fn Zone.covers(self, moment: Int) -> Bool { @span.includes(moment) }
+
 // What the region's clocks show at a moment.
 pub spec fn Zone.clock_at(self, moment: Int) -> Int { moment + @offset_at(moment) * 1_000_000 }
 

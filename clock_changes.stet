@@ -22,8 +22,8 @@ spec fn is_latest(change: Change, changes: [Change], moment: Int) -> Bool {
     and every other in changes { other.at <= change.at or moment < other.at.micros() }
 }
 
-// Each case holds the time of the change that's at fault.
-pub type TableError = two_offsets(Moment) | too_close(Moment)
+// A case's Moment is the time of the change that's at fault.
+pub type TableError = two_offsets(Moment) | too_close(Moment) | empty_span
 
 // Says that a table has the fault that an error names. Changes that are 52 hours apart are never
 // too close, since no offset is over 26 hours.
@@ -34,6 +34,7 @@ pub spec fn TableError.is_in(self, changes: [Change]) -> Bool {
         :two_offsets(at) =>
           one.at == at and other.at == at and one.offset_seconds != other.offset_seconds
         :too_close(at) => one.at == at and 0 < at.micros() - other.at.micros() < 52 * 3_600_000_000
+        :empty_span => false
       }
     }
   }
@@ -45,6 +46,7 @@ pub TableError is Shown {
       :two_offsets(at) => "the table has two offsets for {at}"
       :too_close(at) =>
         "the change at {at} skips or repeats times that the one before hasn't finished with"
+      :empty_span => "the span's start isn't before its end"
     }
   }
 }

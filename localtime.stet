@@ -11,6 +11,7 @@ part clock
 part clock_changes
 part lists
 part resolving
+part span
 part to_local
 part to_universal
 part wall_clock
@@ -32,6 +33,7 @@ pub type Zone {
   by_moment: Timeline,
   earlier_by_local: Timeline,
   later_by_local: Timeline,
+  span: Span,
   first_offset: ProofOnly<OffsetSeconds>,
   jumps: ProofOnly<List<Jump>>,
 }
@@ -60,9 +62,23 @@ spec fn are_made_from(
 }
 
 // `first_offset_seconds` applies before the earliest change, and the latest change's offset applies
-// forever after it. The changes may be in any order.
-pub fn Zone.new(first_offset_seconds: OffsetSeconds, changes: [Change]) -> Zone fails TableError {
-  claim if fails error { error.is_in(changes) }
+// after it. The changes may be in any order. Only moments in `span` are converted, but changes
+// outside it still count.
+pub fn Zone.new(
+  first_offset_seconds: OffsetSeconds,
+  changes: [Change],
+  span: Span = Span {},
+) -> Zone fails TableError {
+  spec is_empty = span.start is some(start) and span.end is some(end) and not (start < end)
+  claim if is_empty { fails }
+  claim if fails error {
+    if error is :empty_span { is_empty } else { error.is_in(changes) }
+  }
+
+  claim if succeeds {
+    every moment: Int { result.covers(moment) == span.includes(moment) }
+  }
+
   claim if succeeds {
     every moment: Int {
       table_gives(first_offset_seconds, changes, moment, result.offset_at(moment))
@@ -70,12 +86,15 @@ pub fn Zone.new(first_offset_seconds: OffsetSeconds, changes: [Change]) -> Zone 
   }
 
   jumps = checked_jumps(first_offset_seconds, changes)
+  if span.start is some(start) and span.end is some(end) and end <= start { fail :empty_span }
+
   Zone {
     by_moment: universal_timeline(first_offset_seconds, jumps),
 
     // The larger offset gives the earlier moment.
     earlier_by_local: local_timeline(first_offset_seconds, jumps, (a, b) => max(a, b)),
     later_by_local: local_timeline(first_offset_seconds, jumps, (a, b) => min(a, b)),
+    span,
     first_offset: proof_only(first_offset_seconds),
     jumps: proof_only(jumps),
   }

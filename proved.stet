@@ -155,7 +155,8 @@ pub fn policy_is_followed(zone: Zone, times: [LocalTime], policy: Policy, i: Siz
   universal
 }
 
-// A time is only refused if I asked for that, or if it's within 26 hours of the ends of time.
+// A time is only refused if I asked for that, if it's within 26 hours of the ends of time, or if
+// one of its readings is outside the span.
 pub fn refusals_have_a_reason(zone: Zone, times: [LocalTime], policy: Policy) -> UniversalTimes
     fails ConversionError {
   claim if fails error {
@@ -163,6 +164,8 @@ pub fn refusals_have_a_reason(zone: Zone, times: [LocalTime], policy: Policy) ->
       :repeated(i) => policy.repeated is :reject and zone.status_at(Int(times[i])) is :repeated
       :skipped(i) => policy.skipped is :reject and zone.status_at(Int(times[i])) is :skipped
       :out_of_range(i) => Int(times[i]).abs() > (1 << 59) - 26 * 3_600_000_000
+      :outside_span(i) => not zone.covers(zone.earlier_at(Int(times[i])))
+        or not zone.covers(zone.later_at(Int(times[i])))
       :not_repeated(_) | :counts_differ(_, _) => false
     }
   }
@@ -219,6 +222,7 @@ pub fn moment_stands_alone(zone: Zone, times: [LocalTime], policy: Policy, i: Si
 fn index_of(error: ConversionError) -> Int {
   match error {
     :repeated(index) | :skipped(index) | :not_repeated(index) | :out_of_range(index) => index
+    :outside_span(index) => index
     :counts_differ(_, _) => -1
   }
 }

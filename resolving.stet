@@ -61,8 +61,11 @@ spec fn Zone.converts(
 spec fn Zone.accepts(self, local: LocalTime, choice: Choice) -> Bool {
   opaque
 
-  choice is not :reject and -(1 << 59) <= @reading(local, choice) <= 1 << 59
+  moment = @reading(local, choice)
+  choice is not :reject and is_moment(moment) and @covers(moment)
 }
+
+spec fn is_moment(micros: Int) -> Bool { -(1 << 59) <= micros <= 1 << 59 }
 
 spec fn Zone.reading(self, local: LocalTime, choice: Choice) -> Int {
   opaque
@@ -73,11 +76,13 @@ spec fn Zone.reading(self, local: LocalTime, choice: Choice) -> Int {
 spec fn Zone.is_fault(self, local: LocalTime, choice: Choice, error: ConversionError) -> Bool {
   opaque
 
+  moment = @reading(local, choice)
   match error {
     :repeated(_) => choice is :reject and @status_at(Int(local)) is :repeated
     :skipped(_) => choice is :reject and @status_at(Int(local)) is :skipped
     :not_repeated(_) => choice is :reject and @status_at(Int(local)) is :ordinary
-    :out_of_range(_) => choice is not :reject and not @accepts(local, choice)
+    :out_of_range(_) => choice is not :reject and not is_moment(moment)
+    :outside_span(_) => choice is not :reject and is_moment(moment) and not @covers(moment)
     :counts_differ(_, _) => false
   }
 }
@@ -86,6 +91,7 @@ spec fn Zone.is_fault(self, local: LocalTime, choice: Choice, error: ConversionE
 pub spec fn ConversionError.index(self) -> Int {
   match self {
     :repeated(index) | :skipped(index) | :not_repeated(index) | :out_of_range(index) => index
+    :outside_span(index) => index
     :counts_differ(_, _) => -1
   }
 }

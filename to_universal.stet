@@ -19,12 +19,13 @@ fn UniversalTimes.clear(edit self) {
   @statuses.clear()
 }
 
-// Each case but the last holds the index of the first local time that couldn't be converted.
+// Each case but the last holds the index of the first time that couldn't be converted.
 pub type ConversionError =
   | repeated(Int)
   | skipped(Int)
   | not_repeated(Int)
   | out_of_range(Int)
+  | outside_span(Int)
   | counts_differ(times: Int, markers: Int)
 
 pub ConversionError is Shown {
@@ -34,6 +35,7 @@ pub ConversionError is Shown {
       :skipped(index) => "local time {index} never happened"
       :not_repeated(index) => "local time {index} is marked as repeated, but happened once"
       :out_of_range(index) => "local time {index} is too far from 1970 to be a Moment"
+      :outside_span(index) => "time {index} is outside the table's span"
       :counts_differ(times, markers) =>
         "the number of local times is {times}, but the number of markers is {markers}"
     }
@@ -300,7 +302,9 @@ simd fn Zone.blocks_to_universal(
     at = min(next, times.size - block_size)
     end = at + block_size
     prefetch_ahead(times, at)
-    if resolver.has_no_marks(at) and @try_ordinary(stretch, times[at..end], edit moments) {
+    if resolver.has_no_marks(at)
+        and @try_ordinary(stretch, times[at..end], edit moments)
+        and @span.covers(moments) {
       for i in 0..block_size { statuses[at + i] = :ordinary }
     } else {
       @resolve_block(start, at, times[at..end], resolver, edit moments, edit statuses[at..end])
@@ -522,7 +526,8 @@ simd fn Zone.resolve_block(
   @later_by_local.replace_codes(times, local => local.micros(), later, edit codes)
 
   is_in_range = remove_offsets(times, i => offset_micros(codes[i]), edit moments)
-  if is_in_range and masks.bitmask_x64(i => choices[i] is :reject) == 0 { return }
+  rejected = masks.bitmask_x64(i => choices[i] is :reject)
+  if is_in_range and rejected == 0 and @span.covers(moments) { return }
   for i, local in times {
     invariant every j in 0..i { @converts(times[j], choices[j], moments[j], statuses[j]) }
 
@@ -530,6 +535,8 @@ simd fn Zone.resolve_block(
     if moments[i].micros() != local.micros() - offset_micros(codes[i]) {
       fail :out_of_range(start + at + i)
     }
+
+    if not @span.has(moments[i]) { fail :outside_span(start + at + i) }
   }
 }
 

@@ -5,9 +5,11 @@ test "each failure says what's wrong, and where" {
   expect "{ConversionError.skipped(7)}" == "local time 7 never happened"
   expect "{ConversionError.not_repeated(7)}".starts_with("local time 7 is marked as repeated")
   expect "{ConversionError.out_of_range(7)}".starts_with("local time 7 is too far")
+  expect "{ConversionError.outside_span(7)}" == "time 7 is outside the table's span"
   expect "{ConversionError.counts_differ(3, 2)}"
     == "the number of local times is 3, but the number of markers is 2"
   expect "{HoursError.not_a_clock_time(2)}".starts_with("opening 2 needs whole minutes")
   expect "{HoursError.closes_as_it_opens(2)}".starts_with("opening 2 closes as it opens")
+  expect "{TableError.empty_span}" == "the span's start isn't before its end"
   expect "{TableError.two_offsets(Moment.epoch())}".ends_with("for 1970-01-01T00:00:00.000Z")
 }
