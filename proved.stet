@@ -13,7 +13,7 @@ pub fn offsets_are_the_tables(
   changes: [Change],
   moments: [Moment],
   business: BusinessHours,
-) -> LocalTimes fails TableError {
+) -> LocalTimes fails TableError | ConversionError {
   claim if succeeds { result.times.size == moments.size }
   claim if succeeds {
     every i, moment in moments {
@@ -23,7 +23,7 @@ pub fn offsets_are_the_tables(
     }
   }
 
-  // A table is accepted if its changes are 52 hours apart.
+  // A table is accepted if its changes are 52 hours apart. With no span, so is every timestamp.
   claim if every one in changes {
     every other in changes {
       one == other or (one.at.micros() - other.at.micros()).abs() >= 52 * 3_600_000_000
@@ -33,6 +33,10 @@ pub fn offsets_are_the_tables(
   }
 
   Zone.new(first_offset, changes).to_local(moments, business)
+}
+
+spec fn are_covered(zone: Zone, moments: [Moment]) -> Bool {
+  every moment in moments { zone.covers(moment.micros()) }
 }
 
 spec fn is_shown(zone: Zone, local: LocalTime) -> Bool {
@@ -57,10 +61,13 @@ pub fn repeats_are_marked(
   moments: [Moment],
   business: BusinessHours,
   i: Size,
-) -> LocalTimes {
+) -> LocalTimes fails ConversionError {
   require i < moments.size
-  claim (result.occurrences[i] is :first) == is_shown_after(zone, result.times[i], moments[i])
-  claim (result.occurrences[i] is :second) == is_shown_before(zone, result.times[i], moments[i])
+  claim succeeds == are_covered(zone, moments)
+  claim if succeeds {
+    (result.occurrences[i] is :first) == is_shown_after(zone, result.times[i], moments[i])
+      and (result.occurrences[i] is :second) == is_shown_before(zone, result.times[i], moments[i])
+  }
 
   local = zone.to_local(moments, business)
   proof markers_are_true(zone, moments[i])
@@ -90,7 +97,8 @@ pub fn flags_are_true(zone: Zone, times: [LocalTime], policy: Policy, i: Size) -
 // Rule 3: converting to local time and back, with the markers kept, restores every timestamp.
 pub fn round_trip(zone: Zone, moments: [Moment], business: BusinessHours) -> UniversalTimes
     fails ConversionError {
-  claim succeeds and result.moments == moments
+  claim succeeds == are_covered(zone, moments)
+  claim if succeeds { result.moments == moments }
 
   local = zone.to_local(moments, business)
   prove every i, moment in moments {
@@ -126,7 +134,7 @@ pub fn restore_invents_nothing(
     markers_are_true(zone, moment)
   }
 
-  zone.to_local(universal.moments, business)
+  zone.to_local(universal.moments, business) catch _ { panic("what's restored is in the span") }
 }
 
 // Rule 4: a repeated or skipped time is resolved as I asked, and never if I asked to reject it.
@@ -175,7 +183,7 @@ pub fn refusals_have_a_reason(zone: Zone, times: [LocalTime], policy: Policy) ->
 
 // Rule 5: the weekday, the hour and the business-hours status are those of the local clock.
 pub fn week_is_local(zone: Zone, moments: [Moment], openings: [Opening], i: Size) -> LocalTimes
-    fails HoursError {
+    fails HoursError | ConversionError {
   require i < moments.size
   claim if succeeds {
     (day, minute) = (result.times[i].day_of_week(), result.times[i].minute_of_day())
@@ -193,9 +201,10 @@ pub fn local_time_stands_alone(
   moments: [Moment],
   business: BusinessHours,
   i: Size,
-) -> Bool {
+) -> Bool fails ConversionError {
   require i < moments.size
-  claim result
+  claim succeeds == are_covered(zone, moments)
+  claim if succeeds { result }
 
   (all, alone) = (zone.to_local(moments, business), zone.to_local([moments[i]], business))
   all.times[i] == alone.times[0]

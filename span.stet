@@ -17,11 +17,14 @@ inline fn Span.has(self, moment: Moment) -> Bool {
   (@start?.micros() else Int.min_value()) <= moment.micros() < (@end?.micros() else Int.max_value())
 }
 
-// Says whether a whole block is in the span. With no limits, it doesn't read the block.
-inline fn Span.covers(self, moments: [Moment]) -> Bool {
+// Finds the first of a block's moments that isn't in the span. With no limits, it doesn't read
+// them.
+inline fn Span.first_outside(self, moments: [Moment]) -> masks.Lane64? {
   require moments.size == block_size
-  claim result == every moment in moments { @includes(moment.micros()) }
+  claim every i in 0..(result else block_size) { @includes(moments[i].micros()) }
+  claim if result is some(i) { not @includes(moments[i].micros()) }
 
-  if @start is none and @end is none { return true }
-  masks.bitmask_x64(i => not @has(moments[i])) == 0
+  if @start is none and @end is none { return none }
+  outside = masks.bitmask_x64(i => not @has(moments[i]))
+  if outside == 0 { none } else { masks.first_set_bit(outside) }
 }

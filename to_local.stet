@@ -15,6 +15,14 @@ pub data LocalTimes {
   in_business_hours: List<Bool> = [],
 }
 
+fn LocalTimes.truncate(edit self, size: Size) {
+  @times.truncate(size)
+  @occurrences.truncate(size)
+  @weekdays.truncate(size)
+  @hours.truncate(size)
+  @in_business_hours.truncate(size)
+}
+
 // Says that `local` has the right answers for these moments, and nothing else.
 pub spec fn Zone.are_local_times(
   self,
@@ -28,7 +36,8 @@ pub spec fn Zone.are_local_times(
     and local.hours.size == moments.size
     and local.in_business_hours.size == moments.size
     and every i, moment in moments {
-      local.times[i] == @time_at(moment)
+      @covers(moment.micros())
+        and local.times[i] == @time_at(moment)
         and @describes(
           moment,
           business,
@@ -55,39 +64,52 @@ pub spec fn Zone.describes(
     and is_placed(@time_at(moment), business, weekday, hour, is_open)
 }
 
+// Says that an error is about the first moment that's outside the span. `moments` are at `start` in
+// the caller's list.
+spec fn Zone.is_first_outside(self, moments: [Moment], start: Int, error: ConversionError) -> Bool {
+  index = error.index() - start
+  error is :outside_span(_)
+    and 0 <= index < moments.size
+    and not @covers(moments[index].micros())
+    and every i in 0..index { @covers(moments[i].micros()) }
+}
+
 // Returns the local time of each moment, and where it falls in the week. The moments may be in any
-// order.
-pub fn Zone.to_local(self, moments: [Moment], business: BusinessHours) -> LocalTimes {
-  claim @are_local_times(moments, business, result)
+// order. It only fails if one is outside the span.
+pub fn Zone.to_local(self, moments: [Moment], business: BusinessHours) -> LocalTimes
+    fails ConversionError {
+  claim if succeeds { @are_local_times(moments, business, result) }
+  claim if fails error { @is_first_outside(moments, 0, error) }
 
   var local = LocalTimes {}
   @to_local_into(moments, business, edit local)
   local
 }
 
-// Like `to_local`, but replaces what's in `local`, and reuses its memory.
-pub fn Zone.to_local_into(
-  self,
-  moments: [Moment],
-  business: BusinessHours,
-  edit local: LocalTimes,
-) {
-  claim @are_local_times(moments, business, local)
+// Like `to_local`, but replaces what's in `local`, and reuses its memory. If it fails, it leaves
+// that empty.
+pub fn Zone.to_local_into(self, moments: [Moment], business: BusinessHours, edit local: LocalTimes)
+    fails ConversionError {
+  claim if succeeds { @are_local_times(moments, business, local) }
+  claim if fails error { @is_first_outside(moments, 0, error) }
+  claim if fails { local == LocalTimes {} }
 
-  size = moments.size
-  if size >= block_size { return @fill_local(moments, business, edit local) }
-  if size > 0 { @fill_local(padded(moments), business, edit local) }
+  {
+    if moments.size >= block_size { return @fill_local(moments, business, edit local) }
+    if moments.size > 0 { @fill_local(padded(moments), business, edit local) }
+  } catch error {
+    local.truncate(0)
+    fail error
+  }
 
-  local.times.truncate(size)
-  local.occurrences.truncate(size)
-  local.weekdays.truncate(size)
-  local.hours.truncate(size)
-  local.in_business_hours.truncate(size)
+  local.truncate(moments.size)
 }
 
-fn Zone.fill_local(self, moments: [Moment], business: BusinessHours, edit local: LocalTimes) {
+fn Zone.fill_local(self, moments: [Moment], business: BusinessHours, edit local: LocalTimes)
+    fails ConversionError {
   require moments.size >= block_size
-  claim @are_local_times(moments, business, local)
+  claim if succeeds { @are_local_times(moments, business, local) }
+  claim if fails error { @is_first_outside(moments, 0, error) }
 
   resize(edit local.occurrences, moments.size, Occurrence.once)
   resize(edit local.weekdays, moments.size, Weekday.monday)
@@ -102,6 +124,7 @@ fn Zone.fill_local(self, moments: [Moment], business: BusinessHours, edit local:
     local.times.clear()
     local.times.reserve_exact(moments.size)
     return @blocks_to_local(
+      0,
       moments,
       business,
       (at, block) => {
@@ -121,6 +144,7 @@ fn Zone.fill_local(self, moments: [Moment], business: BusinessHours, edit local:
   part_size = part_size_for(moments.size)
   parallel.each_index(moments.size.ceil_div(part_size), part => {
     @part_to_local(
+      part * part_size,
       moments.chunk_up_to(part, part_size),
       business,
       edit times.chunk_up_to(part, part_size),
@@ -132,9 +156,10 @@ fn Zone.fill_local(self, moments: [Moment], business: BusinessHours, edit local:
   })
 }
 
-// Converts one core's part of a long list.
+// Converts one core's part of a long list, which is at `start` in that list.
 fn Zone.part_to_local(
   self,
+  start: Size,
   moments: [Moment],
   business: BusinessHours,
   edit times: [LocalTime],
@@ -142,15 +167,21 @@ fn Zone.part_to_local(
   edit weekdays: [Weekday],
   edit hours: [u8],
   edit is_open: [Bool],
-) {
+) fails ConversionError {
   require moments.size >= block_size, times.size == moments.size, occurrences.size == moments.size
   require weekdays.size == moments.size, hours.size == moments.size, is_open.size == moments.size
-  claim every i, moment in moments {
-    times[i] == @time_at(moment)
-      and @describes(moment, business, occurrences[i], weekdays[i], hours[i], is_open[i])
+  claim if succeeds {
+    every i, moment in moments {
+      @covers(moment.micros())
+        and times[i] == @time_at(moment)
+        and @describes(moment, business, occurrences[i], weekdays[i], hours[i], is_open[i])
+    }
   }
 
+  claim if fails error { @is_first_outside(moments, start, error) }
+
   @blocks_to_local(
+    start,
     moments,
     business,
     (at, block) => {
@@ -169,6 +200,7 @@ fn Zone.part_to_local(
 // closure's invariant can't name a Size.
 simd fn Zone.blocks_to_local(
   self,
+  start: Size,
   moments: [Moment],
   business: BusinessHours,
   put_times: fn(Int, [LocalTime; block_size]),
@@ -176,12 +208,17 @@ simd fn Zone.blocks_to_local(
   edit weekdays: [Weekday],
   edit hours: [u8],
   edit is_open: [Bool],
-) {
+) fails ConversionError {
   require moments.size >= block_size, occurrences.size == moments.size
   require weekdays.size == moments.size, hours.size == moments.size, is_open.size == moments.size
-  claim every i, moment in moments {
-    @describes(moment, business, occurrences[i], weekdays[i], hours[i], is_open[i])
+  claim if succeeds {
+    every i, moment in moments {
+      @covers(moment.micros())
+        and @describes(moment, business, occurrences[i], weekdays[i], hours[i], is_open[i])
+    }
   }
+
+  claim if fails error { @is_first_outside(moments, start, error) }
 
   simd512.enable()
   simd.enable_gathers()
@@ -190,13 +227,16 @@ simd fn Zone.blocks_to_local(
   for next in 0..moments.size by block_size {
     invariant slot.is_right(business)
     invariant every i in 0..min(next, moments.size) {
-      @describes(moments[i], business, occurrences[i], weekdays[i], hours[i], is_open[i])
+      @covers(moments[i].micros())
+        and @describes(moments[i], business, occurrences[i], weekdays[i], hours[i], is_open[i])
     }
 
     // The last block may overlap the one before it.
     at = min(next, moments.size - block_size)
     end = at + block_size
     prefetch_ahead(moments, at)
+    if @span.first_outside(moments[at..end]) is some(i) { fail :outside_span(start + at + i) }
+
     @apply_offsets(stretch, moments[at..end], edit times, edit occurrences[at..end])
     put_times(at, times)
 

@@ -304,7 +304,7 @@ simd fn Zone.blocks_to_universal(
     prefetch_ahead(times, at)
     if resolver.has_no_marks(at)
         and @try_ordinary(stretch, times[at..end], edit moments)
-        and @span.covers(moments) {
+        and @span.first_outside(moments) is none {
       for i in 0..block_size { statuses[at + i] = :ordinary }
     } else {
       @resolve_block(start, at, times[at..end], resolver, edit moments, edit statuses[at..end])
@@ -527,7 +527,7 @@ simd fn Zone.resolve_block(
 
   is_in_range = remove_offsets(times, i => offset_micros(codes[i]), edit moments)
   rejected = masks.bitmask_x64(i => choices[i] is :reject)
-  if is_in_range and rejected == 0 and @span.covers(moments) { return }
+  if is_in_range and rejected == 0 and @span.first_outside(moments) is none { return }
   for i, local in times {
     invariant every j in 0..i { @converts(times[j], choices[j], moments[j], statuses[j]) }
 

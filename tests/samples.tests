@@ -32,3 +32,8 @@ pub type Outcome = converted(UniversalTimes) | failed(ConversionError)
 pub fn outcome(convert: fn() -> UniversalTimes fails ConversionError) -> Outcome {
   :converted(convert() catch error { return :failed(error) })
 }
+
+pub fn failure<T>(convert: fn() -> T fails ConversionError) -> ConversionError? {
+  _ = convert() catch error { return error }
+  none
+}
