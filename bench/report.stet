@@ -1,8 +1,9 @@
 // Times a report's load. A log is converted to local time, restored from its repeat markers, and
-// converted back under a policy, both as one list and in batches.
+// converted back under a policy, both as one list and in batches. With the argument `span`, the
+// table has one.
 
 import localtime {
-  BusinessHours, LocalTimes, Opening, Policy, UniversalTimes, Zone, monday_to_friday,
+  BusinessHours, LocalTimes, Opening, Policy, Span, UniversalTimes, Zone, monday_to_friday,
 }
 import random
 import ./workload
@@ -74,7 +75,8 @@ fn print_row(label: Str, all: [Costs]) {
 
 fn main() {
   region = workload.new_york()
-  zone = Zone.new(region.first_offset_seconds, region.changes)
+  span = if Env.args() is ["span"] { workload.span() } else { Span {} }
+  zone = Zone.new(region.first_offset_seconds, region.changes, span)
   shop = BusinessHours.new([
     Opening { days: monday_to_friday, opens: 9h, closes: 12h + 30m },
     Opening { days: monday_to_friday, opens: 13h + 30m, closes: 17h + 30m },

@@ -1,6 +1,8 @@
 // A realistic load, and an ordinary way to convert it: one timestamp at a time, by binary search.
 
-import localtime { Change, LocalTime, LocalTimes, Occurrence, Status, UniversalTimes, Weekday }
+import localtime {
+  Change, LocalTime, LocalTimes, Occurrence, Span, Status, UniversalTimes, Weekday,
+}
 import random { Rng }
 import time
 import tzdata
@@ -24,6 +26,9 @@ pub fn new_york() -> Region {
 
   Region { first_offset_seconds: source.offset_at(start_of(1900)).seconds, changes }
 }
+
+// Returns the span that those changes cover.
+pub fn span() -> Span { Span { start: start_of(1900), end: start_of(2040) } }
 
 // Returns moments that are spread evenly over the years before 2027.
 pub fn sorted_moments(count: Size, years: Int) -> List<Moment> {
