@@ -141,8 +141,26 @@ fn Zone.fill_local(self, moments: [Moment], business: BusinessHours, edit local:
 
   resize(edit local.times, moments.size, LocalTime(0))
   edit times = local.times[..]
+
+  // Each part keeps its own failure, since a parallel loop that can fail can't have an invariant.
   part_size = part_size_for(moments.size)
-  parallel.each_index(moments.size.ceil_div(part_size), part => {
+  var errors = List<ConversionError?>.filled(moments.size.ceil_div(part_size), none)
+  parallel.each_index(errors.size, part => {
+    invariant every later in part..errors.size { errors[later] is none }
+    invariant if have_succeeded(errors, part) {
+      every i in 0..min(part * part_size, moments.size) {
+        @covers(moments[i].micros())
+          and times[i] == @time_at(moments[i])
+          and @describes(moments[i], business, occurrences[i], weekdays[i], hours[i], is_open[i])
+      }
+    }
+
+    invariant every done in 0..part {
+      if errors[done] is some(error) and have_succeeded(errors, done) {
+        @is_first_outside(moments, 0, error)
+      }
+    }
+
     @part_to_local(
       part * part_size,
       moments.chunk_up_to(part, part_size),
@@ -152,8 +170,16 @@ fn Zone.fill_local(self, moments: [Moment], business: BusinessHours, edit local:
       edit weekdays.chunk_up_to(part, part_size),
       edit hours.chunk_up_to(part, part_size),
       edit is_open.chunk_up_to(part, part_size),
-    )
+    ) catch error {
+      errors[part] = error
+    }
   })
+
+  for done, outcome in errors {
+    invariant have_succeeded(errors, done)
+
+    if outcome is some(error) { fail error }
+  }
 }
 
 // Converts one core's part of a long list, which is at `start` in that list.

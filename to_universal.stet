@@ -302,9 +302,7 @@ simd fn Zone.blocks_to_universal(
     at = min(next, times.size - block_size)
     end = at + block_size
     prefetch_ahead(times, at)
-    if resolver.has_no_marks(at)
-        and @try_ordinary(stretch, times[at..end], edit moments)
-        and @span.first_outside(moments) is none {
+    if resolver.has_no_marks(at) and @try_ordinary(stretch, times[at..end], edit moments) {
       for i in 0..block_size { statuses[at + i] = :ordinary }
     } else {
       @resolve_block(start, at, times[at..end], resolver, edit moments, edit statuses[at..end])
@@ -314,8 +312,8 @@ simd fn Zone.blocks_to_universal(
   }
 }
 
-// Converts a block, if all its times are ordinary and in range. If not, it returns false, and the
-// moments mean nothing.
+// Converts a block, if all its times are ordinary, in range and in the span. If not, it returns
+// false, and the moments mean nothing.
 inline fn Zone.try_ordinary(
   self,
   stretch: Stretch,
@@ -330,11 +328,13 @@ inline fn Zone.try_ordinary(
 
   if status_of(stretch.code) is :ordinary and stretch.covers(times, local => local.micros()) {
     return remove_offsets(times, _ => offset_micros(stretch.code), edit moments)
+      and @span.first_outside(moments) is none
   }
 
   var offsets: [Quarters; block_size] = [0; block_size]
   @earlier_by_local.known_offsets(times, local => local.micros(), edit offsets) == 0
     and remove_offsets(times, i => micros_in(offsets[i]), edit moments)
+    and @span.first_outside(moments) is none
 }
 
 // Returns whether every moment is in range. Leaving the loop at the first that isn't would keep it
