@@ -85,16 +85,26 @@ pub fn Zone.new(
     }
   }
 
-  jumps = checked_jumps(first_offset_seconds, changes)
-  if span.start is some(start) and span.end is some(end) and end <= start { fail :empty_span }
+  // Nothing else about a Zone depends on its span.
+  claim if succeeds {
+    identical(result, Zone { ..Zone.without_span(first_offset_seconds, changes), span })
+  }
 
+  zone = Zone.without_span(first_offset_seconds, changes)
+  if span.start is some(start) and span.end is some(end) and end <= start { fail :empty_span }
+  Zone { ..zone, span }
+}
+
+fn Zone.without_span(first_offset_seconds: OffsetSeconds, changes: [Change]) -> Zone
+    fails TableError {
+  jumps = checked_jumps(first_offset_seconds, changes)
   Zone {
     by_moment: universal_timeline(first_offset_seconds, jumps),
 
     // The larger offset gives the earlier moment.
     earlier_by_local: local_timeline(first_offset_seconds, jumps, (a, b) => max(a, b)),
     later_by_local: local_timeline(first_offset_seconds, jumps, (a, b) => min(a, b)),
-    span,
+    span: Span {},
     first_offset: proof_only(first_offset_seconds),
     jumps: proof_only(jumps),
   }

@@ -1,9 +1,9 @@
-// Rules 1 to 6 in NOTES.md, each stated of the public calls. This file is only here for its proofs,
-// and the package's users can't import it. `clock_at` is a moment plus the table's offset.
+// Rules 1 to 6, 8 and 9 in NOTES.md, each stated of the public calls. This file is only here for
+// its proofs, and the package's users can't import it. `clock_at` is a moment plus its offset.
 
 import ./localtime {
   BusinessHours, Change, ConversionError, HoursError, LocalTime, LocalTimes, Occurrence,
-  OffsetSeconds, Opening, Policy, TableError, UniversalTimes, Zone, markers_are_true,
+  OffsetSeconds, Opening, Policy, Span, TableError, UniversalTimes, Zone, markers_are_true,
   skipped_times_are_jumped_over, statuses_are_true, table_gives,
 }
 
@@ -115,8 +115,8 @@ pub fn round_trip(zone: Zone, moments: [Moment], business: BusinessHours) -> Uni
   zone.restore(local.times, local.occurrences)
 }
 
-// `restore` may be given any two lists, however damaged. It only accepts those that `to_local`
-// gives for the moments that it returns.
+// Rule 9: `restore` may be given any two lists, however damaged. It only accepts those that
+// `to_local` gives for the moments that it returns.
 pub fn restore_invents_nothing(
   zone: Zone,
   times: [LocalTime],
@@ -226,6 +226,72 @@ pub fn moment_stands_alone(zone: Zone, times: [LocalTime], policy: Policy, i: Si
 
   all = zone.to_universal(times, policy) catch error { return index_of(error) != i }
   all.moments[i] == alone.moments[0] and all.statuses[i] == alone.statuses[0]
+}
+
+// Rule 8: I never get an answer for a moment outside my span. Inside it, I get the answer that I'd
+// get with no span. Each of these makes one call both ways, and keeps none for a failure.
+pub data Answers<T> { with_span: T?, without: T? }
+
+pub fn span_only_limits_to_local(
+  first_offset: OffsetSeconds,
+  changes: [Change],
+  span: Span,
+  moments: [Moment],
+  business: BusinessHours,
+) -> Answers<LocalTimes> fails TableError {
+  claim if succeeds {
+    result.with_span == if are_inside(span, moments) { result.without } else { none }
+  }
+
+  both_ways(first_offset, changes, span, zone => zone.to_local(moments, business))
+}
+
+pub fn span_only_limits_to_universal(
+  first_offset: OffsetSeconds,
+  changes: [Change],
+  span: Span,
+  times: [LocalTime],
+  policy: Policy,
+) -> Answers<UniversalTimes> fails TableError {
+  claim if succeeds { is_only_limited(span, result) }
+
+  both_ways(first_offset, changes, span, zone => zone.to_universal(times, policy))
+}
+
+pub fn span_only_limits_restore(
+  first_offset: OffsetSeconds,
+  changes: [Change],
+  span: Span,
+  times: [LocalTime],
+  markers: [Occurrence],
+) -> Answers<UniversalTimes> fails TableError {
+  claim if succeeds { is_only_limited(span, result) }
+
+  both_ways(first_offset, changes, span, zone => zone.restore(times, markers))
+}
+
+spec fn are_inside(span: Span, moments: [Moment]) -> Bool {
+  every moment in moments {
+    not (span.start is some(start) and moment < start)
+      and not (span.end is some(end) and moment >= end)
+  }
+}
+
+spec fn is_only_limited(span: Span, answers: Answers<UniversalTimes>) -> Bool {
+  is_inside = answers.without is some(universal) and are_inside(span, universal.moments)
+  answers.with_span == if is_inside { answers.without } else { none }
+}
+
+inline fn both_ways<T: Owned>(
+  first_offset: OffsetSeconds,
+  changes: [Change],
+  span: Span,
+  convert: fn(Zone) -> T fails ConversionError,
+) -> Answers<T> fails TableError {
+  (limited, unlimited) = (Zone.new(first_offset, changes, span), Zone.new(first_offset, changes))
+  with_span: T? = some(convert(limited)) catch _ { none }
+  without: T? = some(convert(unlimited)) catch _ { none }
+  Answers { with_span, without }
 }
 
 fn index_of(error: ConversionError) -> Int {
