@@ -1,7 +1,7 @@
 // Runs millions of timestamps through built code, and compares every answer with an ordinary
 // loop's.
 
-import localtime { BusinessHours, LocalTime, Opening, Policy, Zone, monday_to_friday }
+import localtime { BusinessHours, LocalTime, Opening, Policy, Span, Zone, monday_to_friday }
 import random
 import ../bench/workload
 
@@ -11,6 +11,34 @@ fn first_skipped(zone: Zone, times: [LocalTime]) -> Int? {
   }
 
   none
+}
+
+fn first_outside<T>(convert: fn() -> T fails localtime.ConversionError) -> Int? {
+  _ = convert() catch error {
+    return if error is :outside_span(index) { index } else { none }
+  }
+
+  none
+}
+
+// One span just holds the moments, and another leaves out their last month.
+fn check_spans(region: workload.Region, moments: [Moment], office: BusinessHours, load: Str) {
+  start = moments.min() else panic("there are moments")
+  end = (moments.max() else panic("there are moments")) + 1us
+  exact = Zone.new(region.first_offset_seconds, region.changes, Span { start, end })
+  local = exact.to_local(moments, office)
+  if local != region.to_local(moments)
+      or exact.restore(local.times, local.occurrences).moments != moments {
+    panic("a span changes an answer: {load}")
+  }
+
+  early_end = end - 30 * 24h
+  stale = Zone.new(region.first_offset_seconds, region.changes, Span { end: early_end })
+  first = moments.find_where(moment => moment >= early_end)
+  if first_outside(() => stale.to_local(moments, office)) != first
+      or first_outside(() => stale.restore(local.times, local.occurrences)) != first {
+    panic("the wrong time is outside the span: {load}")
+  }
 }
 
 fn main() {
@@ -40,6 +68,8 @@ fn main() {
       // Parts fail on several cores at once, and the first time at fault is still the one named.
       first = universal.statuses.find(:skipped) else panic("some times were skipped")
       if first_skipped(zone, times) != first { panic("the wrong time is rejected: {load}") }
+
+      check_spans(region, moments, office, load)
 
       // Short lists take another path.
       for at in 0..moments.size by 3999 {

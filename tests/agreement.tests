@@ -1,10 +1,10 @@
 // Compares the package with the plain version.
 
-import localtime { BusinessHours, LocalTime, Policy, Zone }
+import localtime { BusinessHours, ConversionError, LocalTime, Occurrence, Policy, Zone }
 import random
-import ./generated { any_local_times, any_moments, any_openings, any_table, one_of }
+import ./generated { any_local_times, any_moments, any_openings, any_span, any_table, one_of }
 import ./plain
-import ./samples { outcome }
+import ./samples { failure, nine_to_five, outcome }
 
 test "sorted and shuffled moments get the plain version's local times" (seed: Int) {
   var rng = random.new(seed)
@@ -71,4 +71,55 @@ test "a burst of times in the middle of a change is flagged" (seed: Int, policy:
     expect outcome(() => zone.to_universal(burst.map(micros => LocalTime(micros)), policy))
       == outcome(() => rules.to_universal(burst, policy))
   }
+}
+
+test "a span refuses the first moment outside it, and those inside come back exactly" (seed: Int) {
+  var rng = random.new(seed)
+  rules = any_table(edit rng)
+  var moments = any_moments(edit rng, rules)
+  span = any_span(edit rng, moments)
+  zone = Zone.new(rules.first_offset_seconds, rules.changes, span)
+  unlimited = Zone.new(rules.first_offset_seconds, rules.changes)
+  office = nine_to_five()
+  for _ in ["sorted", "shuffled"] {
+    first_outside = moments.find_where(moment => plain.is_outside(span, moment))
+    expect failure(() => zone.to_local(moments, office))
+      == first_outside.map(index => ConversionError.outside_span(index))
+
+    inside = moments.filter(moment => not plain.is_outside(span, moment))
+    local = zone.to_local(inside, office)
+    expect local == unlimited.to_local(inside, office)
+    expect zone.restore(local.times, local.occurrences).moments == inside
+    rng.shuffle(edit moments)
+  }
+}
+
+test "saved lists, whole or damaged, get the plain version's outcome under a span" (
+  seed: Int,
+  policy: Policy,
+  marker: Occurrence,
+) {
+  var rng = random.new(seed)
+  rules = any_table(edit rng)
+  var moments = any_moments(edit rng, rules)
+  span = any_span(edit rng, moments)
+  if rng.chance(0.5) { rng.shuffle(edit moments) }
+
+  var saved = Zone.new(rules.first_offset_seconds, rules.changes).to_local(moments, nine_to_five())
+  at = rng.below(moments.size)
+  others = any_local_times(edit rng, rules)
+  match rng.below(8) {
+    0 => saved.occurrences.truncate(at)
+    1 => saved.times.truncate(at)
+    2 => saved.occurrences[at] = marker
+    3 => saved.times[at] = others[rng.below(others.size)]
+    else => {}
+  }
+
+  zone = Zone.new(rules.first_offset_seconds, rules.changes, span)
+  micros = saved.times.map(time => time.micros())
+  expect outcome(() => zone.restore(saved.times, saved.occurrences))
+    == outcome(() => rules.restore(micros, saved.occurrences, span))
+  expect outcome(() => zone.to_universal(saved.times, policy))
+    == outcome(() => rules.to_universal(micros, policy, span))
 }

@@ -1,6 +1,6 @@
 // Makes tables, hours and times that are much stranger than real ones.
 
-import localtime { Change, LocalTime, Opening, Weekday }
+import localtime { Change, LocalTime, Opening, Span, Weekday }
 import random { Rng }
 import ./plain { Table }
 
@@ -76,6 +76,16 @@ pub fn any_local_times(edit rng: Rng, rules: Table) -> List<LocalTime> {
   }
 
   times.sorted()
+}
+
+// Returns a valid span for some sorted moments. Each side is left out, or is on or next to one of
+// them, which is often the outermost.
+pub fn any_span(edit rng: Rng, moments: [Moment]) -> Span {
+  last = moments.size - 1
+  start = moments[one_of(edit rng, [0, 0, rng.between(0, last)])] + rng.between(-1, 1) * 1us
+  end = moments[one_of(edit rng, [last, last, rng.between(0, last)])] + rng.between(0, 2) * 1us
+  if start < end and rng.chance(0.6) { return Span { start, end } }
+  if rng.chance(0.5) { Span { start } } else { Span { end } }
 }
 
 pub fn one_of(edit rng: Rng, choices: [Int]) -> Int { choices[rng.below(choices.size)] }

@@ -1,8 +1,8 @@
 // The plain version, which takes one time at a time and reads the whole table for each. It's
-// written from SPEC.md, and uses only the package's types. Times are in microseconds.
+// written from SPEC.md and NOTES.md, and uses only the package's types. Times are in microseconds.
 
 import localtime {
-  Change, ConversionError, Occurrence, Opening, Policy, Status, UniversalTimes, Weekday,
+  Change, ConversionError, Occurrence, Opening, Policy, Span, Status, UniversalTimes, Weekday,
 }
 
 const second = 1_000_000
@@ -58,8 +58,12 @@ pub fn Table.readings(self, local: Int) -> (Status, Int, Int) {
   panic("a local time happens once or twice, or is jumped over")
 }
 
-pub fn Table.to_universal(self, times: [Int], policy: Policy) -> UniversalTimes
-    fails ConversionError {
+pub fn Table.to_universal(
+  self,
+  times: [Int],
+  policy: Policy,
+  span: Span = Span {},
+) -> UniversalTimes fails ConversionError {
   var universal = UniversalTimes { moments: [], statuses: [] }
   for index, local in times {
     (status, earlier, later) = @readings(local)
@@ -68,11 +72,43 @@ pub fn Table.to_universal(self, times: [Int], policy: Policy) -> UniversalTimes
     if choice is :reject and status is :skipped { fail :skipped(index) }
 
     micros = if choice is :later { later } else { earlier }
-    universal.moments.push(Moment.checked_from_micros(micros) else fail :out_of_range(index))
+    universal.moments.push(checked_moment(micros, span, index))
     universal.statuses.push(status)
   }
 
   universal
+}
+
+pub fn Table.restore(self, times: [Int], markers: [Occurrence], span: Span) -> UniversalTimes
+    fails ConversionError {
+  if times.size != markers.size { fail :counts_differ(times.size, markers.size) }
+
+  var universal = UniversalTimes { moments: [], statuses: [] }
+  for index, local in times {
+    (status, earlier, later) = @readings(local)
+    micros = match (status, markers[index]) {
+      (:ordinary, :once) | (:repeated, :first) => earlier
+      (:repeated, :second) => later
+      (:repeated, :once) => fail :repeated(index)
+      (:ordinary, _) => fail :not_repeated(index)
+      (:skipped, _) => fail :skipped(index)
+    }
+
+    universal.moments.push(checked_moment(micros, span, index))
+    universal.statuses.push(status)
+  }
+
+  universal
+}
+
+fn checked_moment(micros: Int, span: Span, index: Int) -> Moment fails ConversionError {
+  moment = Moment.checked_from_micros(micros) else fail :out_of_range(index)
+  if is_outside(span, moment) { fail :outside_span(index) }
+  moment
+}
+
+pub fn is_outside(span: Span, moment: Moment) -> Bool {
+  (span.start is some(start) and moment < start) or (span.end is some(end) and moment >= end)
 }
 
 // 1970 began on a Thursday.
