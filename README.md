@@ -4,15 +4,23 @@ Converts millions of timestamps between universal and local time, by your own ta
 Add it to a program with `stet add DIR reports/localtime`, where DIR is this folder.
 
 ```stet
-import reports/localtime { BusinessHours, Change, LocalTime, Opening, Policy, Zone, monday_to_friday }
+import reports/localtime {
+  BusinessHours, Change, LocalTime, Opening, Policy, Span, Zone, monday_to_friday,
+}
 
 fn main() {
   spring = Moment.from_seconds(1_772_953_200)  // 2026-03-08T07:00:00Z
   fall = Moment.from_seconds(1_793_512_800)  // 2026-11-01T06:00:00Z
-  new_york = Zone.new(-5 * 3600, [
+  changes = [
     Change { at: spring, offset_seconds: -4 * 3600 },
     Change { at: fall, offset_seconds: -5 * 3600 },
-  ])
+  ]
+
+  // The table only has the changes of 2026, so any other year's time should fail.
+  new_york = Zone.new(-5 * 3600, changes, Span {
+    start: Moment.from_seconds(1_767_243_600),  // 2026-01-01T05:00:00Z
+    end: Moment.from_seconds(1_798_779_600),  // 2027-01-01T05:00:00Z
+  })
   office = BusinessHours.new([Opening { days: monday_to_friday, opens: 9h, closes: 17h }])
 
   events = [fall - 30m, fall + 30m, fall + 33h]
@@ -35,9 +43,9 @@ demo/main.stet is a similar program, which `stet build demo/main.stet -o tmp/dem
 ## The calls
 | Call | What it does |
 |-|-|
-| `Zone.new(first_offset_seconds, changes)` | Checks and prepares a table. The latest change's offset applies forever, so list changes as far ahead as your data goes. |
+| `Zone.new(first_offset_seconds, changes, span)` | Checks and prepares a table. The span is the moments that it covers, and may be left out. |
 | `BusinessHours.new(openings)` | Takes any weekly pattern in whole minutes, including lunch breaks and night shifts. |
-| `zone.to_local(moments, business)` | Returns lists of `times`, `occurrences`, `weekdays`, `hours` and `in_business_hours`. An occurrence is the repeat marker: `once`, `first` or `second`. |
+| `zone.to_local(moments, business)` | Returns lists of `times`, `occurrences`, `weekdays`, `hours` and `in_business_hours`. An occurrence is the repeat marker: `once`, `first` or `second`. It fails if a moment is outside the span. |
 | `zone.restore(times, occurrences)` | Undoes `to_local`. It fails with `counts_differ(times, markers)` if the lists aren't the same size, and otherwise if a marker doesn't fit its time. |
 | `zone.to_universal(times, policy)` | Converts local times that have no markers. Like `restore`, it returns `moments`, and `statuses` of `ordinary`, `repeated` or `skipped`. |
 | `to_local_into`, `restore_into`, `to_universal_into` | Do the same into a `LocalTimes {}` or `UniversalTimes {}` that you keep, which is faster from the second batch on. |
@@ -51,6 +59,12 @@ A policy makes one choice for repeated times and another for skipped ones. With 
 | `earlier` | The first 01:30 | 01:30, before the jump |
 | `later` | The second 01:30 | 03:30, after the jump |
 | `reject` | Fails with `repeated(index)` | Fails with `skipped(index)` |
+
+## Spans
+A `Span { start, end }` includes its start and not its end. You can leave out either or both, but then the first or the latest offset applies forever on that side, and nothing tells you when the table has run out. `Zone.new` fails with `empty_span` if the start isn't before the end.
+- `to_local` fails with `outside_span(index)` for a timestamp outside the span. So do `restore` and `to_universal`, if the moment that they would give is outside it. A time that would also fail without the span keeps that error.
+- A span changes no answer that's still given. Changes listed outside it still count for offsets, markers and flags.
+- A change that isn't listed can't be flagged, even if it's just outside the span. If your span ends as the clocks go back and you leave that change out, its last hour is marked `once` and called `ordinary`. So list the nearest change on each side too, if it's within 52 hours.
 
 ## Speed
 The list is cut into blocks of 64, and the table is narrowed to the changes that each could meet.
@@ -67,16 +81,17 @@ These are nanoseconds for each of ten million timestamps in New York, with a lun
 | 30 years, shuffled | One list | 1.4 | 1.1 | 1.2 |
 | 30 years, shuffled | Batches of 4,000 | 2.1 | 1.1 | 1.1 |
 
-To time your own machine, run `stet build bench/report.stet -o tmp/report && tmp/report`. bench/main.stet compares the calls with the ordinary loop.
+To time your own machine, run `stet build bench/report.stet -o tmp/report && tmp/report`. Run `tmp/report span` to time a table that has a span. bench/main.stet compares the calls with the ordinary loop.
 
 - A list of more than 131,072 is shared among all cores, except inside a server's request. Much of its time goes on fresh memory, so the `_into` calls are about twice as fast. They make little difference to a batch.
+- A span adds up to about 0.1 ns a timestamp, or 0.2 with only AVX2, since each block is compared with its ends. That was on a faster machine than the table's, an AMD EPYC, where sorted batches took 30 to 40% longer to convert back, and the other loads up to 15% longer. With no span, those comparisons are skipped.
 - With only AVX2, batches take up to twice as long.
 - Some input is slower. A shuffled night around a change takes about 3 ns a time. Shuffled decades take 6 to 10 if the table's offsets aren't whole quarter hours, if it changes daily, or if it spans thousands of years.
 
 The results take 12 bytes a timestamp from `to_local`, and 9 from the others. A list of fewer than 64 still gets room for 64. A call needs no other buffers, apart from a few bytes for each part of a long list, and New York's Zone takes about 125 KB.
 
 ## What's proved
-These hold for every table, every list and every order, however short or long the list is. They cover all the shortcuts described under Speed. proved.stet states rules 1 to 6 in terms of the public calls, and the `_into` calls have the same claims as the calls that return new lists.
+These hold for every table, every span, every list and every order, however short or long the list is. They cover all the shortcuts described under Speed. proved.stet states rules 1 to 7 in terms of the public calls, and the `_into` calls have the same claims as the calls that return new lists.
 
 1. Each timestamp gets the offset of the table's latest change at or before it, or the first offset if there's none.
 2. A time is marked `first` or `second` exactly when the clocks show it again later, or showed it before. Converting back, under any policy, it's flagged `repeated` exactly when they show it twice, and `skipped` exactly when they never do.
@@ -84,21 +99,22 @@ These hold for every table, every list and every order, however short or long th
 4. A repeated time gets the earlier or the later of its moments, as the policy says. A skipped one is read with the offset from after its jump for `earlier`, and from before it for `later`, which gives the answers in the table above. A call that's told to reject such a time fails.
 5. The weekday and the hour are those of the local time, and the business is open exactly when one of its openings says so.
 6. A time gets the same answer in any list as it does by itself.
-7. A conversion only fails for a time that the policy rejects, a marker that doesn't fit, or a moment that's out of range. The error names the first such time. Ahead of those, `restore` fails with both counts if it gets more or fewer markers than times. An `_into` call that fails leaves its lists empty.
-8. `BusinessHours.new` refuses exactly the openings that close as they open, or whose times aren't whole minutes from 00:00 to 23:59 (or 24:00 to close), and it names the first. `Zone.new` only refuses a table that has two offsets for one moment, or two changes less than 52 hours apart.
-9. No call panics or runs forever, given arguments that pass the run-time checks below. Some guards are still compiled in, but they're proved never to fail.
+7. No call gives an answer for a moment outside the span. If a call succeeds with no span, and its moments are all inside a span, it gives the same answers with that span.
+8. A conversion only fails for a time that the policy rejects, a marker that doesn't fit, or a moment that's out of range or outside the span. The error names the first such time, and is `outside_span` only if nothing else is wrong with that time. Ahead of those, `restore` fails with both counts if it gets more or fewer markers than times. An `_into` call that fails leaves its lists empty.
+9. `BusinessHours.new` refuses exactly the openings that close as they open, or whose times aren't whole minutes from 00:00 to 23:59 (or 24:00 to close), and it names the first. `Zone.new` refuses a span whose start isn't before its end. Otherwise it only refuses a table that has two offsets for one moment, or two changes less than 52 hours apart.
+10. No call panics or runs forever, given arguments that pass the run-time checks below. Some guards are still compiled in, but they're proved never to fail.
 
 The proofs are about the source code. They rely on the compiler, and on the claims of Stet's standard library, such as that a parallel loop gives a plain loop's result. They say nothing about speed or running out of memory. The claims' terms are defined in clock.stet and resolving.stet, and beside the types that they describe.
 
-A program that adds this package proves some of these claims again in its own first `stet prove`, which takes about a minute.
+A program that adds this package proves some of these claims again in its own first `stet prove`, which takes about a minute. Its first build is slow too, and has taken 34 to 47 seconds.
 
 ## What's only tested
 - Exactly which changes less than 52 hours apart are refused as `too_close`. The rules above hold for any table that's accepted.
 - Which of its two errors a bad opening gets, and the text of every error.
 - That `LocalTime.at`, `parse`, `date`, `time_of_day` and a LocalTime's text are right, that `parse` reads back whatever a LocalTime prints, and that it refuses a date or a time of day that doesn't exist, such as 23:59:60.
 - That the claims mean what real clocks do. Every region in `tzdata` is accepted from 1800 to 2039, and matches the `zone` library around each of its changes.
-- That the answers match a plain version which was written separately (tests/plain.tests). It's compared on generated tables, with up to 150 openings, for sorted and shuffled lists, including ones that the cores share.
-- The built vector code, on real cores. test/millions.stet compares lists of three million in New York with the ordinary loop, whole and in batches.
+- That the answers match a plain version which was written separately (tests/plain.tests). It's compared on generated tables, with up to 150 openings, for sorted and shuffled lists, including ones that the cores share. The shorter lists are also compared under generated spans, and with damaged times and markers.
+- The built vector code, on real cores. test/millions.stet compares lists of three million in New York with the ordinary loop, whole and in batches, and tries the whole lists under two spans.
 
 ## What's checked at run time
 These panic if a caller breaks them: an offset is within 26 hours, and a `LocalTime(micros)` is within about 18,000 years of 1970. For a number from outside, use `OffsetSeconds.of(n)` or `LocalTime.of(n)`, which return none if it's out of range.

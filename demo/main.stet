@@ -1,7 +1,7 @@
 // Reports on events from the night that New York's clocks went back, and then schedules two jobs by
 // local time.
 
-import localtime { BusinessHours, Change, LocalTime, Opening, Policy, Zone, monday_to_friday }
+import localtime { BusinessHours, Change, LocalTime, Opening, Policy, Span, Zone, monday_to_friday }
 import time
 
 fn utc(text: Str) -> Moment { time.parse(text) else panic("{text} isn't a timestamp") }
@@ -11,11 +11,13 @@ fn wall(text: Str) -> LocalTime {
 }
 
 fn main() {
-  new_york = Zone.new(-5 * 3600, [
+  changes = [
     Change { at: utc("2026-03-08T07:00:00Z"), offset_seconds: -4 * 3600 },
     Change { at: utc("2026-11-01T06:00:00Z"), offset_seconds: -5 * 3600 },
-  ])
+  ]
 
+  year = Span { start: utc("2026-01-01T05:00:00Z"), end: utc("2027-01-01T05:00:00Z") }
+  new_york = Zone.new(-5 * 3600, changes, year)
   office = BusinessHours.new([Opening { days: monday_to_friday, opens: 9h, closes: 17h }])
   events = [utc("2026-11-01T05:30:00Z"), utc("2026-11-01T06:30:00Z"), utc("2026-11-02T14:15:00Z")]
 
