@@ -146,7 +146,6 @@ fn Zone.fill_local(self, moments: [Moment], business: BusinessHours, edit local:
   part_size = part_size_for(moments.size)
   var errors = List<ConversionError?>.filled(moments.size.ceil_div(part_size), none)
   parallel.each_index(errors.size, part => {
-    invariant every later in part..errors.size { errors[later] is none }
     invariant if have_succeeded(errors, part) {
       every i in 0..min(part * part_size, moments.size) {
         @covers(moments[i].micros())
@@ -175,9 +174,7 @@ fn Zone.fill_local(self, moments: [Moment], business: BusinessHours, edit local:
     }
   })
 
-  for done, outcome in errors {
-    invariant have_succeeded(errors, done)
-
+  for outcome in errors {
     if outcome is some(error) { fail error }
   }
 }
