@@ -13,6 +13,9 @@ None.
 7. A caller's valid input never causes a panic.
 8. I never get an answer for a moment outside the span that I gave. Inside it, I get the answer that I'd get with no span.
 9. Saved times and markers that don't fit each other give an error, never a panic or a guess.
+10. The rows of my totals cover my range exactly, with no gap, no overlap and no row of zero length.
+11. Each event in an accepted batch is counted exactly once: before the range, after it, or in the row that holds its moment, with the business-hours status that converting it gives.
+12. The totals don't depend on the events' order, or on how I cut them into batches. A batch that fails changes nothing.
 
 ## Other rules
 - A timestamp is a `Moment`, which counts microseconds and ignores leap seconds.
@@ -31,3 +34,9 @@ None.
 - A business is open at its opening time, and closed at its closing time. A night shift belongs to the day on which it opens.
 - An opening that closes as it opens is refused, since it could mean no time or a whole day.
 - A LocalTime prints like a Moment without the Z. Within 26 hours of the ends of its range, it prints as microseconds. `LocalTime.parse` reads back whatever it prints, and gives none for any text whose second is 60.
+- A row of totals is a longest unbroken stretch of the range in which the local clock stays in one hour, day, week from Monday or Gregorian month. An hour's row also ends whenever the clocks move, and a change that keeps the offset doesn't move them.
+- A row's open time is real time, so both passes through a repeated time count, and skipped time doesn't.
+- Sums are exact. One that doesn't fit in 64 bits only fails a reading of the rows, and a later batch may bring it back. The counts before and after the range can still be read.
+- Setting up totals fails for an empty range, then for one that's partly outside the span, and then for more than 1,000,000 rows.
+- A batch fails if it has a list of amounts of another size, even an empty one, and otherwise at its first timestamp that's outside the span.
+- Counts are signed 64-bit numbers. To keep rule 7, a batch that would take one set of totals past 2^63 - 1 events fails with `too_many_events`, if nothing else is wrong with it.
