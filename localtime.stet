@@ -10,10 +10,13 @@ part business_hours
 part clock
 part clock_changes
 part lists
+part periods
 part resolving
+part rows
 part span
 part to_local
 part to_universal
+part totals
 part wall_clock
 part week
 part proofs/clock, proofs/clock_changes, proofs/week

@@ -87,6 +87,12 @@ pub fn Timeline.new(first: Code, steps: [Step]) -> Timeline {
   timeline
 }
 
+// Returns the code at a time, and the start of the next step, which is when that may change.
+pub fn Timeline.code_from(self, micros: Int) -> (Code, Int) {
+  passed = @steps_passed(micros)
+  (@codes[passed], @starts.get(passed) else Int.max_value())
+}
+
 // A run of `length` coarse times in which no step starts. It may be empty.
 pub type Stretch { first: i32, length: u32, pub readonly code: Code }
   claim Int(@first) + @length <= i32.max_value()

@@ -4,6 +4,7 @@ part of localtime
 
 const micros_per_second = 1_000_000
 const micros_per_minute = 60 * micros_per_second
+const micros_per_hour = 60 * micros_per_minute
 const micros_per_day = minutes_per_day * micros_per_minute
 const micros_per_week = 7 * micros_per_day
 const minutes_per_day = 24 * 60

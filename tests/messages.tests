@@ -1,4 +1,4 @@
-import localtime { ConversionError, HoursError, TableError }
+import localtime { ConversionError, HoursError, RangeError, TableError }
 
 test "each failure says what's wrong, and where" {
   expect "{ConversionError.repeated(7)}" == "local time 7 happened twice"
@@ -12,4 +12,10 @@ test "each failure says what's wrong, and where" {
   expect "{HoursError.closes_as_it_opens(2)}".starts_with("opening 2 closes as it opens")
   expect "{TableError.empty_span}" == "the span's start isn't before its end"
   expect "{TableError.two_offsets(Moment.epoch())}".ends_with("for 1970-01-01T00:00:00.000Z")
+}
+
+test "each failure of totals says what's wrong" {
+  expect "{RangeError.empty_range}" == "the range's start isn't before its end"
+  expect "{RangeError.outside_span}" == "some of the range is outside the table's span"
+  expect "{RangeError.too_many_rows}" == "the range has more than 1,000,000 rows"
 }

@@ -1,7 +1,7 @@
 // Tables, times and helpers that several test files share.
 
 import localtime {
-  BusinessHours, Change, ConversionError, LocalTime, Opening, UniversalTimes, Zone,
+  BusinessHours, Change, ConversionError, LocalTime, Opening, Span, UniversalTimes, Zone,
   monday_to_friday,
 }
 import time
@@ -21,6 +21,17 @@ pub fn new_york() -> Zone {
     Change { at: utc("2027-03-14T07:00"), offset_seconds: -4 * 3600 },
     Change { at: utc("2027-11-07T06:00"), offset_seconds: -5 * 3600 },
   ])
+}
+
+// Its clocks change on March 8 and November 1, and its span is that year.
+pub fn new_york_2026(more_changes: [Change] = []) -> Zone {
+  changes: List<Change> = [
+    Change { at: utc("2026-03-08T07:00"), offset_seconds: -4 * 3600 },
+    Change { at: utc("2026-11-01T06:00"), offset_seconds: -5 * 3600 },
+  ]
+
+  year = Span { start: utc("2026-01-01T05:00"), end: utc("2027-01-01T05:00") }
+  Zone.new(-5 * 3600, changes + more_changes, year)
 }
 
 pub fn nine_to_five() -> BusinessHours {
