@@ -10,6 +10,7 @@ part business_hours
 part clock
 part clock_changes
 part lists
+part open_time
 part periods
 part resolving
 part rows

@@ -3,8 +3,15 @@
 part of localtime
 
 // The moments from `start` until just before `end`. `local_start` and `occurrence` are the local
-// time and the repeat marker of its start.
-pub data Row { start: Moment, end: Moment, local_start: LocalTime, occurrence: Occurrence }
+// time and the repeat marker of its start. `open_time` is the real time for which the business is
+// open.
+pub data Row {
+  start: Moment,
+  end: Moment,
+  local_start: LocalTime,
+  occurrence: Occurrence,
+  open_time: Duration,
+}
 
 const max_rows = 1_000_000
 
@@ -20,14 +27,15 @@ pub RangeError is Shown {
   }
 }
 
-fn Zone.rows_between(self, unit: Unit, start: Moment, end: Moment) -> List<Row> fails RangeError {
+fn Zone.rows_between(self, week: OpenWeek, unit: Unit, start: Moment, end: Moment) -> List<Row>
+    fails RangeError {
   if end <= start { fail :empty_range }
   if not @span.has(start) or not @span.has(end - 1us) { fail :outside_span }
 
   var rows = List<Row>(), at = start
   while at < end {
     if rows.size == max_rows { fail :too_many_rows }
-    row = @row_from(unit, at, end)
+    row = @row_from(week, unit, at, end)
     rows.push(row)
     at = row.end
   }
@@ -36,13 +44,13 @@ fn Zone.rows_between(self, unit: Unit, start: Moment, end: Moment) -> List<Row> 
 }
 
 // Returns the longest row that begins at `start`, and ends by `limit`.
-fn Zone.row_from(self, unit: Unit, start: Moment, limit: Moment) -> Row {
+fn Zone.row_from(self, week: OpenWeek, unit: Unit, start: Moment, limit: Moment) -> Row {
   (first_code, _) = @by_moment.code_from(start.micros())
   local_start = local_time_of(start, first_code)
   period = unit.period_around(local_start)
 
   // Reaching the period's end needn't end the row, since the clocks may go back just then.
-  var end = start
+  var end = start, open_time = 0s
   while end < limit {
     (code, next_step) = @by_moment.code_from(end.micros())
     local = local_time_of(end, code).micros()
@@ -50,8 +58,9 @@ fn Zone.row_from(self, unit: Unit, start: Moment, limit: Moment) -> Row {
     if not (period.start <= local < period.end) or (unit is :hour and has_moved) { break }
 
     length = min(period.end - local, min(next_step, limit.micros()) - end.micros())
+    open_time += (week.open_clock(local + length) - week.open_clock(local)) * 1us
     end += length * 1us
   }
 
-  Row { start, end, local_start, occurrence: occurrence_of(first_code) }
+  Row { start, end, local_start, occurrence: occurrence_of(first_code), open_time }
 }

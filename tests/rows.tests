@@ -1,11 +1,14 @@
 // How totals cut a range into rows.
 
-import localtime { Change, LocalTime, Occurrence, RangeError, Row, Totals, Unit, Zone }
+import localtime {
+  BusinessHours, Change, LocalTime, Occurrence, Opening, RangeError, Row, Totals, Unit, Weekday,
+  Zone,
+}
 import time
-import ./samples { new_york_2026, utc, wall }
+import ./samples { new_york_2026, nine_to_five, utc, wall }
 
 fn rows_between(zone: Zone, unit: Unit, start: Moment, end: Moment) -> List<Row> {
-  Totals.new(zone, unit, start, end).rows()
+  Totals.new(zone, nine_to_five(), unit, start, end).rows()
 }
 
 // Returns each row's local start, its marker and its length.
@@ -18,6 +21,16 @@ fn outline(
   rows = rows_between(zone, unit, utc(start), utc(end))
   expect rows.map(row => row.start) + [utc(end)] == [utc(start)] + rows.map(row => row.end)
   rows.map(row => (row.local_start, row.occurrence, row.end - row.start))
+}
+
+fn open_times(
+  zone: Zone,
+  business: BusinessHours,
+  unit: Unit,
+  start: Str,
+  end: Str,
+) -> List<Duration> {
+  Totals.new(zone, business, unit, utc(start), utc(end)).rows().map(row => row.open_time)
 }
 
 fn one_change(before: Duration, after: Duration, at: Str) -> Zone {
@@ -84,6 +97,40 @@ test "an hour's row ends when the clocks move, even within that hour" {
     (wall("2026-04-05T01:30"), :second, 30m),
     (wall("2026-04-05T02:00"), :once, 60m),
   ]
+}
+
+test "both passes through a repeated time are open time" {
+  bar = BusinessHours.new([Opening { days: [:saturday], opens: 22h, closes: 90m }])
+  expect open_times(new_york_2026(), bar, :hour, "2026-11-01T04:00", "2026-11-01T08:00")
+    == [60m, 30m, 30m, 0m]
+  expect open_times(new_york_2026(), bar, :day, "2026-10-31T04:00", "2026-11-02T05:00") == [2h, 2h]
+}
+
+test "skipped time isn't open time" {
+  night = BusinessHours.new([Opening { days: [:sunday], opens: 90m, closes: 150m }])
+  idle = Change { at: utc("2026-03-08T06:10"), offset_seconds: -5 * 3600 }
+  zone = each(new_york_2026(), new_york_2026([idle]))
+  expect open_times(zone, night, :hour, "2026-03-08T05:20", "2026-03-08T07:45") == [0m, 30m, 0m]
+
+  samoa = one_change(-10h, 14h, "2011-12-30T10:00")
+  expect open_times(samoa, nine_to_five(), :day, "2011-12-29T10:00", "2011-12-31T10:00") == [8h, 0h]
+}
+
+test "a row is only open for its own part of a period, to the microsecond" {
+  (zone, office) = (new_york_2026(), nine_to_five())
+  expect open_times(zone, office, :week, "2026-03-04T17:00", "2026-03-16T04:00") == [21h, 40h]
+
+  (opens, closes) = (utc("2026-03-04T14:00"), utc("2026-03-04T22:00"))
+  expect rows_between(zone, :day, opens - 5us, opens + 3us)[0].open_time == 3us
+  expect rows_between(zone, :day, closes - 5us, closes + 3us)[0].open_time == 5us
+}
+
+test "a business that never closes is open for the whole of each row" {
+  always = BusinessHours.new([Opening { days: Weekday.all, opens: 0h, closes: 24h }])
+  zone = one_change(1h, 0h, "1969-12-31T23:30")
+  totals =
+    Totals.new(zone, always, each(Unit.all), utc("1969-11-20T00:07"), utc("1970-02-10T00:00"))
+  expect totals.rows().all(row => row.open_time == row.end - row.start)
 }
 
 test "months are Gregorian from one end of time to the other" {
