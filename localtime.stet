@@ -6,6 +6,7 @@ pub module
 must not panic
 must terminate
 
+part bins
 part business_hours
 part clock
 part clock_changes
@@ -15,6 +16,7 @@ part periods
 part resolving
 part rows
 part span
+part tallies
 part to_local
 part to_universal
 part totals

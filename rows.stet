@@ -4,13 +4,17 @@ part of localtime
 
 // The moments from `start` until just before `end`. `local_start` and `occurrence` are the local
 // time and the repeat marker of its start. `open_time` is the real time for which the business is
-// open.
+// open, and `open_count` and `open_sum` are for just the events in that time.
 pub data Row {
   start: Moment,
   end: Moment,
   local_start: LocalTime,
   occurrence: Occurrence,
   open_time: Duration,
+  count: Int = 0,
+  sum: Int = 0,
+  open_count: Int = 0,
+  open_sum: Int = 0,
 }
 
 const max_rows = 1_000_000

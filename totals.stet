@@ -2,7 +2,32 @@
 
 part of localtime
 
-pub type Totals { empty_rows: List<Row> }
+// Running totals for each row of a range. It keeps no events.
+pub type Totals { empty_rows: List<Row>, bins: Bins, tallies: List<Tally>, event_count: Int }
+
+// `outside_span` holds the index in its batch of the first timestamp at fault.
+pub type BatchError =
+  | counts_differ(timestamps: Int, amounts: Int)
+  | outside_span(Int)
+  | too_many_events
+
+pub BatchError is Shown {
+  fn text(self) -> Text {
+    match self {
+      :counts_differ(timestamps, amounts) =>
+        "the number of timestamps is {timestamps}, but the number of amounts is {amounts}"
+      :outside_span(index) => "timestamp {index} is outside the table's span"
+      :too_many_events => "the number of events wouldn't fit in 64 bits"
+    }
+  }
+}
+
+// `row` is the index of the first row with a sum that doesn't fit in an Int.
+pub data SumOverflow { row: Int }
+
+pub SumOverflow is Shown {
+  fn text(self) -> Text { "a sum in row {@row} doesn't fit in 64 bits" }
+}
 
 // Sets up a row for each local hour, day, week or month, from `start` until just before `end`.
 pub fn Totals.new(
@@ -12,8 +37,48 @@ pub fn Totals.new(
   start: Moment,
   end: Moment,
 ) -> Totals fails RangeError {
-  Totals { empty_rows: zone.rows_between(OpenWeek.new(business), unit, start, end) }
+  week = OpenWeek.new(business)
+  empty_rows = zone.rows_between(week, unit, start, end)
+  bins = Bins { zone, week, bounds: empty_rows.map(row => row.start) + [end] }
+  tallies = List.filled(bins.count(), Tally {})
+  Totals { empty_rows, bins, tallies, event_count: 0 }
 }
 
-// Returns every row, in order of moment.
-pub fn Totals.rows(self) -> List<Row> { @empty_rows }
+// Counts a batch of events, which may be in any order. With no list of amounts, each is 0. If it
+// fails, it changes nothing.
+pub fn Totals.add(edit self, moments: [Moment], amounts: [Int]? = none) fails BatchError {
+  if amounts is some(all) and all.size != moments.size {
+    fail :counts_differ(moments.size, all.size)
+  }
+
+  if moments.find_where(moment => not @bins.zone.span.has(moment)) is some(index) {
+    fail :outside_span(index)
+  }
+
+  @event_count = @event_count.checked_add(moments.size) else fail :too_many_events
+  @bins.tally(moments, amounts, edit @tallies)
+}
+
+// Returns every row with its totals so far, in order of moment. If a sum doesn't fit, a later batch
+// may still bring it back.
+pub fn Totals.rows(self) -> List<Row> fails SumOverflow {
+  var rows = List<Row>()
+  for index, row in @empty_rows {
+    (all, open) = (@section_tally(index + 1), @tallies[Int(bin_for(index + 1, true))])
+    sum = Int.of(all.sum) else fail SumOverflow { row: index }
+    open_sum = Int.of(open.sum) else fail SumOverflow { row: index }
+    rows.push(Row { ..row, count: all.count, sum, open_count: open.count, open_sum })
+  }
+
+  rows
+}
+
+// Returns how many events came before the range.
+pub fn Totals.count_before(self) -> Int { @section_tally(0).count }
+
+// Returns how many events came at or after the range's end.
+pub fn Totals.count_after(self) -> Int { @section_tally(@empty_rows.size + 1).count }
+
+fn Totals.section_tally(self, section: Size) -> Tally {
+  @tallies[Int(bin_for(section, false))].plus(@tallies[Int(bin_for(section, true))])
+}

@@ -1,4 +1,4 @@
-import localtime { ConversionError, HoursError, RangeError, TableError }
+import localtime { BatchError, ConversionError, HoursError, RangeError, SumOverflow, TableError }
 
 test "each failure says what's wrong, and where" {
   expect "{ConversionError.repeated(7)}" == "local time 7 happened twice"
@@ -18,4 +18,9 @@ test "each failure of totals says what's wrong" {
   expect "{RangeError.empty_range}" == "the range's start isn't before its end"
   expect "{RangeError.outside_span}" == "some of the range is outside the table's span"
   expect "{RangeError.too_many_rows}" == "the range has more than 1,000,000 rows"
+  expect "{BatchError.counts_differ(3, 2)}"
+    == "the number of timestamps is 3, but the number of amounts is 2"
+  expect "{BatchError.outside_span(7)}" == "timestamp 7 is outside the table's span"
+  expect "{BatchError.too_many_events}" == "the number of events wouldn't fit in 64 bits"
+  expect "{SumOverflow { row: 6 }}" == "a sum in row 6 doesn't fit in 64 bits"
 }
