@@ -1,0 +1,114 @@
+// Compares totals with their plain version.
+
+import localtime { BatchError, BusinessHours, Row, Span, SumOverflow, Totals, Unit, Zone }
+import random { Rng }
+import ./generated { any_moments, any_openings, any_table, one_of }
+import ./plain
+import ./plain_totals { Event, Report }
+
+// Its range is around a change, and has from a microsecond or two to some dozens of rows.
+fn any_report(edit rng: Rng, unit: Unit) -> Report {
+  rules = any_table(edit rng)
+  moments = any_moments(edit rng, rules)
+  middle = moments[rng.below(moments.size)]
+  longest = match unit {
+    :hour => 37
+    :day => 41
+    :week | :month => 43
+  }
+
+  reach = 1 << one_of(edit rng, [0, 27, 33, longest, longest, longest])
+  start = middle - rng.between(1, reach) * 1us
+  end = middle + rng.between(1, reach) * 1us
+  Report { rules, openings: any_openings(edit rng), unit, start, end }
+}
+
+// Returns events in order. Many are next to a row's bound, a change, an opening or a closing, and
+// some come in bursts that fill a block.
+fn any_events(edit rng: Rng, report: Report) -> List<Event> {
+  var moments = any_moments(edit rng, report.rules)
+  for row in report.rows([]) {
+    inside = row.start + rng.below((row.end - row.start).micros()) * 1us
+    clock = report.rules.local_at(inside.micros()).floor_mod((24h).micros()) * 1us
+    opening = rng.choice(report.openings)
+    (opens, closes) = (opening?.opens else 0h, opening?.closes else 0h)
+    for edge in [row.start, row.end, inside, inside - clock + opens, inside - clock + closes] {
+      moments.extend([edge - 1us, edge])
+      if rng.chance(0.03) {
+        moments.extend(List.filled_by(300, i => edge + (i - 150) * 1us))
+      }
+    }
+  }
+
+  largest = 1 << one_of(edit rng, [4, 33, 55, 55, 61])
+  moments.sorted().map(at => Event { at, amount: rng.between(-largest, largest) })
+}
+
+fn totals_for(report: Report, span: Span = Span {}) -> Totals {
+  zone = Zone.new(report.rules.first_offset_seconds, report.rules.changes, span)
+  Totals.new(zone, BusinessHours.new(report.openings), report.unit, report.start, report.end)
+}
+
+fn add_events(edit totals: Totals, events: [Event]) fails BatchError {
+  totals.add(events.map(event => event.at), events.map(event => event.amount))
+}
+
+type Reading = rows(List<Row>) | overflow(Int)
+
+fn reading(rows: fn() -> List<Row> fails SumOverflow) -> Reading {
+  :rows(rows() catch error { return :overflow(error.row) })
+}
+
+fn expect_plain_totals(totals: Totals, report: Report, events: [Event]) {
+  expect reading(() => totals.rows()) == reading(() => report.rows(events))
+  expect totals.count_before() == events.count(event => event.at < report.start)
+  expect totals.count_after() == events.count(event => event.at >= report.end)
+}
+
+test "any order and any batches give the plain version's totals" (seed: Int, unit: Unit) {
+  set_time_limit(120s)
+  var rng = random.new(seed)
+  report = any_report(edit rng, unit)
+  var events = any_events(edit rng, report)
+  for _ in ["sorted", "shuffled"] {
+    var totals = totals_for(report)
+    pause = rng.below(events.size)
+    add_events(edit totals, events[..pause])
+    expect_plain_totals(totals, report, events[..pause])
+    for batch in events[pause..].chunks(one_of(edit rng, [1, 63, 64, 65, 4000])) {
+      add_events(edit totals, batch)
+    }
+
+    expect_plain_totals(totals, report, events)
+
+    totals.add(events.map(event => event.at))
+    expect_plain_totals(totals, report, events + events.map(event => Event { ..event, amount: 0 }))
+    rng.shuffle(edit events)
+  }
+}
+
+test "a span refuses a batch at its first event outside, and the other batches count" (
+  seed: Int,
+  unit: Unit,
+) {
+  set_time_limit(120s)
+  var rng = random.new(seed)
+  report = any_report(edit rng, unit)
+  margin = one_of(edit rng, [0, 1, 1 << 36]) * 1us
+  (start, end) = (report.start - margin, report.end + margin)
+  span = [Span { start, end }, Span { start }, Span { end }][rng.below(3)]
+  var events = any_events(edit rng, report)
+  if rng.chance(0.5) { rng.shuffle(edit events) }
+
+  var totals = totals_for(report, span), accepted = List<Event>()
+  for batch in events.chunks(one_of(edit rng, [3, 64, 200])) {
+    if batch.find_where(event => plain.is_outside(span, event.at)) is some(first) {
+      expect add_events(edit totals, batch) fails BatchError.outside_span(first)
+    } else {
+      add_events(edit totals, batch)
+      accepted.extend(batch)
+    }
+  }
+
+  expect_plain_totals(totals, report, accepted)
+}
