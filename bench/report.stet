@@ -2,9 +2,7 @@
 // converted back under a policy, both as one list and in batches. With the argument `span`, the
 // table has one.
 
-import localtime {
-  BusinessHours, LocalTimes, Opening, Policy, Span, UniversalTimes, Zone, monday_to_friday,
-}
+import localtime { BusinessHours, LocalTimes, Policy, Span, UniversalTimes, Zone }
 import random
 import ./workload
 
@@ -77,11 +75,7 @@ fn main() {
   region = workload.new_york()
   span = if Env.args() is ["span"] { workload.span() } else { Span {} }
   zone = Zone.new(region.first_offset_seconds, region.changes, span)
-  shop = BusinessHours.new([
-    Opening { days: monday_to_friday, opens: 9h, closes: 12h + 30m },
-    Opening { days: monday_to_friday, opens: 13h + 30m, closes: 17h + 30m },
-    Opening { days: [:saturday], opens: 9h, closes: 13h },
-  ])
+  shop = workload.shop()
 
   Console.print("ns for each timestamp".pad_end(44) + "      to_local       restore  to_universal")
   var rng = random.new(1), total = 0s

@@ -1,7 +1,8 @@
 // A realistic load, and an ordinary way to convert it: one timestamp at a time, by binary search.
 
 import localtime {
-  Change, LocalTime, LocalTimes, Occurrence, Span, Status, UniversalTimes, Weekday,
+  BusinessHours, Change, LocalTime, LocalTimes, Occurrence, Opening, Span, Status, UniversalTimes,
+  Weekday, monday_to_friday,
 }
 import random { Rng }
 import time
@@ -29,6 +30,15 @@ pub fn new_york() -> Region {
 
 // Returns the span that those changes cover.
 pub fn span() -> Span { Span { start: start_of(1900), end: start_of(2040) } }
+
+// It has a lunch break and a short Saturday.
+pub fn shop() -> BusinessHours {
+  BusinessHours.new([
+    Opening { days: monday_to_friday, opens: 9h, closes: 12h + 30m },
+    Opening { days: monday_to_friday, opens: 13h + 30m, closes: 17h + 30m },
+    Opening { days: [:saturday], opens: 9h, closes: 13h },
+  ])
+}
 
 // Returns moments that are spread evenly over the years before 2027.
 pub fn sorted_moments(count: Size, years: Int) -> List<Moment> {
