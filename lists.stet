@@ -84,4 +84,9 @@ inline fn prefetch_ahead<T>(times: [T], at: Size) {
   }
 }
 
+// Starts loading the block at `at`, which may be past the end.
+inline fn prefetch_block<T>(items: [T], at: Size) {
+  for line in 0..8 { items.prefetch(at + line * 8) }
+}
+
 const times_per_page = 512

@@ -17,6 +17,7 @@ part resolving
 part rows
 part span
 part tallies
+part tiles
 part to_local
 part to_universal
 part totals

@@ -28,3 +28,19 @@ inline fn Span.first_outside(self, moments: [Moment]) -> masks.Lane64? {
   outside = masks.bitmask_x64(i => not @has(moments[i]))
   if outside == 0 { none } else { masks.first_set_bit(outside) }
 }
+
+// Finds the first of any number of moments that isn't in the span.
+simd fn Span.find_outside(self, moments: [Moment]) -> Int? {
+  simd512.enable()
+  if @start is none and @end is none { return none }
+  var earliest = try moments.first(), latest = earliest
+  for moment in moments {
+    (earliest, latest) = (min(earliest, moment), max(latest, moment))
+  }
+
+  if @has(earliest) and @has(latest) {
+    none
+  } else {
+    moments.find_where(moment => not @has(moment))
+  }
+}

@@ -9,10 +9,66 @@ inline fn Tally.plus(self, other: Tally) -> Tally {
   Tally { count: @count + other.count, sum: @sum + other.sum }
 }
 
-fn Bins.tally(self, moments: [Moment], amounts: [Int]?, edit tallies: [Tally]) {
-  for i, moment in moments {
-    bin = Int(@bin_of(moment))
-    amount = if amounts is some(all) { all[i] } else { 0 }
-    tallies[bin] = tallies[bin].plus(Tally { count: 1, sum: amount })
+// Adds each event to its bin's tally. If `amounts` is empty, each is 0.
+simd fn Tiles.tally(self, moments: [Moment], amounts: [Int], edit tallies: [Tally]) {
+  require amounts.size == 0 or amounts.size == moments.size
+
+  simd512.enable()
+  simd.enable_gathers()
+  var found: [i32; block_size] = [0; block_size]
+  for block in 0..moments.size / block_size {
+    (at, end) = (block * block_size, (block + 1) * block_size)
+
+    // A log's next batch often follows this one in memory, and is about to be compared with the
+    // span.
+    prefetch_block(moments, at + 8 * times_per_page)
+    if not amounts.is_empty() { prefetch_block(amounts, at + 4 * block_size) }
+    @find_bins(moments[at..end], edit found)
+
+    // In a busy, sorted log, a block is usually all in one bin.
+    if masks.bitmask_x64(i => found[i] != found[0]) == 0 {
+      bin = Int(found[0])
+      tallies[bin] = tallies[bin].plus(Tally {
+        count: block_size,
+        sum: block_sum(amounts_between(amounts, at, end)),
+      })
+    } else {
+      tally_each(found, amounts_between(amounts, at, end), edit tallies)
+    }
   }
+
+  for i in moments.size - moments.size % block_size..moments.size {
+    bin = Int(@bin_of(moments[i]))
+    tallies[bin] =
+      tallies[bin].plus(Tally { count: 1, sum: if amounts.is_empty() { 0 } else { amounts[i] } })
+  }
+}
+
+inline fn amounts_between(amounts: [Int], start: Size, end: Size) -> [Int] {
+  if amounts.is_empty() { amounts } else { amounts[start..end] }
+}
+
+fn tally_each(bins: [i32], amounts: [Int], edit tallies: [Tally]) {
+  require amounts.size == 0 or amounts.size == bins.size
+
+  if amounts.is_empty() {
+    for bin in bins { tallies[Int(bin)].count += 1 }
+  } else {
+    for i, bin in bins {
+      tallies[Int(bin)] = tallies[Int(bin)].plus(Tally { count: 1, sum: amounts[i] })
+    }
+  }
+}
+
+// Vectors can't add 128-bit numbers, so this adds the amounts' high and low halves separately.
+inline fn block_sum(amounts: [Int]) -> i128 {
+  require amounts.size <= block_size
+
+  var high = 0, low = 0
+  for amount in amounts {
+    high += amount >> 32
+    low += amount & 0xffff_ffff
+  }
+
+  i128(high) * (1 << 32) + low
 }

@@ -3,7 +3,7 @@
 part of localtime
 
 // Running totals for each row of a range. It keeps no events.
-pub type Totals { empty_rows: List<Row>, bins: Bins, tallies: List<Tally>, event_count: Int }
+pub type Totals { empty_rows: List<Row>, tiles: Tiles, tallies: List<Tally>, event_count: Int }
 
 // `outside_span` holds the index in its batch of the first timestamp at fault.
 pub type BatchError =
@@ -41,7 +41,7 @@ pub fn Totals.new(
   empty_rows = zone.rows_between(week, unit, start, end)
   bins = Bins { zone, week, bounds: empty_rows.map(row => row.start) + [end] }
   tallies = List.filled(bins.count(), Tally {})
-  Totals { empty_rows, bins, tallies, event_count: 0 }
+  Totals { empty_rows, tiles: Tiles.new(bins), tallies, event_count: 0 }
 }
 
 // Counts a batch of events, which may be in any order. With no list of amounts, each is 0. If it
@@ -51,12 +51,10 @@ pub fn Totals.add(edit self, moments: [Moment], amounts: [Int]? = none) fails Ba
     fail :counts_differ(moments.size, all.size)
   }
 
-  if moments.find_where(moment => not @bins.zone.span.has(moment)) is some(index) {
-    fail :outside_span(index)
-  }
+  if @tiles.bins.zone.span.find_outside(moments) is some(index) { fail :outside_span(index) }
 
   @event_count = @event_count.checked_add(moments.size) else fail :too_many_events
-  @bins.tally(moments, amounts, edit @tallies)
+  @tiles.tally(moments, amounts else [], edit @tallies)
 }
 
 // Returns every row with its totals so far, in order of moment. If a sum doesn't fit, a later batch

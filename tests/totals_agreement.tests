@@ -112,3 +112,20 @@ test "a span refuses a batch at its first event outside, and the other batches c
 
   expect_plain_totals(totals, report, accepted)
 }
+
+// Beyond about four years, a range's tiles get longer, and more of them have several changes.
+test "rows get the plain version's totals in a much longer range too" (seed: Int, unit: Unit) {
+  set_time_limit(120s)
+  var rng = random.new(seed)
+  report = any_report(edit rng, unit)
+  var events =
+    any_events(edit rng, report).map(event => Event { ..event, amount: event.amount >> 16 })
+  if rng.chance(0.5) { rng.shuffle(edit events) }
+
+  reach = rng.below(1 << if unit is :hour { 47 } else { one_of(edit rng, [48, 50]) }) * 1us
+  var totals = totals_for(Report { ..report, start: report.start - reach, end: report.end + reach })
+  add_events(edit totals, events)
+  rows = totals.rows().filter(row => report.start < row.end and row.start < report.end)
+  expect rows
+    == Report { ..report, start: rows[0].start, end: rows[rows.size - 1].end }.rows(events)
+}
