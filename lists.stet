@@ -27,6 +27,11 @@ fn part_size_for(size: Size) -> Size {
 // and the system clears one for each of them.
 const max_part_size = 524_288
 
+// The cores total a long list in a fixed number of shares, since each needs tallies of its own.
+const share_count = 8
+
+fn share_start(share: Size, size: Size) -> Size { min(share * size.ceil_div(share_count), size) }
+
 // Gives a list its size before every item is overwritten. A new list of zeros isn't written to
 // here, so the cores that fill it also share the cost of its fresh pages.
 fn resize<T: Plain>(edit list: List<T>, size: Size, zero: T) {

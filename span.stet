@@ -30,17 +30,28 @@ inline fn Span.first_outside(self, moments: [Moment]) -> masks.Lane64? {
 }
 
 // Finds the first of any number of moments that isn't in the span.
-simd fn Span.find_outside(self, moments: [Moment]) -> Int? {
-  simd512.enable()
+fn Span.find_outside(self, moments: [Moment]) -> Int? {
   if @start is none and @end is none { return none }
-  var earliest = try moments.first(), latest = earliest
+  has_all = if moments.size <= max_short_size {
+    @has_all(moments)
+  } else {
+    parallel
+      .filled_by(share_count, share => {
+        @has_all(moments[share_start(share, moments.size)..share_start(share + 1, moments.size)])
+      })
+      .all(has_share => has_share)
+  }
+
+  if has_all { none } else { moments.find_where(moment => not @has(moment)) }
+}
+
+simd fn Span.has_all(self, moments: [Moment]) -> Bool {
+  simd512.enable()
+  if moments.is_empty() { return true }
+  var earliest = moments[0], latest = earliest
   for moment in moments {
     (earliest, latest) = (min(earliest, moment), max(latest, moment))
   }
 
-  if @has(earliest) and @has(latest) {
-    none
-  } else {
-    moments.find_where(moment => not @has(moment))
-  }
+  @has(earliest) and @has(latest)
 }

@@ -10,7 +10,26 @@ inline fn Tally.plus(self, other: Tally) -> Tally {
 }
 
 // Adds each event to its bin's tally. If `amounts` is empty, each is 0.
-simd fn Tiles.tally(self, moments: [Moment], amounts: [Int], edit tallies: [Tally]) {
+fn Tiles.tally(self, moments: [Moment], amounts: [Int], edit tallies: [Tally]) {
+  // A share's own tallies only pay if it has many more events than that.
+  if moments.size <= max(max_short_size, 4 * share_count * tallies.size) {
+    return @tally_blocks(moments, amounts, edit tallies)
+  }
+
+  shares = parallel.filled_by(share_count, share => @tally_share(moments, amounts, share))
+  for share in shares {
+    for bin in 0..tallies.size { tallies[bin] = tallies[bin].plus(share[bin]) }
+  }
+}
+
+fn Tiles.tally_share(self, moments: [Moment], amounts: [Int], share: Size) -> List<Tally> {
+  (start, end) = (share_start(share, moments.size), share_start(share + 1, moments.size))
+  var tallies = List.filled(@bins.count(), Tally {})
+  @tally_blocks(moments[start..end], amounts_between(amounts, start, end), edit tallies)
+  tallies
+}
+
+simd fn Tiles.tally_blocks(self, moments: [Moment], amounts: [Int], edit tallies: [Tally]) {
   require amounts.size == 0 or amounts.size == moments.size
 
   simd512.enable()

@@ -129,3 +129,26 @@ test "rows get the plain version's totals in a much longer range too" (seed: Int
   expect rows
     == Report { ..report, start: rows[0].start, end: rows[rows.size - 1].end }.rows(events)
 }
+
+// The plain version is too slow for a long list, so this one has many copies of a short one.
+test "a list that the cores share gets the plain version's totals" (seed: Int, unit: Unit) {
+  set_time_limit(120s)
+  var rng = random.new(seed)
+  report = any_report(edit rng, unit)
+  pool = any_events(edit rng, report)
+  copies = 131_073.ceil_div(pool.size)
+  small = pool.map(event => Event { ..event, amount: event.amount / copies })
+  var events = List.filled_by(pool.size * copies, i => small[i / copies])
+  if rng.chance(0.5) { rng.shuffle(edit events) }
+
+  var totals = totals_for(report)
+  add_events(edit totals, events)
+  expected = reading(() => {
+    rows = report.rows(small.map(event => Event { ..event, amount: event.amount * copies }))
+    rows.map(row => Row { ..row, count: row.count * copies, open_count: row.open_count * copies })
+  })
+
+  expect reading(() => totals.rows()) == expected
+  expect totals.count_before() == events.count(event => event.at < report.start)
+  expect totals.count_after() == events.count(event => event.at >= report.end)
+}

@@ -1,0 +1,75 @@
+// Totals millions of events in built code, and compares every row with an ordinary loop's.
+
+import localtime { BatchError, BusinessHours, Opening, Row, Totals, Unit, Zone, monday_to_friday }
+import random
+import ../bench/workload
+
+data Counted { rows: List<Row>, before: Int, after: Int }
+
+fn counted(totals: Totals) -> Counted {
+  Counted { rows: totals.rows(), before: totals.count_before(), after: totals.count_after() }
+}
+
+fn count_singly(empty: Totals, moments: [Moment], amounts: [Int], is_open: [Bool]) -> Counted {
+  var all = counted(empty)
+  for i, moment in moments {
+    index = all.rows.partition_point(row => row.end <= moment)
+    if moment < all.rows[0].start {
+      all.before += 1
+    } else if index == all.rows.size {
+      all.after += 1
+    } else {
+      edit row = all.rows[index]
+      row.count += 1
+      row.sum += amounts[i]
+      if is_open[i] {
+        row.open_count += 1
+        row.open_sum += amounts[i]
+      }
+    }
+  }
+
+  all
+}
+
+fn refusal(edit totals: Totals, moments: [Moment]) -> BatchError? {
+  totals.add(moments) catch error { return error }
+  none
+}
+
+fn main() {
+  region = workload.new_york()
+  zone = Zone.new(region.first_offset_seconds, region.changes, workload.span())
+  office = BusinessHours.new([Opening { days: monday_to_friday, opens: 9h, closes: 17h }])
+  var rng = random.new(1)
+  amounts = List.filled_by(3_000_001, _ => rng.between(-(1 << 50), 1 << 50))
+
+  // By hour, the longer range has the most rows that are allowed.
+  for (years, length) in [(1, 8000h), (120, 1_000_000h)] {
+    var moments = workload.sorted_moments(amounts.size, years)
+    start = moments[0] + 100h
+    for order in ["sorted", "shuffled"] {
+      is_open = region.to_local(moments).in_business_hours
+      for unit in Unit.all {
+        load = "{years} years, {order}, by {unit.name}"
+        var whole = Totals.new(zone, office, unit, start, start + length), batched = copy whole
+        expected = count_singly(whole, moments, amounts, is_open)
+        whole.add(moments, amounts)
+        if refusal(edit whole, moments + [start + 2_000_000h]) != :outside_span(moments.size) {
+          panic("the last timestamp isn't refused: {load}")
+        }
+
+        if counted(whole) != expected { panic("the whole list differs: {load}") }
+
+        for at in 0..moments.size by 3999 {
+          end = min(at + 3999, moments.size)
+          batched.add(moments[at..end], amounts[at..end])
+        }
+
+        if counted(batched) != expected { panic("the batches differ: {load}") }
+      }
+
+      rng.shuffle(edit moments)
+    }
+  }
+}
