@@ -17,6 +17,66 @@ pub data Row {
   open_sum: Int = 0,
 }
 
+// Says that the clock is in the same period at two moments, and for an hour, has the same offset.
+pub spec fn Zone.joins(self, unit: Unit, a: Int, b: Int) -> Bool {
+  opaque
+
+  unit.joins(@clock_at(a), @clock_at(b)) and (unit is not :hour or @offset_at(a) == @offset_at(b))
+}
+
+// Says that a row lasts for just as long as the clock stays in its period, or else until `limit`,
+// and that it describes its start.
+pub spec fn Zone.is_row(self, unit: Unit, row: Row, limit: Moment) -> Bool {
+  opaque
+
+  (start, end) = (row.start.micros(), row.end.micros())
+  (every moment in start..end { @joins(unit, start, moment) })
+    and (row.end == limit or not @joins(unit, start, end))
+    and row.local_start == @time_at(row.start)
+    and row.occurrence == @marker_at(start)
+}
+
+// Says that rows go from `start` to `end`, with no gap, no overlap and none of zero length.
+pub spec fn cover(rows: [Row], start: Moment, end: Moment) -> Bool {
+  end == (rows.last()?.end else start) and every i, row in rows {
+    row.start == (if i == 0 { start } else { rows[i - 1].end })
+      and row.start < row.end
+      and every earlier in 0..i { rows[earlier].end <= row.start }
+  }
+}
+
+// Says that these are a range's first million rows, and that some of it is left.
+pub spec fn Zone.are_too_many(self, unit: Unit, rows: [Row], start: Moment, end: Moment) -> Bool {
+  opaque
+
+  reached = rows.last()?.end else start
+  rows.size == 1_000_000
+    and cover(rows, start, reached)
+    and reached < end
+    and every row in rows { @is_row(unit, row, end) }
+}
+
+// Says that a range has the fault that an error names, and no earlier one.
+pub spec fn Zone.is_range_fault(
+  self,
+  unit: Unit,
+  start: Moment,
+  end: Moment,
+  error: RangeError,
+) -> Bool {
+  match error {
+    :empty_range => end <= start
+    :outside_span => start < end and not @covers_range(start, end)
+    :too_many_rows => start < end
+      and @covers_range(start, end)
+      and any rows: List<Row> { @are_too_many(unit, rows, start, end) }
+  }
+}
+
+pub spec fn Zone.covers_range(self, start: Moment, end: Moment) -> Bool {
+  every moment in start.micros()..end.micros() { @covers(moment) }
+}
+
 const max_rows = 1_000_000
 
 pub type RangeError = empty_range | outside_span | too_many_rows
@@ -33,11 +93,22 @@ pub RangeError is Shown {
 
 fn Zone.rows_between(self, week: OpenWeek, unit: Unit, start: Moment, end: Moment) -> List<Row>
     fails RangeError {
+  claim if fails error { @is_range_fault(unit, start, end, error) }
+  claim if succeeds { 1 <= result.size <= 1_000_000 and @covers_range(start, end) }
+  claim if succeeds {
+    cover(result, start, end) and every row in result { @is_row(unit, row, end) }
+  }
+
   if end <= start { fail :empty_range }
   if not @span.has(start) or not @span.has(end - 1us) { fail :outside_span }
 
   var rows = List<Row>(), at = start
   while at < end {
+    invariant at <= end and rows.size <= max_rows and cover(rows, start, at)
+    invariant every row in rows { @is_row(unit, row, end) }
+    decreases end.micros() - at.micros()
+
+    prove if rows.size == max_rows { @are_too_many(unit, rows, start, end) }
     if rows.size == max_rows { fail :too_many_rows }
     row = @row_from(week, unit, at, end)
     rows.push(row)
@@ -49,6 +120,9 @@ fn Zone.rows_between(self, week: OpenWeek, unit: Unit, start: Moment, end: Momen
 
 // Returns the longest row that begins at `start`, and ends by `limit`.
 fn Zone.row_from(self, week: OpenWeek, unit: Unit, start: Moment, limit: Moment) -> Row {
+  proved require start < limit
+  claim result.start == start and start < result.end <= limit and @is_row(unit, result, limit)
+
   (first_code, _) = @by_moment.code_from(start.micros())
   local_start = local_time_of(start, first_code)
   period = unit.period_around(local_start)
@@ -56,6 +130,10 @@ fn Zone.row_from(self, week: OpenWeek, unit: Unit, start: Moment, limit: Moment)
   // Reaching the period's end needn't end the row, since the clocks may go back just then.
   var end = start, open_time = 0s
   while end < limit {
+    invariant start <= end <= limit
+    invariant every moment in start.micros()..end.micros() { @joins(unit, start.micros(), moment) }
+    decreases limit.micros() - end.micros()
+
     (code, next_step) = @by_moment.code_from(end.micros())
     local = local_time_of(end, code).micros()
     has_moved = offset_of(code) != offset_of(first_code)

@@ -89,6 +89,9 @@ pub fn Timeline.new(first: Code, steps: [Step]) -> Timeline {
 
 // Returns the code at a time, and the start of the next step, which is when that may change.
 pub fn Timeline.code_from(self, micros: Int) -> (Code, Int) {
+  claim result.0 == @code_at(micros) and (micros < result.1 or micros == Int.max_value())
+  claim every time in micros..result.1 { @code_at(time) == result.0 }
+
   passed = @steps_passed(micros)
   (@codes[passed], @starts.get(passed) else Int.max_value())
 }
