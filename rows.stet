@@ -25,8 +25,14 @@ pub spec fn Zone.joins(self, unit: Unit, a: Int, b: Int) -> Bool {
 }
 
 // Says that a row lasts for just as long as the clock stays in its period, or else until `limit`,
-// and that it describes its start.
-pub spec fn Zone.is_row(self, unit: Unit, row: Row, limit: Moment) -> Bool {
+// and that it has the right local start, marker and open time.
+pub spec fn Zone.is_row(
+  self,
+  business: BusinessHours,
+  unit: Unit,
+  row: Row,
+  limit: Moment,
+) -> Bool {
   opaque
 
   (start, end) = (row.start.micros(), row.end.micros())
@@ -34,6 +40,7 @@ pub spec fn Zone.is_row(self, unit: Unit, row: Row, limit: Moment) -> Bool {
     and (row.end == limit or not @joins(unit, start, end))
     and row.local_start == @time_at(row.start)
     and row.occurrence == @marker_at(start)
+    and row.open_time.micros() == @open_time(business, row.start, row.end)
 }
 
 // Says that rows go from `start` to `end`, with no gap, no overlap and none of zero length.
@@ -46,19 +53,27 @@ pub spec fn cover(rows: [Row], start: Moment, end: Moment) -> Bool {
 }
 
 // Says that these are a range's first million rows, and that some of it is left.
-pub spec fn Zone.are_too_many(self, unit: Unit, rows: [Row], start: Moment, end: Moment) -> Bool {
+pub spec fn Zone.are_too_many(
+  self,
+  business: BusinessHours,
+  unit: Unit,
+  rows: [Row],
+  start: Moment,
+  end: Moment,
+) -> Bool {
   opaque
 
   reached = rows.last()?.end else start
   rows.size == 1_000_000
     and cover(rows, start, reached)
     and reached < end
-    and every row in rows { @is_row(unit, row, end) }
+    and every row in rows { @is_row(business, unit, row, end) }
 }
 
 // Says that a range has the fault that an error names, and no earlier one.
 pub spec fn Zone.is_range_fault(
   self,
+  business: BusinessHours,
   unit: Unit,
   start: Moment,
   end: Moment,
@@ -69,7 +84,7 @@ pub spec fn Zone.is_range_fault(
     :outside_span => start < end and not @covers_range(start, end)
     :too_many_rows => start < end
       and @covers_range(start, end)
-      and any rows: List<Row> { @are_too_many(unit, rows, start, end) }
+      and any rows: List<Row> { @are_too_many(business, unit, rows, start, end) }
   }
 }
 
@@ -93,10 +108,10 @@ pub RangeError is Shown {
 
 fn Zone.rows_between(self, week: OpenWeek, unit: Unit, start: Moment, end: Moment) -> List<Row>
     fails RangeError {
-  claim if fails error { @is_range_fault(unit, start, end, error) }
+  claim if fails error { @is_range_fault(week.business, unit, start, end, error) }
   claim if succeeds { 1 <= result.size <= 1_000_000 and @covers_range(start, end) }
   claim if succeeds {
-    cover(result, start, end) and every row in result { @is_row(unit, row, end) }
+    cover(result, start, end) and every row in result { @is_row(week.business, unit, row, end) }
   }
 
   if end <= start { fail :empty_range }
@@ -105,10 +120,10 @@ fn Zone.rows_between(self, week: OpenWeek, unit: Unit, start: Moment, end: Momen
   var rows = List<Row>(), at = start
   while at < end {
     invariant at <= end and rows.size <= max_rows and cover(rows, start, at)
-    invariant every row in rows { @is_row(unit, row, end) }
+    invariant every row in rows { @is_row(week.business, unit, row, end) }
     decreases end.micros() - at.micros()
 
-    prove if rows.size == max_rows { @are_too_many(unit, rows, start, end) }
+    prove if rows.size == max_rows { @are_too_many(week.business, unit, rows, start, end) }
     if rows.size == max_rows { fail :too_many_rows }
     row = @row_from(week, unit, at, end)
     rows.push(row)
@@ -121,7 +136,9 @@ fn Zone.rows_between(self, week: OpenWeek, unit: Unit, start: Moment, end: Momen
 // Returns the longest row that begins at `start`, and ends by `limit`.
 fn Zone.row_from(self, week: OpenWeek, unit: Unit, start: Moment, limit: Moment) -> Row {
   proved require start < limit
-  claim result.start == start and start < result.end <= limit and @is_row(unit, result, limit)
+  claim result.start == start
+    and start < result.end <= limit
+    and @is_row(week.business, unit, result, limit)
 
   (first_code, _) = @by_moment.code_from(start.micros())
   local_start = local_time_of(start, first_code)
@@ -132,6 +149,7 @@ fn Zone.row_from(self, week: OpenWeek, unit: Unit, start: Moment, limit: Moment)
   while end < limit {
     invariant start <= end <= limit
     invariant every moment in start.micros()..end.micros() { @joins(unit, start.micros(), moment) }
+    invariant open_time.micros() == @open_time(week.business, start, end)
     decreases limit.micros() - end.micros()
 
     (code, next_step) = @by_moment.code_from(end.micros())
@@ -140,6 +158,7 @@ fn Zone.row_from(self, week: OpenWeek, unit: Unit, start: Moment, limit: Moment)
     if not (period.start <= local < period.end) or (unit is :hour and has_moved) { break }
 
     length = min(period.end - local, min(next_step, limit.micros()) - end.micros())
+    proof open_clock_measures(self, week, start, end, end + length * 1us)
     open_time += (week.open_clock(local + length) - week.open_clock(local)) * 1us
     end += length * 1us
   }
