@@ -8,19 +8,57 @@ part of localtime
 type Bin = i32 where 0 <= it < max_bins
 const max_bins = 2 * (max_rows + 2)
 
-inline fn bin_for(section: Size, is_open: Bool) -> Bin { i32(2 * section + Int(is_open)) }
+inline fn bin_for(section: Size, is_open: Bool) -> Bin {
+  proved require section <= max_rows + 1
+
+  i32(2 * section + Int(is_open))
+}
 
 // `bounds` has each row's start, and then the range's end.
 type Bins { zone: Zone, week: OpenWeek, bounds: List<Moment> }
   where 2 <= bounds.size <= max_rows + 1
+  claim are_rising(@bounds)
+
+spec fn are_rising(bounds: [Moment]) -> Bool {
+  every j in 0..bounds.size {
+    every i in 0..j { bounds[i] < bounds[j] }
+  }
+}
+
+spec fn Bins.section_at(self, moment: Moment) -> Int {
+  opaque
+
+  claim 0 <= result <= @bounds.size
+
+  @bounds.count(bound => bound <= moment)
+}
+
+// A moment's bin. Every way of finding one is proved to agree with this.
+spec fn Bins.bin_at(self, moment: Moment) -> Int {
+  opaque
+
+  claim 0 <= result < @count() and result / 2 == @section_at(moment)
+
+  section = @section_at(moment)
+  2 * section + Int(0 < section < @bounds.size and @zone.is_open_at(@week.business, moment))
+}
 
 fn Bins.count(self) -> Size { 2 * (@bounds.size + 1) }
 
 // Moments that share a bin, until just before `end`, which is in microseconds.
 data Run { bin: Bin, end: Int }
 
+spec fn Bins.has_run(self, from: Int, run: Run) -> Bool {
+  (is_moment(run.end) or run.end == Int.max_value()) and every moment: Moment {
+    if from <= moment.micros() < run.end { @bin_at(moment) == run.bin }
+  }
+}
+
 // Finds a moment's bin, and the next moment at which that may change.
 fn Bins.run_from(self, moment: Moment) -> Run {
+  claim result.bin == @bin_at(moment) and @has_run(moment.micros(), result)
+  claim moment.micros() < result.end
+
   section = @bounds.partition_point(bound => bound <= moment)
   if section == @bounds.size {
     return Run { bin: bin_for(section, false), end: Int.max_value() }

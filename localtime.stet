@@ -23,7 +23,7 @@ part to_universal
 part totals
 part wall_clock
 part week
-part proofs/clock, proofs/clock_changes, proofs/open_time, proofs/periods, proofs/week
+part proofs/bins, proofs/clock, proofs/clock_changes, proofs/open_time, proofs/periods, proofs/week
 
 import masks
 import parallel

@@ -9,6 +9,21 @@ part of localtime
 // last stand for all the time before and after the others.
 type Tiles { bins: Bins, start: Moment, shift: PlaceShift, all: List<Tile> }
   where 2 <= all.size <= max_rows * tiles_per_row + 2
+  claim @bins.fit(@start, @shift, @all)
+
+// Says that each moment's tile gives its bin, or doesn't know.
+spec fn Bins.fit(self, start: Moment, shift: PlaceShift, all: [Tile]) -> Bool {
+  opaque
+
+  all.size > 0 and every moment: Moment {
+    place = min(max(place_from(start, shift, moment), 0), all.size * places_per_tile - 1)
+    all[place / places_per_tile].agrees(place % places_per_tile, @bin_at(moment))
+  }
+}
+
+spec fn place_from(start: Moment, shift: PlaceShift, moment: Moment) -> Int {
+  ((moment.micros() - start.micros()) >> shift) + places_per_tile
+}
 
 const places_per_tile = 256
 
@@ -26,7 +41,19 @@ const cached_tiles = 1 << 17
 type Tile = distinct i32 where -1 <= i32(it) < max_bins << 10
 const crowded = Tile(-1)
 
+spec fn Tile.agrees(self, place: Int, bin: Int) -> Bool {
+  opaque
+
+  0 <= place < places_per_tile and (@bin_at(i32(place)) == unknown or @bin_at(i32(place)) == bin)
+}
+
 fn Tile.new(earlier: Bin, place: u8, later: Bin) -> Tile {
+  proved require 0 <= later / 2 - earlier / 2 <= 1
+  claim every other in 0..places_per_tile {
+    (other > place or result.agrees(other, earlier))
+      and (other < place or result.agrees(other, later))
+  }
+
   Tile((earlier << 10) | ((later - (earlier & ~1)) << 8) | i32(place))
 }
 
@@ -43,6 +70,8 @@ inline fn Tile.bin_at(self, place: i32) -> i32 {
 const unknown = -1
 
 fn Tiles.new(take bins: Bins) -> Tiles {
+  claim identical(result.bins, bins)
+
   rows = bins.bounds.size - 1
   (start, end) = (bins.bounds[0], bins.bounds[rows])
   length = (end - start).micros() / places_per_tile
@@ -51,31 +80,71 @@ fn Tiles.new(take bins: Bins) -> Tiles {
 
   var all: List<Tile> = [Tile.whole(bin_for(0, false))], run = bins.run_from(start)
   for index in 0..(length >> shift) + 1 {
-    from = start + ((index * places_per_tile) << shift) * 1us
-    until = from.micros() + (places_per_tile << shift)
-    if run.end <= from.micros() { run = bins.run_from(from) }
-    if run.end >= until {
-      all.push(Tile.whole(run.bin))
-      continue
+    invariant all.size == index + 1 and all[0] == Tile.whole(bin_for(0, false))
+    invariant bins.has_run(start.micros() + ((index * places_per_tile) << shift), run)
+    invariant every moment: Moment {
+      place = place_from(start, shift, moment)
+      if places_per_tile <= place < all.size * places_per_tile {
+        all[place / places_per_tile].agrees(place % places_per_tile, bins.bin_at(moment))
+      }
     }
 
-    next = bins.run_from(Moment.epoch() + run.end * 1us)
-    place = u8((run.end - from.micros()) >> shift)
-    all.push(if next.end >= until { Tile.new(run.bin, place, next.bin) } else { crowded })
-    run = next
+    from = start + ((index * places_per_tile) << shift) * 1us
+    prove from.micros() == start.micros() + ((index * places_per_tile) << shift)
+    prove every moment: Moment {
+      (moment.micros() - from.micros()) >> shift
+        == place_from(start, shift, moment) - all.size * places_per_tile
+    }
+
+    all.push(bins.tile_from(from, shift, edit run))
+  }
+
+  prove every moment: Moment {
+    place = place_from(start, shift, moment)
+    (place >= places_per_tile or moment < start)
+      and (place < all.size * places_per_tile or moment >= end)
+  }
+
+  prove every moment: Moment {
+    (moment >= start or bins.bin_at(moment) == 0)
+      and (moment < end or bins.bin_at(moment) == 2 * (rows + 1))
   }
 
   all.push(Tile.whole(bin_for(rows + 1, false)))
   Tiles { bins, start, shift, all }
 }
 
+// Makes the tile that begins at `from`. `run` is the latest that was found, and may last for many
+// tiles.
+fn Bins.tile_from(self, from: Moment, shift: PlaceShift, edit run: Run) -> Tile {
+  proved require @has_run(from.micros(), run)
+  claim @has_run(from.micros() + (places_per_tile << shift), run)
+  claim every moment: Moment {
+    place = (moment.micros() - from.micros()) >> shift
+    if 0 <= place < places_per_tile { result.agrees(place, @bin_at(moment)) }
+  }
+
+  until = from.micros() + (places_per_tile << shift)
+  if run.end <= from.micros() { run = @run_from(from) }
+  if run.end >= until { return Tile.whole(run.bin) }
+
+  (earlier, change) = (run.bin, run.end - from.micros())
+  run = @run_from(from + change * 1us)
+  if run.end >= until { Tile.new(earlier, u8(change >> shift), run.bin) } else { crowded }
+}
+
 // Counts from the first tile. The clamp is how the end tiles stand for all the time beyond them.
 inline fn Tiles.place_of(self, moment: Moment) -> i32 {
+  claim 0 <= result < @all.size * places_per_tile
+  claim @all[result / places_per_tile].agrees(result % places_per_tile, @bins.bin_at(moment))
+
   place = ((moment.micros() - @start.micros()) >> @shift) + places_per_tile
   i32(place.clamp(0, @all.size * places_per_tile - 1))
 }
 
 fn Tiles.bin_of(self, moment: Moment) -> Bin {
+  claim result == @bins.bin_at(moment)
+
   place = @place_of(moment)
   bin = @all[Int(place / places_per_tile)].bin_at(place % places_per_tile)
   if bin == unknown { @bins.run_from(moment).bin } else { bin }
@@ -84,18 +153,31 @@ fn Tiles.bin_of(self, moment: Moment) -> Bin {
 // Finds the bin of each of a block's moments.
 inline fn Tiles.find_bins(self, moments: [Moment], edit found: [i32; block_size]) {
   require moments.size == block_size
+  claim every i, moment in moments { found[i] == @bins.bin_at(moment) }
 
   var missing = u64(0)
   for row in 0..4 {
+    invariant every i in 0..row * 16 { has_bit(missing, i) or found[i] == @bins.bin_at(moments[i]) }
+
     var places = [i32(0); 16], tiles = [crowded; 16], bins = [i32(0); 16]
     for k in 0..16 { places[k] = @place_of(moments[row * 16 + k]) }
     for k in 0..16 { tiles[k] = @all[Int(places[k] / places_per_tile)] }
     for k in 0..16 { bins[k] = tiles[k].bin_at(places[k] % places_per_tile) }
+    prove every k in 0..16 {
+      bins[k] == unknown or bins[k] == @bins.bin_at(moments[row * 16 + k])
+    }
+
     for k in 0..16 { found[row * 16 + k] = bins[k] }
     missing |= u64(masks.bitmask_x16(k => bins[k] == unknown)) << (row * 16)
   }
 
   while missing != 0 {
+    invariant every i in 0..block_size {
+      has_bit(missing, i) or found[i] == @bins.bin_at(moments[i])
+    }
+
+    decreases missing
+
     i = masks.first_set_bit(missing)
     found[i] = @bins.run_from(moments[i]).bin
     missing = masks.clear_first_set_bit(missing)
