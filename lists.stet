@@ -30,7 +30,11 @@ const max_part_size = 524_288
 // The cores total a long list in a fixed number of shares, since each needs tallies of its own.
 const share_count = 8
 
-fn share_start(share: Size, size: Size) -> Size { min(share * size.ceil_div(share_count), size) }
+fn share_start(share: Size, size: Size) -> Size {
+  require share <= share_count
+
+  share * size / share_count
+}
 
 // Gives a list its size before every item is overwritten. A new list of zeros isn't written to
 // here, so the cores that fill it also share the cost of its fresh pages.

@@ -10,6 +10,7 @@ part bins
 part business_hours
 part clock
 part clock_changes
+part counting
 part lists
 part open_time
 part periods
@@ -23,7 +24,13 @@ part to_universal
 part totals
 part wall_clock
 part week
-part proofs/bins, proofs/clock, proofs/clock_changes, proofs/open_time, proofs/periods, proofs/week
+part proofs/bins
+part proofs/clock
+part proofs/clock_changes
+part proofs/open_time
+part proofs/periods
+part proofs/tallies
+part proofs/week
 
 import masks
 import parallel

@@ -52,6 +52,21 @@ pub spec fn cover(rows: [Row], start: Moment, end: Moment) -> Bool {
   }
 }
 
+// Says that a range is allowed, and that these are its rows.
+pub spec fn Zone.are_rows(
+  self,
+  business: BusinessHours,
+  unit: Unit,
+  rows: [Row],
+  start: Moment,
+  end: Moment,
+) -> Bool {
+  1 <= rows.size <= 1_000_000
+    and @covers_range(start, end)
+    and cover(rows, start, end)
+    and every row in rows { @is_row(business, unit, row, end) }
+}
+
 // Says that these are a range's first million rows, and that some of it is left.
 pub spec fn Zone.are_too_many(
   self,
@@ -109,10 +124,7 @@ pub RangeError is Shown {
 fn Zone.rows_between(self, week: OpenWeek, unit: Unit, start: Moment, end: Moment) -> List<Row>
     fails RangeError {
   claim if fails error { @is_range_fault(week.business, unit, start, end, error) }
-  claim if succeeds { 1 <= result.size <= 1_000_000 and @covers_range(start, end) }
-  claim if succeeds {
-    cover(result, start, end) and every row in result { @is_row(week.business, unit, row, end) }
-  }
+  claim if succeeds { @are_rows(week.business, unit, result, start, end) }
 
   if end <= start { fail :empty_range }
   if not @span.has(start) or not @span.has(end - 1us) { fail :outside_span }

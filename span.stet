@@ -31,6 +31,8 @@ inline fn Span.first_outside(self, moments: [Moment]) -> masks.Lane64? {
 
 // Finds the first of any number of moments that isn't in the span.
 fn Span.find_outside(self, moments: [Moment]) -> Int? {
+  claim result == moments.find_where(moment => not @includes(moment.micros()))
+
   if @start is none and @end is none { return none }
   has_all = if moments.size <= max_short_size {
     @has_all(moments)
@@ -46,6 +48,10 @@ fn Span.find_outside(self, moments: [Moment]) -> Int? {
 }
 
 simd fn Span.has_all(self, moments: [Moment]) -> Bool {
+  claim if result {
+    every moment in moments { @includes(moment.micros()) }
+  }
+
   simd512.enable()
   if moments.is_empty() { return true }
   var earliest = moments[0], latest = earliest

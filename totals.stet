@@ -2,8 +2,21 @@
 
 part of localtime
 
-// Running totals for each row of a range. It keeps no events.
-pub type Totals { empty_rows: List<Row>, tiles: Tiles, tallies: List<Tally>, event_count: Int }
+// Running totals for each row of a range. Only proofs keep the events.
+pub type Totals {
+  empty_rows: List<Row>,
+  tiles: Tiles,
+  tallies: List<Tally>,
+  event_count: Int,
+  history: ProofOnly<List<Event>>,
+}
+  claim are_bounds(@tiles.bins.bounds, @empty_rows)
+  claim @tiles.bins.are_tallies(@history, @tallies) and @event_count == @history.size
+
+spec fn are_bounds(bounds: [Moment], rows: [Row]) -> Bool {
+  bounds.size == rows.size + 1
+    and every i, row in rows { row.start == bounds[i] and row.end == bounds[i + 1] }
+}
 
 // `outside_span` holds the index in its batch of the first timestamp at fault.
 pub type BatchError =
@@ -37,16 +50,34 @@ pub fn Totals.new(
   start: Moment,
   end: Moment,
 ) -> Totals fails RangeError {
+  claim if fails error { zone.is_range_fault(business, unit, start, end, error) }
+  claim if succeeds {
+    result.is_for(zone, business, start, end) and result.events().is_empty()
+  }
+
+  claim if succeeds { zone.are_rows(business, unit, result.outline(), start, end) }
+
   week = OpenWeek.new(business)
   empty_rows = zone.rows_between(week, unit, start, end)
   bins = Bins { zone, week, bounds: empty_rows.map(row => row.start) + [end] }
   tallies = List.filled(bins.count(), Tally {})
-  Totals { empty_rows, tiles: Tiles.new(bins), tallies, event_count: 0 }
+  Totals { empty_rows, tiles: Tiles.new(bins), tallies, event_count: 0, history: proof_only([]) }
 }
 
 // Counts a batch of events, which may be in any order. With no list of amounts, each is 0. If it
 // fails, it changes nothing.
 pub fn Totals.add(edit self, moments: [Moment], amounts: [Int]? = none) fails BatchError {
+  claim if fails error {
+    (old self).refusal(moments, amounts) == error and identical(self, old self)
+  }
+
+  claim if succeeds { (old self).refusal(moments, amounts) is none }
+  claim if succeeds {
+    @events() == (old self).events() + events_of(moments, amounts else [])
+  }
+
+  claim @is_set_up_like(old self)
+
   if amounts is some(all) and all.size != moments.size {
     fail :counts_differ(moments.size, all.size)
   }
@@ -55,13 +86,29 @@ pub fn Totals.add(edit self, moments: [Moment], amounts: [Int]? = none) fails Ba
 
   @event_count = @event_count.checked_add(moments.size) else fail :too_many_events
   @tiles.tally(moments, amounts else [], edit @tallies)
+  @history = proof_only(@history + events_of(moments, amounts else []))
 }
 
 // Returns every row with its totals so far, in order of moment. If a sum doesn't fit, a later batch
 // may still bring it back.
 pub fn Totals.rows(self) -> List<Row> fails SumOverflow {
+  claim if fails error {
+    error.row == @outline().find_where(row => not @sums_fit(row))
+  }
+
+  claim if succeeds { result.size == @outline().size }
+  claim if succeeds {
+    every i, row in result { @is_filled_in(@outline()[i], row) }
+  }
+
   var rows = List<Row>()
   for index, row in @empty_rows {
+    invariant rows.size == index
+    invariant every i in 0..index {
+      @is_filled_in(@empty_rows[i], rows[i]) and @sums_fit(@empty_rows[i])
+    }
+
+    proof row_has_its_bins(self, index, @history)
     (all, open) = (@section_tally(index + 1), @tallies[Int(bin_for(index + 1, true))])
     sum = Int.of(all.sum) else fail SumOverflow { row: index }
     open_sum = Int.of(open.sum) else fail SumOverflow { row: index }
@@ -72,11 +119,24 @@ pub fn Totals.rows(self) -> List<Row> fails SumOverflow {
 }
 
 // Returns how many events came before the range.
-pub fn Totals.count_before(self) -> Int { @section_tally(0).count }
+pub fn Totals.count_before(self) -> Int {
+  claim result == @events().count(event => event.at < @start())
+
+  proof ends_have_their_bins(self, @history)
+  @section_tally(0).count
+}
 
 // Returns how many events came at or after the range's end.
-pub fn Totals.count_after(self) -> Int { @section_tally(@empty_rows.size + 1).count }
+pub fn Totals.count_after(self) -> Int {
+  claim result == @events().count(event => event.at >= @end())
+
+  proof ends_have_their_bins(self, @history)
+  @section_tally(@empty_rows.size + 1).count
+}
 
 fn Totals.section_tally(self, section: Size) -> Tally {
+  proved require section <= @empty_rows.size + 1
+
+  proof bins_share_no_event(@tiles.bins, 2 * section, @history)
   @tallies[Int(bin_for(section, false))].plus(@tallies[Int(bin_for(section, true))])
 }

@@ -50,12 +50,13 @@ fn main() {
     start = moments[0] + 100h
     for order in ["sorted", "shuffled"] {
       is_open = region.to_local(moments).in_business_hours
+      spoiled = copy moments + [start + 2_000_000h]
       for unit in Unit.all {
         load = "{years} years, {order}, by {unit.name}"
         var whole = Totals.new(zone, office, unit, start, start + length), batched = copy whole
         expected = count_singly(whole, moments, amounts, is_open)
         whole.add(moments, amounts)
-        if refusal(edit whole, moments + [start + 2_000_000h]) != :outside_span(moments.size) {
+        if refusal(edit whole, spoiled) != :outside_span(moments.size) {
           panic("the last timestamp isn't refused: {load}")
         }
 
