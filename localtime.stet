@@ -24,13 +24,8 @@ part to_universal
 part totals
 part wall_clock
 part week
-part proofs/bins
-part proofs/clock
-part proofs/clock_changes
-part proofs/open_time
-part proofs/periods
-part proofs/tallies
-part proofs/week
+part proofs/bins, proofs/clock, proofs/clock_changes, proofs/open_time, proofs/periods
+part proofs/tallies, proofs/week
 
 import masks
 import parallel

@@ -1,10 +1,11 @@
-// Rules 1 to 6, 8 and 9 in NOTES.md, each stated of the public calls. This file is only here for
+// Rules 1 to 6 and 8 to 12 in NOTES.md, each stated of the public calls. This file is only here for
 // its proofs, and the package's users can't import it. `clock_at` is a moment plus its offset.
 
 import ./localtime {
-  BusinessHours, Change, ConversionError, HoursError, LocalTime, LocalTimes, Occurrence,
-  OffsetSeconds, Opening, Policy, Span, TableError, UniversalTimes, Zone, markers_are_true,
-  skipped_times_are_jumped_over, statuses_are_true, table_gives,
+  BatchError, BusinessHours, Change, ConversionError, Event, HoursError, LocalTime, LocalTimes,
+  Occurrence, OffsetSeconds, Opening, Policy, RangeError, Row, Span, SumOverflow, TableError,
+  Totals, Unit, UniversalTimes, Zone, cover, markers_are_true, skipped_times_are_jumped_over,
+  statuses_are_true, table_gives,
 }
 
 // Rule 1: each timestamp gets the offset that my table gives for that moment.
@@ -292,6 +293,127 @@ inline fn both_ways<T: Owned>(
   with_span: T? = some(convert(limited)) catch _ { none }
   without: T? = some(convert(unlimited)) catch _ { none }
   Answers { with_span, without }
+}
+
+// Rule 10: the rows cover my range exactly, with no gap, no overlap and no row of zero length.
+pub fn rows_cover_the_range(
+  zone: Zone,
+  business: BusinessHours,
+  unit: Unit,
+  start: Moment,
+  end: Moment,
+  moments: [Moment],
+  amounts: [Int]?,
+) -> List<Row> fails RangeError | BatchError | SumOverflow {
+  claim if succeeds { result.first()?.start == start and result.last()?.end == end }
+  claim if succeeds {
+    every i, row in result {
+      row.start < row.end and (i == 0 or result[i - 1].end == row.start)
+    }
+  }
+
+  var totals = Totals.new(zone, business, unit, start, end)
+  totals.add(moments, amounts)
+  totals.rows()
+}
+
+// Rule 11: no event is lost or counted twice, whatever batches were added.
+pub fn every_event_is_counted_once(totals: Totals) -> List<Row> fails SumOverflow {
+  claim if succeeds {
+    totals.count_before() + result.sum(row => row.count) + totals.count_after()
+      == totals.events().size
+  }
+
+  rows = totals.rows()
+  proof counts_add_up(rows, totals.start(), totals.end(), totals.events())
+  rows
+}
+
+// An event is counted in the row that holds its moment, with the status that converting it gives.
+pub fn an_event_goes_to_its_row(
+  take totals: Totals,
+  zone: Zone,
+  business: BusinessHours,
+  moment: Moment,
+  amount: Int,
+  i: Size,
+) -> Bool fails BatchError | SumOverflow | ConversionError {
+  claim if succeeds
+      and (old totals).is_for(zone, business, (old totals).start(), (old totals).end()) {
+    result
+  }
+
+  is_open = zone.to_local([moment], business).in_business_hours[0]
+  earlier = totals.rows()
+  totals.add([moment], [amount])
+  later = totals.rows()
+  if i >= earlier.size { return true }
+
+  (before, after) = (earlier[i], later[i])
+  is_inside = before.start <= moment < before.end
+  spec event = Event { at: moment, amount }
+  prove totals.events() == (old totals).events() + [event]
+  proof one_more_event(old totals, totals, event, totals.outline()[i], before, after)
+  after.count - before.count == Int(is_inside)
+    and after.open_count - before.open_count == Int(is_inside and is_open)
+    and i128(after.sum) - before.sum == (if is_inside { amount } else { 0 })
+    and i128(after.open_sum) - before.open_sum == if is_inside and is_open { amount } else { 0 }
+}
+
+// Rule 12: totals that were given the same events read the same, whatever their order and their
+// batches.
+pub fn order_and_batches_are_ignored(a: Totals, b: Totals) -> Bool {
+  claim if a.is_set_up_like(b) and is_permutation(a.events(), b.events()) { result }
+
+  (first, second) = (reading(a), reading(b))
+  first == second and a.count_before() == b.count_before() and a.count_after() == b.count_after()
+}
+
+// A batch that fails changes nothing that I can read.
+pub fn a_failed_batch_changes_nothing(before: Totals, moments: [Moment], amounts: [Int]?) -> Bool {
+  claim result
+
+  var after = copy before
+  after.add(moments, amounts) catch _ { return order_and_batches_are_ignored(before, after) }
+  true
+}
+
+type Reading = rows(List<Row>) | overflow(Int)
+
+inline fn reading(totals: Totals) -> Reading {
+  :rows(totals.rows() catch error { return :overflow(error.row) })
+}
+
+proof fn one_more_event(
+  earlier: Totals,
+  later: Totals,
+  event: Event,
+  empty: Row,
+  before: Row,
+  after: Row,
+) {
+  require later.is_set_up_like(earlier), later.events() == earlier.events() + [event]
+  require earlier.is_filled_in(empty, before), later.is_filled_in(empty, after)
+
+  spec is_inside = before.holds(event)
+  spec is_open = is_inside and later.is_open_at(event.at)
+  claim after.count - before.count == Int(is_inside)
+  claim after.open_count - before.open_count == Int(is_open)
+  claim after.sum - before.sum == if is_inside { event.amount } else { 0 }
+  claim after.open_sum - before.open_sum == if is_open { event.amount } else { 0 }
+}
+
+proof fn counts_add_up(rows: [Row], start: Moment, end: Moment, events: [Event]) {
+  require cover(rows, start, end)
+  require every row in rows { row.count == events.count(event => row.holds(event)) }
+  claim events.count(event => event.at < start)
+      + rows.sum(row => row.count)
+      + events.count(event => event.at >= end)
+    == events.size
+
+  if rows.last() is some(last) {
+    counts_add_up(rows[..rows.size - 1], start, last.start, events)
+  }
 }
 
 fn index_of(error: ConversionError) -> Int {
