@@ -56,9 +56,6 @@ fn OpenWeek.new(business: BusinessHours) -> OpenWeek {
 
   var minutes_before: List<u16> = [0], next_change = List<u16>(), was_open = false
   for minute in 0..minutes_per_week {
-    invariant minutes_before.size == minute + 1 and minutes_before[minute] <= minute
-    invariant business.are_counted(minutes_before) and business.are_steady(next_change)
-    invariant next_change.size <= minute
     invariant every other in next_change.size..minute { business.has_minute(other) == was_open }
 
     is_open = business.is_open_in(u16(minute))
@@ -78,8 +75,6 @@ fn BusinessHours.is_open_in(self, minute_of_week: MinuteOfWeek) -> Bool {
   passed = @edges.partition_point(edge => edge.minute <= minute)
   prove if passed < @edges.size {
     days_open(@edges, minute) == days_open(@edges[..passed], minute)
-  } by {
-    later_edges_wait(@edges, passed, minute)
   }
 
   passed > 0 and (@edges[passed - 1].days >> day) & 1 == 1

@@ -79,7 +79,6 @@ fn month_around(local: LocalTime) -> Period {
   // that average puts it, so this is the day's month or the next.
   nearest = ((day + 15) * 4800).floor_div(146_097)
   month = if first_day_of(nearest) <= day { nearest } else { nearest - 1 }
-  prove month_formula(month) <= day < month_formula(month + 1)
   prove every other: Int {
     if other <= month {
       month_start(other) <= month_start(month)

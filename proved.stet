@@ -352,7 +352,6 @@ pub fn an_event_goes_to_its_row(
   (before, after) = (earlier[i], later[i])
   is_inside = before.start <= moment < before.end
   spec event = Event { at: moment, amount }
-  prove totals.events() == (old totals).events() + [event]
   proof one_more_event(old totals, totals, event, totals.outline()[i], before, after)
   after.count - before.count == Int(is_inside)
     and after.open_count - before.open_count == Int(is_inside and is_open)

@@ -135,7 +135,6 @@ fn Zone.rows_between(self, week: OpenWeek, unit: Unit, start: Moment, end: Momen
     invariant every row in rows { @is_row(week.business, unit, row, end) }
     decreases end.micros() - at.micros()
 
-    prove if rows.size == max_rows { @are_too_many(week.business, unit, rows, start, end) }
     if rows.size == max_rows { fail :too_many_rows }
     row = @row_from(week, unit, at, end)
     rows.push(row)
@@ -159,7 +158,7 @@ fn Zone.row_from(self, week: OpenWeek, unit: Unit, start: Moment, limit: Moment)
   // Reaching the period's end needn't end the row, since the clocks may go back just then.
   var end = start, open_time = 0s
   while end < limit {
-    invariant start <= end <= limit
+    // The clock has stayed in the row's period so far.
     invariant every moment in start.micros()..end.micros() { @joins(unit, start.micros(), moment) }
     invariant open_time.micros() == @open_time(week.business, start, end)
     decreases limit.micros() - end.micros()

@@ -56,8 +56,6 @@ fn Tiles.tally(self, moments: [Moment], amounts: [Int], edit tallies: [Tally]) {
   })
 
   for done, share in shares {
-    invariant @bins.has_added(events[..share_start(done, moments.size)], old tallies, tallies)
-
     spec before = tallies
     spec start = share_start(done, moments.size)
     spec end = share_start(done + 1, moments.size)
@@ -86,7 +84,6 @@ fn Tiles.tally_share(
 
   var tallies = List.filled(@bins.count(), Tally {})
   @tally_blocks(moments[start..end], amounts_between(amounts, start, end), edit tallies)
-  proof events_between(moments, amounts, start, end)
   tallies
 }
 
@@ -171,7 +168,6 @@ inline fn tally_block(found: [i32; block_size], amounts: [Int], edit tallies: [T
   }
 
   bin = Int(found[0])
-  proof all_in_one(bin, found, amounts)
   tallies[bin] = tallies[bin].plus(Tally { count: block_size, sum: block_sum(amounts) })
 }
 
@@ -181,15 +177,9 @@ fn tally_each(found: [i32], amounts: [Int], edit tallies: [Tally]) {
   claim has_added_to(found, amounts, old tallies, tallies)
 
   if amounts.is_empty() {
-    for i, bin in found {
-      invariant has_added_to(found[..i], amounts, old tallies, tallies)
-
-      tallies[Int(bin)].count += 1
-    }
+    for bin in found { tallies[Int(bin)].count += 1 }
   } else {
     for i, bin in found {
-      invariant has_added_to(found[..i], amounts, old tallies, tallies)
-
       tallies[Int(bin)] = tallies[Int(bin)].plus(Tally { count: 1, sum: amounts[i] })
     }
   }
@@ -203,7 +193,6 @@ inline fn block_sum(amounts: [Int]) -> i128 {
 
   var high = 0, low = 0
   for i, amount in amounts {
-    invariant high * (1 << 32) + low == amounts[..i].sum()
     invariant -i * (1 << 31) <= high <= i * ((1 << 31) - 1) and 0 <= low <= i * 0xffff_ffff
 
     high += amount >> 32

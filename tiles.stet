@@ -81,7 +81,6 @@ fn Tiles.new(take bins: Bins) -> Tiles {
   var all: List<Tile> = [Tile.whole(bin_for(0, false))], run = bins.run_from(start)
   for index in 0..(length >> shift) + 1 {
     invariant all.size == index + 1 and all[0] == Tile.whole(bin_for(0, false))
-    invariant bins.has_run(start.micros() + ((index * places_per_tile) << shift), run)
     invariant every moment: Moment {
       place = place_from(start, shift, moment)
       if places_per_tile <= place < all.size * places_per_tile {

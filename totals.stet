@@ -103,7 +103,6 @@ pub fn Totals.rows(self) -> List<Row> fails SumOverflow {
 
   var rows = List<Row>()
   for index, row in @empty_rows {
-    invariant rows.size == index
     invariant every i in 0..index {
       @is_filled_in(@empty_rows[i], rows[i]) and @sums_fit(@empty_rows[i])
     }
@@ -122,7 +121,6 @@ pub fn Totals.rows(self) -> List<Row> fails SumOverflow {
 pub fn Totals.count_before(self) -> Int {
   claim result == @events().count(event => event.at < @start())
 
-  proof ends_have_their_bins(self, @history)
   @section_tally(0).count
 }
 
@@ -130,13 +128,11 @@ pub fn Totals.count_before(self) -> Int {
 pub fn Totals.count_after(self) -> Int {
   claim result == @events().count(event => event.at >= @end())
 
-  proof ends_have_their_bins(self, @history)
   @section_tally(@empty_rows.size + 1).count
 }
 
 fn Totals.section_tally(self, section: Size) -> Tally {
   proved require section <= @empty_rows.size + 1
 
-  proof bins_share_no_event(@tiles.bins, 2 * section, @history)
   @tallies[Int(bin_for(section, false))].plus(@tallies[Int(bin_for(section, true))])
 }

@@ -32,28 +32,17 @@ spec fn OpenWeek.open_minutes(self, since_monday: Int) -> Int {
 
 proof fn status_is_weekly(week: OpenWeek, local: LocalTime) {
   claim week.business.is_open_at(local) == week.business.has_minute(minute_in_week(Int(local)))
-
-  prove local.minute_of_week() == minute_in_week(Int(local))
 }
 
 proof fn open_minutes_tick(week: OpenWeek, minute: Int) {
   claim week.open_minutes(minute + 1)
     == week.open_minutes(minute) + Int(week.business.has_minute(minute.floor_mod(minutes_per_week)))
-
-  spec weeks = minute.floor_div(minutes_per_week)
-  spec n = minute.floor_mod(minutes_per_week)
-  spec whole_week = Int(week.minutes_before[minutes_per_week])
-  prove week.minutes_before[n + 1] == week.minutes_before[n] + Int(week.business.has_minute(n))
-  prove week.open_minutes(minute + 1) == weeks * whole_week + week.minutes_before[n + 1] by {
-    cases n == minutes_per_week - 1
-  }
 }
 
 proof fn open_clock_ticks(week: OpenWeek, local: LocalTime) {
   claim week.reading(Int(local) + 1)
     == week.reading(Int(local)) + Int(week.business.is_open_at(local))
 
-  status_is_weekly(week, local)
   open_minutes_tick(week, minutes_since_monday(Int(local)))
 }
 

@@ -10,9 +10,7 @@ spec fn month_formula(month: Int) -> Int {
 }
 
 proof fn formula_steps_by_month(month: Int) {
-  claim month_formula(month + 1) == month_formula(month) + month_length(month) by {
-    cases month.floor_mod(12)
-  }
+  claim month_formula(month + 1) == month_formula(month) + month_length(month)
 }
 
 proof fn formula_is_gregorian(month: Int) {
@@ -20,7 +18,6 @@ proof fn formula_is_gregorian(month: Int) {
   claim month_formula(month) == month_start(month)
 
   formula_steps_by_month(month)
-  formula_steps_by_month(month - 1)
   if month > 0 { formula_is_gregorian(month - 1) }
   if month < 0 { formula_is_gregorian(month + 1) }
 }
