@@ -1,5 +1,5 @@
 # localtime
-Converts millions of timestamps between universal and local time, by your own table of when a region's clocks change. It also finds each one's weekday, hour and business-hours status, and it flags every local time that happened twice or never.
+Converts millions of timestamps between universal and local time, by your own table of when a region's clocks change. It also finds each one's weekday, hour and business-hours status, and it flags every local time that happened twice or never. It can total events by local hour, day, week or month too.
 
 Add it to a program with `stet add DIR reports/localtime`, where DIR is this folder.
 
@@ -66,6 +66,63 @@ A `Span { start, end }` includes its start and not its end. You can leave out ei
 - A span changes no answer that's still given. Changes listed outside it still count for offsets, markers and flags.
 - A change that isn't listed can't be flagged, even if it's just outside the span. If your span ends as the clocks go back and you leave that change out, its last hour is marked `once` and called `ordinary`. So list the nearest change on each side too, if it's within 52 hours.
 
+## Totals
+This daily report is demo/daily.stet:
+
+```stet
+import reports/localtime { BusinessHours, Change, Opening, Span, Totals, Zone, monday_to_friday }
+import time
+
+fn utc(text: Str) -> Moment { time.parse(text) else panic("{text} isn't a timestamp") }
+
+fn main() {
+  changes = [
+    Change { at: utc("2026-03-08T07:00:00Z"), offset_seconds: -4 * 3600 },
+    Change { at: utc("2026-11-01T06:00:00Z"), offset_seconds: -5 * 3600 },
+  ]
+
+  year = Span { start: utc("2026-01-01T05:00:00Z"), end: utc("2027-01-01T05:00:00Z") }
+  new_york = Zone.new(-5 * 3600, changes, year)
+  office = BusinessHours.new([Opening { days: monday_to_friday, opens: 9h, closes: 17h }])
+  (start, end) = (utc("2026-10-31T04:00:00Z"), utc("2026-11-03T05:00:00Z"))
+  var totals = Totals.new(new_york, office, :day, start, end)
+
+  // There's a sale of 250 cents every half hour.
+  totals.add(List.filled_by(150, i => start + i * 30m), List.filled(150, 250))
+  for row in totals.rows() {
+    date = row.local_start.date() else panic("it's in 2026")
+    all = "{(row.end - row.start) / 1h} hours, {row.count} sales, {row.sum} cents"
+    open = "{row.open_time / 1h} hours, {row.open_count} sales, {row.open_sum} cents"
+    Console.print("{date}: {all} (open: {open})")
+  }
+
+  Console.print("{totals.count_before()} sales came earlier, and {totals.count_after()} later")
+}
+```
+```text
+2026-10-31: 24 hours, 48 sales, 12000 cents (open: 0 hours, 0 sales, 0 cents)
+2026-11-01: 25 hours, 50 sales, 12500 cents (open: 0 hours, 0 sales, 0 cents)
+2026-11-02: 24 hours, 48 sales, 12000 cents (open: 8 hours, 16 sales, 4000 cents)
+0 sales came earlier, and 4 later
+```
+
+| Call | What it does |
+|-|-|
+| `Totals.new(zone, business, unit, start, end)` | Sets up rows by `:hour`, `:day`, `:week` (from Monday) or `:month`, from `start` until just before `end`. It fails with a RangeError: `empty_range`, or else `outside_span`, or else `too_many_rows` for more than 1,000,000. |
+| `totals.add(moments, amounts)` | Counts a batch, in any order. If you leave `amounts` out, each is 0. It fails with a BatchError, and then changes nothing: `counts_differ(timestamps, amounts)`, or else `outside_span(index)`, or else `too_many_events` past 2^63 - 1 events in all. |
+| `totals.rows()` | Returns every row so far, in order of moment, including those with no events. It fails with `SumOverflow { row }` for the first row whose `sum` or `open_sum` doesn't then fit in an Int. You can still add batches. |
+| `totals.count_before()`, `totals.count_after()` | Return how many events came before the range, and how many at or after its end. They never fail. |
+
+A row is a longest unbroken stretch of the range in which the local clock stays in one period. An hour's row also ends whenever the clocks move, so a repeated hour gets two rows. A period that the clocks skip has none, and one that they go back into gets another.
+
+| A Row's fields | What they are |
+|-|-|
+| `start`, `end` | Its moments. It really lasted `end - start`. |
+| `local_start`, `occurrence` | The local time and the repeat marker of `start`. |
+| `open_time` | The real time for which the business was open. Both passes through a repeated time count, and skipped time doesn't. |
+| `count`, `sum` | Its events, and their amounts. |
+| `open_count`, `open_sum` | The same, for just those in business hours. |
+
 ## Speed
 The list is cut into blocks of 64, and the table is narrowed to the changes that each could meet.
 - A sorted block nearly always lies between two changes. Vector comparisons confirm that, and one offset is applied. In a busy log, the same goes for its hour and business-hours status.
@@ -90,6 +147,22 @@ To time your own machine, run `stet build bench/report.stet -o tmp/report && tmp
 
 The results take 12 bytes a timestamp from `to_local`, and 9 from the others. A list of fewer than 64 still gets room for 64. A call needs no other buffers, apart from a few bytes for each part of a long list, and New York's Zone takes about 125 KB.
 
+### Speed of totals
+Totals look most events up in a small table, without converting them. These are nanoseconds for each of ten million events, by hour over a year in New York with a span, including setting up and reading. "By hand" is `to_local_into` and a tight loop over its results, which doesn't even tell the two 01:00s apart. They're from four cores of a 2.7 GHz Xeon with AVX-512, whose times vary by about a third from run to run.
+
+| Input | Added as | By hand, with amounts | Totals, with amounts | By hand, without | Totals, without |
+|-|-|-:|-:|-:|-:|
+| Sorted | One list | 6.0 | 1.0 | 4.0 | 0.9 |
+| Sorted | Batches of 4,000 | 5.4 | 2.3 | 3.6 | 1.6 |
+| Shuffled | One list | 5.7 | 1.9 | 4.3 | 1.5 |
+| Shuffled | Batches of 4,000 | 6.7 | 4.8 | 4.6 | 3.2 |
+
+To time your own machine, run `stet build bench/totals.stet -o tmp/totals && tmp/totals`.
+
+- Longer ranges are slower. In batches, 30 years take 3 to 5 ns an event if they're sorted, and otherwise 7 to 13, or about 40 by hour.
+- If the business opens and closes too often for the table, each event needs a search. That takes 25 to 70 ns, as for 200 years by month or a business that closes every other minute. Shuffled events take 90 to 700 ns in ranges of 400,000 rows or more.
+- Totals keep no events. They take about 140 bytes a row, a copy of the Zone, and up to 600 KB more. A reading takes 72 bytes a row. While the cores share a batch, which needs over 64 events a row, they take another 384 bytes a row. A million rows are set up in about 0.2 s.
+
 ## What's proved
 These hold for every table, every span, every list and every order, however short or long the list is. They cover all the shortcuts described under Speed. proved.stet states rules 1 to 7 in terms of the public calls, and the `_into` calls have the same claims as the calls that return new lists.
 
@@ -104,7 +177,16 @@ These hold for every table, every span, every list and every order, however shor
 9. `BusinessHours.new` refuses exactly the openings that close as they open, or whose times aren't whole minutes from 00:00 to 23:59 (or 24:00 to close), and it names the first. `Zone.new` refuses a span whose start isn't before its end. Otherwise it only refuses a table that has two offsets for one moment, or two changes less than 52 hours apart.
 10. No call panics or runs forever, given arguments that pass the run-time checks below. Some guards are still compiled in, but they're proved never to fail.
 
-The proofs are about the source code. They rely on the compiler, and on the claims of Stet's standard library, such as that a parallel loop gives a plain loop's result. They say nothing about speed or running out of memory. The claims' terms are defined in clock.stet and resolving.stet, and beside the types that they describe.
+These hold of totals, for every table, business, unit, range and series of batches, and rule 10 covers their calls too. They're claims of the calls in totals.stet, and proved.stet draws out rules 11, 14 and 15.
+
+11. The rows cover the range exactly, in order, with no gap, no overlap and no row of zero length.
+12. A row lasts just as long as the clock stays in the hour, day, week or Gregorian month in which it started, or until the range ends. An hour's row also ends when the offset changes. Its local start and marker are those that `to_local` gives.
+13. A row's open time is the number of its microseconds that `to_local` would put in business hours.
+14. Each event in an accepted batch is counted exactly once: before the range, after it, or in the row that holds its moment, with the status that `to_local` gives. Sums are exact.
+15. Totals that were set up alike and given the same events read the same, in any order and any batches. A batch that fails changes nothing.
+16. Setting up, adding and reading fail exactly when the table under Totals says, and with that error.
+
+The proofs are about the source code. They rely on the compiler, and on the claims of Stet's standard library, such as that a parallel loop gives a plain loop's result. They say nothing about speed or running out of memory. The claims' terms are defined in clock.stet, resolving.stet and counting.stet, and beside the types that they describe.
 
 A program that adds this package proves some of these claims again in its own first `stet prove`, which takes about a minute. Its first build is slow too, and has taken 34 to 47 seconds.
 
@@ -115,6 +197,9 @@ A program that adds this package proves some of these claims again in its own fi
 - That the claims mean what real clocks do. Every region in `tzdata` is accepted from 1800 to 2039, and matches the `zone` library around each of its changes.
 - That the answers match a plain version which was written separately (tests/plain.tests). It's compared on generated tables, with up to 150 openings, for sorted and shuffled lists, including ones that the cores share. The shorter lists are also compared under generated spans, and with damaged times and markers.
 - The built vector code, on real cores. test/millions.stet compares lists of three million in New York with the ordinary loop, whole and in batches, and tries the whole lists under two spans.
+- That the claims' calendar is the real one. Every month in Moment's range is compared with the `time` library's, by the 400-year cycle.
+- That totals match a plain version (tests/plain_totals.tests), on generated tables, openings, ranges and batches, including long ranges, refused batches and lists that the cores share.
+- The built code for totals. test/totals.stet compares the counts and sums of three million events with an ordinary loop's, by each unit and for up to a million rows. Speed and memory were only measured by hand.
 
 ## What's checked at run time
 These panic if a caller breaks them: an offset is within 26 hours, and a `LocalTime(micros)` is within about 18,000 years of 1970. For a number from outside, use `OffsetSeconds.of(n)` or `LocalTime.of(n)`, which return none if it's out of range.
