@@ -1,7 +1,7 @@
 # Notes
 
 ## Open questions
-None.
+- Should the end of my totals be able to move past an event that was already counted after the range? The ticket for moves lists no refusal for that. But totals keep no events, so it couldn't be put in its row, and would stay "after" a range that holds it, against rule 11. For now, just those moves are refused. Allowing them means either keeping such events, so that memory grows with them, or loosening rules 11 and 12.
 
 ## Rules that must always hold
 1. Each timestamp gets the offset that my table gives for that moment.
@@ -16,6 +16,8 @@ None.
 10. The rows of my totals cover my range exactly, with no gap, no overlap and no row of zero length.
 11. Each event in an accepted batch is counted exactly once: before the range, after it, or in the row that holds its moment, with the business-hours status that converting it gives.
 12. The totals don't depend on the events' order, or on how I cut them into batches. A batch that fails changes nothing.
+13. After any moves of their end, the rows of my totals begin and end just where they would if I'd set up the longer range at first.
+14. A move that's refused changes nothing, and I can go on using the totals.
 
 ## Other rules
 - A timestamp is a `Moment`, which counts microseconds and ignores leap seconds.
@@ -40,3 +42,5 @@ None.
 - Setting up totals fails for an empty range, then for one that's partly outside the span, and then for more than 1,000,000 rows.
 - A batch fails if it has a list of amounts of another size, even an empty one, and otherwise at its first timestamp that's outside the span.
 - Counts are signed 64-bit numbers. To keep rule 7, a batch that would take one set of totals past 2^63 - 1 events fails with `too_many_events`, if nothing else is wrong with it.
+- Moving the end of totals gives the rows, local starts, markers and open times of the longer range. The old rows keep their counts and exact sums, even one that doesn't fit in 64 bits, and new rows start at zero. Moving it to where it is changes nothing.
+- A move fails for an earlier end, then for a longer range that setting up would refuse, and then if the longer range holds an event that was counted after the range. That error gives the earliest such event's moment, which is as far as the end can go. Events at or after the new end don't stop a move, and stay counted after the range.
