@@ -45,6 +45,8 @@ spec fn Bins.bin_at(self, moment: Moment) -> Int {
 
 fn Bins.count(self) -> Size { 2 * (@bounds.size + 1) }
 
+fn Bins.end(self) -> Moment { @bounds[@bounds.size - 1] }
+
 // Moments that share a bin, until just before `end`, which is in microseconds.
 data Run { bin: Bin, end: Int }
 

@@ -33,8 +33,9 @@ spec fn Bins.has_added(self, events: [Event], before: [Tally], after: [Tally]) -
   }
 }
 
-// Adds each event to its bin's tally.
-fn Tiles.tally(self, moments: [Moment], amounts: [Int], edit tallies: [Tally]) {
+// Adds each event to its bin's tally. Returns the earliest that's after the range, or else
+// `last_moment`.
+fn Tiles.tally(self, moments: [Moment], amounts: [Int], edit tallies: [Tally]) -> Moment {
   require amounts.size == 0 or amounts.size == moments.size
   proved require @bins.has_room(tallies, moments.size)
 
@@ -55,15 +56,21 @@ fn Tiles.tally(self, moments: [Moment], amounts: [Int], edit tallies: [Tally]) {
     )
   })
 
+  var earliest_after = last_moment
   for done, share in shares {
     spec before = tallies
     spec start = share_start(done, moments.size)
     spec end = share_start(done + 1, moments.size)
-    prove @bins.are_tallies(events[start..end], share)
-    merge(share, edit tallies)
+    prove @bins.are_tallies(events[start..end], share.tallies)
+    merge(share.tallies, edit tallies)
+    earliest_after = min(earliest_after, share.earliest_after)
     proof added_in_turn(@bins, events, start, end, old tallies, before, tallies)
   }
+
+  earliest_after
 }
+
+data Share { tallies: List<Tally>, earliest_after: Moment }
 
 // Says that these are the tallies of just these events.
 spec fn Bins.are_tallies(self, events: [Event], tallies: [Tally]) -> Bool {
@@ -72,19 +79,14 @@ spec fn Bins.are_tallies(self, events: [Event], tallies: [Tally]) -> Bool {
   }
 }
 
-fn Tiles.tally_share(
-  self,
-  moments: [Moment],
-  amounts: [Int],
-  start: Size,
-  end: Size,
-) -> List<Tally> {
+fn Tiles.tally_share(self, moments: [Moment], amounts: [Int], start: Size, end: Size) -> Share {
   require amounts.size == 0 or amounts.size == moments.size, start <= end <= moments.size
-  claim @bins.are_tallies(events_of(moments, amounts)[start..end], result)
+  claim @bins.are_tallies(events_of(moments, amounts)[start..end], result.tallies)
 
   var tallies = List.filled(@bins.count(), Tally {})
-  @tally_blocks(moments[start..end], amounts_between(amounts, start, end), edit tallies)
-  tallies
+  earliest_after =
+    @tally_blocks(moments[start..end], amounts_between(amounts, start, end), edit tallies)
+  Share { tallies, earliest_after }
 }
 
 fn merge(share: [Tally], edit tallies: [Tally]) {
@@ -98,7 +100,12 @@ fn merge(share: [Tally], edit tallies: [Tally]) {
   for bin in 0..tallies.size { tallies[bin] = tallies[bin].plus(share[bin]) }
 }
 
-simd fn Tiles.tally_blocks(self, moments: [Moment], amounts: [Int], edit tallies: [Tally]) {
+simd fn Tiles.tally_blocks(
+  self,
+  moments: [Moment],
+  amounts: [Int],
+  edit tallies: [Tally],
+) -> Moment {
   require amounts.size == 0 or amounts.size == moments.size
   proved require @bins.has_room(tallies, moments.size)
 
@@ -107,7 +114,8 @@ simd fn Tiles.tally_blocks(self, moments: [Moment], amounts: [Int], edit tallies
 
   simd512.enable()
   simd.enable_gathers()
-  var found = [i32(0); block_size], at: Size = 0
+  after = Int(bin_for(@bins.bounds.size, false))
+  var found = [i32(0); block_size], at: Size = 0, earliest_after = last_moment
   while at + block_size <= moments.size {
     invariant at <= moments.size and @bins.has_added(events[..at], old tallies, tallies)
 
@@ -119,8 +127,15 @@ simd fn Tiles.tally_blocks(self, moments: [Moment], amounts: [Int], edit tallies
     end = at + block_size
     @find_bins(moments[at..end], edit found)
     spec before = tallies
+    count_after = tallies[after].count
     tally_block(found, amounts_between(amounts, at, end), edit tallies)
     proof found_in_turn(@bins, moments, amounts, at, found, old tallies, before, tallies)
+
+    // Most blocks have nothing after the range, and needn't be read again.
+    if tallies[after].count != count_after {
+      earliest_after = min(earliest_after, earliest_from(@bins.end(), moments[at..end]))
+    }
+
     at = end
   }
 
@@ -129,6 +144,19 @@ simd fn Tiles.tally_blocks(self, moments: [Moment], amounts: [Int], edit tallies
   spec before = tallies
   tally_each(found[..left], amounts_between(amounts, at, moments.size), edit tallies)
   proof found_in_turn(@bins, moments, amounts, at, found[..left], old tallies, before, tallies)
+  min(earliest_after, earliest_from(@bins.end(), moments[at..]))
+}
+
+const last_moment = Moment.epoch() + (1 << 59) * 1us
+
+// Returns the earliest moment that isn't before `from`, or else `last_moment`.
+inline fn earliest_from(from: Moment, moments: [Moment]) -> Moment {
+  var earliest = last_moment
+  for moment in moments {
+    earliest = min(earliest, if moment < from { last_moment } else { moment })
+  }
+
+  earliest
 }
 
 inline fn amounts_between(amounts: [Int], start: Size, end: Size) -> [Int] {

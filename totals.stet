@@ -2,12 +2,14 @@
 
 part of localtime
 
-// Running totals for each row of a range. Only proofs keep the events.
+// Running totals for each row of a range. Only proofs keep the events. `earliest_after` is the
+// earliest event that was counted after the range, or else `last_moment`.
 pub type Totals {
   empty_rows: List<Row>,
   tiles: Tiles,
   tallies: List<Tally>,
   event_count: Int,
+  earliest_after: Moment,
   history: ProofOnly<List<Event>>,
 }
   claim are_bounds(@tiles.bins.bounds, @empty_rows)
@@ -61,7 +63,14 @@ pub fn Totals.new(
   empty_rows = zone.rows_between(week, unit, start, end)
   bins = Bins { zone, week, bounds: empty_rows.map(row => row.start) + [end] }
   tallies = List.filled(bins.count(), Tally {})
-  Totals { empty_rows, tiles: Tiles.new(bins), tallies, event_count: 0, history: proof_only([]) }
+  Totals {
+    empty_rows,
+    tiles: Tiles.new(bins),
+    tallies,
+    event_count: 0,
+    earliest_after: last_moment,
+    history: proof_only([]),
+  }
 }
 
 // Counts a batch of events, which may be in any order. With no list of amounts, each is 0. If it
@@ -85,7 +94,7 @@ pub fn Totals.add(edit self, moments: [Moment], amounts: [Int]? = none) fails Ba
   if @tiles.bins.zone.span.find_outside(moments) is some(index) { fail :outside_span(index) }
 
   @event_count = @event_count.checked_add(moments.size) else fail :too_many_events
-  @tiles.tally(moments, amounts else [], edit @tallies)
+  @earliest_after = min(@earliest_after, @tiles.tally(moments, amounts else [], edit @tallies))
   @history = proof_only(@history + events_of(moments, amounts else []))
 }
 
