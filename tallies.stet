@@ -100,6 +100,17 @@ fn merge(share: [Tally], edit tallies: [Tally]) {
   for bin in 0..tallies.size { tallies[bin] = tallies[bin].plus(share[bin]) }
 }
 
+// Makes room for more rows, ahead of the two bins that are after the range.
+fn widened(tallies: [Tally], size: Size) -> List<Tally> {
+  proved require 2 <= tallies.size <= size
+
+  after = tallies.size - 2
+  var wider = List.filled(size, Tally {})
+  wider[..after].copy_from(tallies[..after])
+  wider[size - 2..].copy_from(tallies[after..])
+  wider
+}
+
 simd fn Tiles.tally_blocks(
   self,
   moments: [Moment],

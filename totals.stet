@@ -5,6 +5,7 @@ part of localtime
 // Running totals for each row of a range. Only proofs keep the events. `earliest_after` is the
 // earliest event that was counted after the range, or else `last_moment`.
 pub type Totals {
+  unit: Unit,
   empty_rows: List<Row>,
   tiles: Tiles,
   tallies: List<Tally>,
@@ -37,6 +38,21 @@ pub BatchError is Shown {
   }
 }
 
+// `passes_event` holds the moment of the earliest event that was counted after the range, which is
+// as far as the end can go.
+pub type MoveError = earlier_end | outside_span | too_many_rows | passes_event(Moment)
+
+pub MoveError is Shown {
+  fn text(self) -> Text {
+    match self {
+      :earlier_end => "the new end is before the present one"
+      :outside_span => "{RangeError.outside_span}"
+      :too_many_rows => "{RangeError.too_many_rows}"
+      :passes_event(moment) => "an event at {moment} was already counted after the range"
+    }
+  }
+}
+
 // `row` is the index of the first row with a sum that doesn't fit in an Int.
 pub data SumOverflow { row: Int }
 
@@ -64,6 +80,7 @@ pub fn Totals.new(
   bins = Bins { zone, week, bounds: empty_rows.map(row => row.start) + [end] }
   tallies = List.filled(bins.count(), Tally {})
   Totals {
+    unit,
     empty_rows,
     tiles: Tiles.new(bins),
     tallies,
@@ -96,6 +113,30 @@ pub fn Totals.add(edit self, moments: [Moment], amounts: [Int]? = none) fails Ba
   @event_count = @event_count.checked_add(moments.size) else fail :too_many_events
   @earliest_after = min(@earliest_after, @tiles.tally(moments, amounts else [], edit @tallies))
   @history = proof_only(@history + events_of(moments, amounts else []))
+}
+
+// Gives the range a later end. The rows become those of the longer range, and keep their events. If
+// it fails, it changes nothing.
+pub fn Totals.move_end(edit self, end: Moment) fails MoveError {
+  (zone, week) = (@tiles.bins.zone, @tiles.bins.week)
+  if end < @tiles.bins.end() { fail :earlier_end }
+  if end == @tiles.bins.end() { return }
+
+  empty_rows = zone.rows_between(week, @unit, @tiles.bins.bounds[0], end) catch error {
+    fail match error {
+      :empty_range => MoveError.earlier_end
+      :outside_span => MoveError.outside_span
+      :too_many_rows => MoveError.too_many_rows
+    }
+  }
+
+  // That event would belong in a row, but its amount wasn't kept apart from the later ones'.
+  if @earliest_after < end { fail :passes_event(@earliest_after) }
+
+  bins = Bins { zone, week, bounds: empty_rows.map(row => row.start) + [end] }
+  @tallies = widened(@tallies, bins.count())
+  @tiles = Tiles.new(bins)
+  @empty_rows = empty_rows
 }
 
 // Returns every row with its totals so far, in order of moment. If a sum doesn't fit, a later batch

@@ -1,4 +1,6 @@
-import localtime { BatchError, ConversionError, HoursError, RangeError, SumOverflow, TableError }
+import localtime {
+  BatchError, ConversionError, HoursError, MoveError, RangeError, SumOverflow, TableError,
+}
 
 test "each failure says what's wrong, and where" {
   expect "{ConversionError.repeated(7)}" == "local time 7 happened twice"
@@ -22,5 +24,10 @@ test "each failure of totals says what's wrong" {
     == "the number of timestamps is 3, but the number of amounts is 2"
   expect "{BatchError.outside_span(7)}" == "timestamp 7 is outside the table's span"
   expect "{BatchError.too_many_events}" == "the number of events wouldn't fit in 64 bits"
+  expect "{MoveError.earlier_end}" == "the new end is before the present one"
+  expect "{MoveError.outside_span}" == "some of the range is outside the table's span"
+  expect "{MoveError.too_many_rows}" == "the range has more than 1,000,000 rows"
+  expect "{MoveError.passes_event(Moment.epoch())}"
+    == "an event at 1970-01-01T00:00:00.000Z was already counted after the range"
   expect "{SumOverflow { row: 6 }}" == "a sum in row 6 doesn't fit in 64 bits"
 }
