@@ -1,6 +1,8 @@
 // Totals millions of events in built code, and compares every row with an ordinary loop's.
 
-import localtime { BatchError, BusinessHours, Opening, Row, Totals, Unit, Zone, monday_to_friday }
+import localtime {
+  BatchError, BusinessHours, MoveError, Opening, Row, Totals, Unit, Zone, monday_to_friday,
+}
 import random
 import ../bench/workload
 
@@ -37,6 +39,36 @@ fn refusal(edit totals: Totals, moments: [Moment]) -> BatchError? {
   none
 }
 
+fn move_refusal(edit totals: Totals, end: Moment) -> MoveError? {
+  totals.move_end(end) catch error { return error }
+  none
+}
+
+// Adds the events in three turns, and moves the end ahead of each but the first.
+fn count_with_moves(
+  take totals: Totals,
+  end: Moment,
+  moments: [Moment],
+  amounts: [Int],
+) -> Counted {
+  first_end = totals.rows().last()?.end else panic("there's always a row")
+  middle = first_end + (end - first_end) / 2
+  turns = moments.map(moment => Int(first_end <= moment < end) + Int(middle <= moment < end))
+  for turn, limit in [first_end, middle, end] {
+    totals.move_end(limit)
+    var batch = List<Moment>(), batch_amounts = List<Int>()
+    for i, moment in moments {
+      if turns[i] != turn { continue }
+      batch.push(moment)
+      batch_amounts.push(amounts[i])
+    }
+
+    totals.add(batch, batch_amounts)
+  }
+
+  counted(totals)
+}
+
 fn main() {
   region = workload.new_york()
   zone = Zone.new(region.first_offset_seconds, region.changes, workload.span())
@@ -68,6 +100,18 @@ fn main() {
         }
 
         if counted(batched) != expected { panic("the batches differ: {load}") }
+
+        var short = Totals.new(zone, office, unit, start, start + length / 3)
+        if count_with_moves(short, start + length, moments, amounts) != expected {
+          panic("the moved totals differ: {load}")
+        }
+
+        short.add(moments)
+        passed =
+          moments.filter(moment => moment >= start + length / 3).min() else panic("some are later")
+        if move_refusal(edit short, start + length) != :passes_event(passed) {
+          panic("a move past an event isn't refused: {load}")
+        }
       }
 
       rng.shuffle(edit moments)

@@ -1,7 +1,7 @@
 // How the end of totals moves later.
 
 import localtime { MoveError, Row, SumOverflow, Totals, Unit, Zone }
-import ./samples { new_york_2026, nine_to_five, utc, wall }
+import ./samples { move_refusal, new_york_2026, nine_to_five, utc, wall }
 
 fn in_2026(text: Str) -> Moment { utc("2026-{text}") }
 
@@ -77,18 +77,13 @@ test "the same end and a refused one change nothing, and the end can still move"
     (utc("2025-06-01T00:00"), MoveError.earlier_end),
     (span_end + 1us, MoveError.outside_span),
   ] {
-    expect refusal(edit totals, refused) == error
+    expect move_refusal(edit totals, refused) == error
     expect reading(totals) == before
   }
 
   totals.move_end(span_end)
   expect totals.rows().size == 10
   expect figures(totals.rows()[8]) == (721h, 168h, 0, 0, 0, 0)
-}
-
-fn refusal(edit totals: Totals, end: Moment) -> MoveError? {
-  totals.move_end(end) catch error { return error }
-  none
 }
 
 test "a move may reach a million rows, and no more" {
@@ -129,13 +124,13 @@ test "the end can move up to an event that was counted after the range, but not 
   var totals = march_so_far()
   totals.add([late + 48h, late, late], [1, 2, 3])
   before = reading(totals)
-  expect refusal(edit totals, late + each(1us, 100h)) == :passes_event(late)
+  expect move_refusal(edit totals, late + each(1us, 100h)) == :passes_event(late)
   expect reading(totals) == before
 
   totals.move_end(late - 1h)
   totals.move_end(late)
   totals.move_end(late)
-  expect refusal(edit totals, late + 1us) == :passes_event(late)
+  expect move_refusal(edit totals, late + 1us) == :passes_event(late)
   totals.add([late - 1us], [4])
   expect totals.rows().map(figures) == [(274h, 66h, 2, 254, 2, 254)]
   expect totals.count_after() == 3

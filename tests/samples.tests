@@ -1,8 +1,8 @@
 // Tables, times and helpers that several test files share.
 
 import localtime {
-  BusinessHours, Change, ConversionError, LocalTime, Opening, Span, UniversalTimes, Zone,
-  monday_to_friday,
+  BusinessHours, Change, ConversionError, LocalTime, MoveError, Opening, Span, Totals,
+  UniversalTimes, Zone, monday_to_friday,
 }
 import time
 
@@ -46,5 +46,10 @@ pub fn outcome(convert: fn() -> UniversalTimes fails ConversionError) -> Outcome
 
 pub fn failure<T>(convert: fn() -> T fails ConversionError) -> ConversionError? {
   _ = convert() catch error { return error }
+  none
+}
+
+pub fn move_refusal(edit totals: Totals, end: Moment) -> MoveError? {
+  totals.move_end(end) catch error { return error }
   none
 }

@@ -5,6 +5,7 @@ import random { Rng }
 import ./generated { any_moments, any_openings, any_table, one_of }
 import ./plain
 import ./plain_totals { Event, Report }
+import ./samples { move_refusal }
 
 // Its range is around a change, and has from a microsecond or two to some dozens of rows.
 fn any_report(edit rng: Rng, unit: Unit) -> Report {
@@ -111,6 +112,43 @@ test "a span refuses a batch at its first event outside, and the other batches c
   }
 
   expect_plain_totals(totals, report, accepted)
+}
+
+test "moves between batches give the plain version's totals for the longer range" (
+  seed: Int,
+  unit: Unit,
+) {
+  set_time_limit(120s)
+  var rng = random.new(seed)
+  whole = any_report(edit rng, unit)
+  span = Span { end: whole.end }
+  pool = any_events(edit rng, whole).filter(event => event.at < whole.end)
+
+  // The ends are next to events, and so next to rows' bounds, changes, openings and closings.
+  marks = pool.map(event => event.at + 1us).filter(at => whole.start < at) + [whole.end]
+  ends = List.filled_by(5, _ => marks[rng.below(marks.size)]).sorted()
+  var report = Report { ..whole, end: ends[0] }, totals = totals_for(report, span)
+  var added = List<Event>()
+
+  // There's nothing beyond a span that ends at the last moment of all.
+  outside = [whole.end + 1us].filter(at => at > whole.end)
+  for next in ends[1..] + [whole.end] {
+    var batch = pool.filter(event => rng.chance(if event.at < report.end { 0.3 } else { 0.002 }))
+    if rng.chance(0.5) { rng.shuffle(edit batch) }
+    add_events(edit totals, batch)
+    added.extend(batch)
+
+    // The last of these is as far as the end can go, if an event is in its way.
+    reachable = added.map(event => event.at).filter(at => report.end <= at < next).min() else next
+    for end in outside + [report.end - 1us, next, reachable] {
+      expected = report.move_refusal(span, added, end)
+      expect move_refusal(edit totals, end) == expected
+      if expected is none { report.end = end }
+    }
+
+    expect report.end == reachable
+    expect_plain_totals(totals, report, added)
+  }
 }
 
 // Beyond about four years, a range's tiles get longer, and more of them have several changes.
