@@ -24,6 +24,12 @@ pub spec fn Totals.events(self) -> [Event] { @history }
 // The rows, without their events.
 pub spec fn Totals.outline(self) -> [Row] { @empty_rows }
 
+pub spec fn Totals.zone(self) -> Zone { @tiles.bins.zone }
+
+pub spec fn Totals.business(self) -> BusinessHours { @tiles.bins.week.business }
+
+pub spec fn Totals.period(self) -> Unit { @unit }
+
 pub spec fn Totals.start(self) -> Moment { @tiles.bins.bounds[0] }
 
 pub spec fn Totals.end(self) -> Moment { @tiles.bins.bounds[@tiles.bins.bounds.size - 1] }
@@ -47,7 +53,7 @@ pub spec fn Totals.is_for(
 
 // Says that two Totals only differ in their events.
 pub spec fn Totals.is_set_up_like(self, other: Totals) -> Bool {
-  identical(@tiles, other.tiles) and @empty_rows == other.empty_rows
+  identical(@tiles, other.tiles) and @empty_rows == other.empty_rows and @unit == other.unit
 }
 
 // The error that a batch should get, if any.
@@ -63,6 +69,27 @@ pub spec fn Totals.refusal(self, moments: [Moment], amounts: [Int]?) -> BatchErr
   }
 
   if @events().size + moments.size > Int.max_value() { :too_many_events } else { none }
+}
+
+// Says that a move has the fault that an error names, and no earlier one.
+pub spec fn Totals.is_move_fault(self, end: Moment, error: MoveError) -> Bool {
+  (zone, business) = (@zone(), @business())
+  match error {
+    :earlier_end => end < @end()
+    :outside_span =>
+      @end() < end and zone.is_range_fault(business, @unit, @start(), end, :outside_span)
+    :too_many_rows =>
+      @end() < end and zone.is_range_fault(business, @unit, @start(), end, :too_many_rows)
+    :passes_event(moment) => @end() <= moment < end
+      and (any event in @events() { event.at == moment })
+      and not @passes_event(moment)
+      and any rows: List<Row> { zone.are_rows(business, @unit, rows, @start(), end) }
+  }
+}
+
+// Says that an event was counted after the range, and is before `end`.
+pub spec fn Totals.passes_event(self, end: Moment) -> Bool {
+  any event in @events() { @end() <= event.at < end }
 }
 
 pub spec fn Row.holds(self, event: Event) -> Bool { @start <= event.at < @end }

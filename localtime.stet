@@ -24,8 +24,8 @@ part to_universal
 part totals
 part wall_clock
 part week
-part proofs/bins, proofs/clock, proofs/clock_changes, proofs/open_time, proofs/periods
-part proofs/tallies, proofs/week
+part proofs/bins, proofs/clock, proofs/clock_changes, proofs/moves, proofs/open_time
+part proofs/periods, proofs/tallies, proofs/week
 
 import masks
 import parallel

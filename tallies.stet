@@ -41,6 +41,7 @@ fn Tiles.tally(self, moments: [Moment], amounts: [Int], edit tallies: [Tally]) -
 
   spec events = events_of(moments, amounts)
   claim @bins.has_added(events, old tallies, tallies)
+  claim is_earliest_from(@bins.end(), moments, result)
 
   // A share's own tallies only pay if it has many more events than that.
   if moments.size <= max(max_short_size, 4 * share_count * tallies.size) {
@@ -58,6 +59,12 @@ fn Tiles.tally(self, moments: [Moment], amounts: [Int], edit tallies: [Tally]) -
 
   var earliest_after = last_moment
   for done, share in shares {
+    invariant is_earliest_from(
+      @bins.end(),
+      moments[..share_start(done, moments.size)],
+      earliest_after,
+    )
+
     spec before = tallies
     spec start = share_start(done, moments.size)
     spec end = share_start(done + 1, moments.size)
@@ -82,6 +89,7 @@ spec fn Bins.are_tallies(self, events: [Event], tallies: [Tally]) -> Bool {
 fn Tiles.tally_share(self, moments: [Moment], amounts: [Int], start: Size, end: Size) -> Share {
   require amounts.size == 0 or amounts.size == moments.size, start <= end <= moments.size
   claim @bins.are_tallies(events_of(moments, amounts)[start..end], result.tallies)
+  claim is_earliest_from(@bins.end(), moments[start..end], result.earliest_after)
 
   var tallies = List.filled(@bins.count(), Tally {})
   earliest_after =
@@ -100,9 +108,23 @@ fn merge(share: [Tally], edit tallies: [Tally]) {
   for bin in 0..tallies.size { tallies[bin] = tallies[bin].plus(share[bin]) }
 }
 
+spec fn is_widened(tallies: [Tally], wider: [Tally]) -> Bool {
+  2 <= tallies.size <= wider.size and every bin, tally in wider {
+    tally
+      == if bin < tallies.size - 2 {
+        tallies[bin]
+      } else if bin < wider.size - 2 {
+        Tally {}
+      } else {
+        tallies[bin - wider.size + tallies.size]
+      }
+  }
+}
+
 // Makes room for more rows, ahead of the two bins that are after the range.
 fn widened(tallies: [Tally], size: Size) -> List<Tally> {
   proved require 2 <= tallies.size <= size
+  claim result.size == size and is_widened(tallies, result)
 
   after = tallies.size - 2
   var wider = List.filled(size, Tally {})
@@ -122,6 +144,7 @@ simd fn Tiles.tally_blocks(
 
   spec events = events_of(moments, amounts)
   claim @bins.has_added(events, old tallies, tallies)
+  claim is_earliest_from(@bins.end(), moments, result)
 
   simd512.enable()
   simd.enable_gathers()
@@ -129,6 +152,7 @@ simd fn Tiles.tally_blocks(
   var found = [i32(0); block_size], at: Size = 0, earliest_after = last_moment
   while at + block_size <= moments.size {
     invariant at <= moments.size and @bins.has_added(events[..at], old tallies, tallies)
+    invariant is_earliest_from(@bins.end(), moments[..at], earliest_after)
 
     // A log's next batch often follows this one in memory, and is about to be compared with the
     // span.
@@ -141,6 +165,8 @@ simd fn Tiles.tally_blocks(
     count_after = tallies[after].count
     tally_block(found, amounts_between(amounts, at, end), edit tallies)
     proof found_in_turn(@bins, moments, amounts, at, found, old tallies, before, tallies)
+
+    proof none_found_after(@bins, moments[at..end], found)
 
     // Most blocks have nothing after the range, and needn't be read again.
     if tallies[after].count != count_after {
@@ -160,8 +186,16 @@ simd fn Tiles.tally_blocks(
 
 const last_moment = Moment.epoch() + (1 << 59) * 1us
 
-// Returns the earliest moment that isn't before `from`, or else `last_moment`.
+// Says that `found` is the earliest moment that isn't before `from`, or else `last_moment`.
+spec fn is_earliest_from(from: Moment, moments: [Moment], found: Moment) -> Bool {
+  from <= found
+    and (found == last_moment or moments.has(found))
+    and every moment in moments { moment < from or found <= moment }
+}
+
 inline fn earliest_from(from: Moment, moments: [Moment]) -> Moment {
+  claim is_earliest_from(from, moments, result)
+
   var earliest = last_moment
   for moment in moments {
     earliest = min(earliest, if moment < from { last_moment } else { moment })

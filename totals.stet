@@ -14,11 +14,19 @@ pub type Totals {
   history: ProofOnly<List<Event>>,
 }
   claim are_bounds(@tiles.bins.bounds, @empty_rows)
+  claim @tiles.bins.has_rows(@unit, @empty_rows)
   claim @tiles.bins.are_tallies(@history, @tallies) and @event_count == @history.size
+  claim is_earliest_from(@tiles.bins.end(), @history.map(event => event.at), @earliest_after)
 
 spec fn are_bounds(bounds: [Moment], rows: [Row]) -> Bool {
   bounds.size == rows.size + 1
     and every i, row in rows { row.start == bounds[i] and row.end == bounds[i + 1] }
+}
+
+spec fn Bins.has_rows(self, unit: Unit, rows: [Row]) -> Bool {
+  opaque
+
+  @zone.are_rows(@week.business, unit, rows, @bounds[0], @end())
 }
 
 // `outside_span` holds the index in its batch of the first timestamp at fault.
@@ -70,7 +78,9 @@ pub fn Totals.new(
 ) -> Totals fails RangeError {
   claim if fails error { zone.is_range_fault(business, unit, start, end, error) }
   claim if succeeds {
-    result.is_for(zone, business, start, end) and result.events().is_empty()
+    result.is_for(zone, business, start, end)
+      and result.period() == unit
+      and result.events().is_empty()
   }
 
   claim if succeeds { zone.are_rows(business, unit, result.outline(), start, end) }
@@ -118,6 +128,20 @@ pub fn Totals.add(edit self, moments: [Moment], amounts: [Int]? = none) fails Ba
 // Gives the range a later end. The rows become those of the longer range, and keep their events. If
 // it fails, it changes nothing.
 pub fn Totals.move_end(edit self, end: Moment) fails MoveError {
+  spec before = old self
+  claim if fails error { before.is_move_fault(end, error) and identical(self, before) }
+  claim if end == before.end() { succeeds and identical(self, before) }
+  claim if succeeds { before.end() <= end and not before.passes_event(end) }
+  claim if succeeds {
+    @is_for(before.zone(), before.business(), before.start(), end)
+  }
+
+  claim if succeeds {
+    @zone().are_rows(@business(), @period(), @outline(), @start(), end)
+  }
+
+  claim @period() == before.period() and @events() == before.events()
+
   (zone, week) = (@tiles.bins.zone, @tiles.bins.week)
   if end < @tiles.bins.end() { fail :earlier_end }
   if end == @tiles.bins.end() { return }
@@ -134,7 +158,20 @@ pub fn Totals.move_end(edit self, end: Moment) fails MoveError {
   if @earliest_after < end { fail :passes_event(@earliest_after) }
 
   bins = Bins { zone, week, bounds: empty_rows.map(row => row.start) + [end] }
-  @tallies = widened(@tallies, bins.count())
+  proof longer_range_has_the_same_starts(
+    zone,
+    week.business,
+    @unit,
+    @empty_rows,
+    empty_rows,
+    @start(),
+    @end(),
+    end,
+  )
+  prove @tiles.bins.is_extended_by(bins)
+  tallies = widened(@tallies, bins.count())
+  proof widened_tallies_are_right(@tiles.bins, bins, @history, @tallies, tallies)
+  @tallies = tallies
   @tiles = Tiles.new(bins)
   @empty_rows = empty_rows
 }

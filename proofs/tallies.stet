@@ -61,3 +61,10 @@ proof fn row_has_its_bins(totals: Totals, index: Int, events: [Event]) {
     row_has_its_bins(totals, index, events[..events.size - 1])
   }
 }
+
+proof fn none_found_after(bins: Bins, moments: [Moment], found: [i32]) {
+  require found.size == moments.size, every i, moment in moments { found[i] == bins.bin_at(moment) }
+  claim if found.count(each => each == 2 * bins.bounds.size) == 0 {
+    every moment in moments { moment < bins.end() }
+  }
+}

@@ -1,0 +1,121 @@
+// Lemmas about giving a range a later end.
+
+part of localtime
+
+// A row that has ended by itself ends there in any longer range too.
+proof fn row_ends_alike(
+  zone: Zone,
+  business: BusinessHours,
+  unit: Unit,
+  row: Row,
+  other: Row,
+  limit: Moment,
+  later_limit: Moment,
+) {
+  require zone.is_row(business, unit, row, limit), zone.is_row(business, unit, other, later_limit)
+  require row.start == other.start,
+    row.start < row.end <= limit <= later_limit,
+    other.start < other.end
+  claim row.end == min(other.end, limit)
+}
+
+proof fn rows_start_alike(
+  zone: Zone,
+  business: BusinessHours,
+  unit: Unit,
+  rows: [Row],
+  longer: [Row],
+  start: Moment,
+  end: Moment,
+  later_end: Moment,
+  i: Int,
+) {
+  require zone.are_rows(business, unit, rows, start, end), end <= later_end
+  require zone.are_rows(business, unit, longer, start, later_end), 0 <= i < rows.size
+  decreases i
+  claim i < longer.size and rows[i].start == longer[i].start
+  claim rows[i].end == min(longer[i].end, end)
+
+  if i > 0 {
+    rows_start_alike(zone, business, unit, rows, longer, start, end, later_end, i - 1)
+  }
+
+  row_ends_alike(zone, business, unit, rows[i], longer[i], end, later_end)
+}
+
+// A longer range's rows begin with a shorter one's, whose last may have been cut short.
+pub proof fn longer_range_has_the_same_starts(
+  zone: Zone,
+  business: BusinessHours,
+  unit: Unit,
+  rows: [Row],
+  longer: [Row],
+  start: Moment,
+  end: Moment,
+  later_end: Moment,
+) {
+  require zone.are_rows(business, unit, rows, start, end), end <= later_end
+  require zone.are_rows(business, unit, longer, start, later_end)
+  claim rows.size <= longer.size
+  claim every i, row in rows {
+    row.start == longer[i].start and row.end == min(longer[i].end, end)
+  } by {
+    rows_start_alike(zone, business, unit, rows, longer, start, end, later_end, i)
+  }
+
+  rows_start_alike(zone, business, unit, rows, longer, start, end, later_end, rows.size - 1)
+}
+
+// Says that `longer` has the same sections until this range's end.
+spec fn Bins.is_extended_by(self, longer: Bins) -> Bool {
+  identical(@zone, longer.zone)
+    and identical(@week.business, longer.week.business)
+    and @bounds.size <= longer.bounds.size
+    and (every i in 0..@bounds.size - 1 { @bounds[i] == longer.bounds[i] })
+    and @end() <= longer.bounds[@bounds.size - 1]
+}
+
+proof fn bin_after_move(bins: Bins, longer: Bins, moment: Moment) {
+  require bins.is_extended_by(longer)
+  claim if moment < bins.end() {
+    longer.bin_at(moment) == bins.bin_at(moment) and bins.bin_at(moment) < bins.count() - 2
+  }
+
+  claim if moment >= longer.end() {
+    bins.bin_at(moment) == bins.count() - 2 and longer.bin_at(moment) == longer.count() - 2
+  }
+}
+
+proof fn bin_keeps_its_events(bins: Bins, longer: Bins, events: [Event], bin: Int) {
+  require bins.is_extended_by(longer), 0 <= bin < longer.count()
+  require every event in events { event.at < bins.end() or longer.end() <= event.at }
+
+  spec was = if bin < bins.count() - 2 { bin } else { bin - longer.count() + bins.count() }
+  spec is_new = bins.count() - 2 <= bin < longer.count() - 2
+  claim longer.count_in(bin, events) == if is_new { 0 } else { bins.count_in(was, events) }
+  claim longer.sum_in(bin, events) == if is_new { 0 } else { bins.sum_in(was, events) }
+
+  if events.last() is some(last) {
+    bin_after_move(bins, longer, last.at)
+    bin_keeps_its_events(bins, longer, events[..events.size - 1], bin)
+  }
+}
+
+proof fn widened_tallies_are_right(
+  bins: Bins,
+  longer: Bins,
+  events: [Event],
+  tallies: [Tally],
+  wider: [Tally],
+) {
+  require bins.is_extended_by(longer), bins.are_tallies(events, tallies)
+  require every event in events { event.at < bins.end() or longer.end() <= event.at }
+  require wider.size == longer.count(), is_widened(tallies, wider)
+  claim longer.are_tallies(events, wider)
+
+  prove every bin, tally in wider {
+    tally.count == longer.count_in(bin, events) and tally.sum == longer.sum_in(bin, events)
+  } by {
+    bin_keeps_its_events(bins, longer, events, bin)
+  }
+}
