@@ -1,11 +1,12 @@
-// Rules 1 to 6 and 8 to 12 in NOTES.md, each stated of the public calls. This file is only here for
+// Rules 1 to 6 and 8 to 14 in NOTES.md, each stated of the public calls. This file is only here for
 // its proofs, and the package's users can't import it. `clock_at` is a moment plus its offset.
 
 import ./localtime {
-  BatchError, BusinessHours, Change, ConversionError, Event, HoursError, LocalTime, LocalTimes,
-  Occurrence, OffsetSeconds, Opening, Policy, RangeError, Row, Span, SumOverflow, TableError,
-  Totals, Unit, UniversalTimes, Zone, cover, markers_are_true, skipped_times_are_jumped_over,
-  statuses_are_true, table_gives,
+  BatchError, BusinessHours, Change, ConversionError, Event, Figures, HoursError, LocalTime,
+  LocalTimes, MoveError, Occurrence, OffsetSeconds, Opening, Policy, RangeError, Row, Span,
+  SumOverflow, TableError, Totals, Unit, UniversalTimes, Zone, cover, have_same_rows,
+  longer_range_has_the_same_starts, markers_are_true, skipped_times_are_jumped_over,
+  rows_are_unique, rows_are_not_too_many, statuses_are_true, table_gives,
 }
 
 // Rule 1: each timestamp gets the offset that my table gives for that moment.
@@ -360,10 +361,14 @@ pub fn an_event_goes_to_its_row(
 }
 
 // Rule 12: totals that were given the same events read the same, whatever their order and their
-// batches.
+// batches, and however their ends got to where they are.
 pub fn order_and_batches_are_ignored(a: Totals, b: Totals) -> Bool {
-  claim if a.is_set_up_like(b) and is_permutation(a.events(), b.events()) { result }
+  spec are_alike = is_report(a, b.zone(), b.business(), b.period(), b.start())
+    and a.end() == b.end()
+    and is_permutation(a.events(), b.events())
+  claim if are_alike { result }
 
+  prove if are_alike { have_same_figures(a, b) } by { figures_ignore_order(a, b) }
   (first, second) = (reading(a), reading(b))
   first == second and a.count_before() == b.count_before() and a.count_after() == b.count_after()
 }
@@ -375,6 +380,150 @@ pub fn a_failed_batch_changes_nothing(before: Totals, moments: [Moment], amounts
   var after = copy before
   after.add(moments, amounts) catch _ { return order_and_batches_are_ignored(before, after) }
   true
+}
+
+// Rule 13: a move gives the rows that setting up the longer range gives. The totals may be any,
+// with any batches and moves behind them.
+pub fn a_move_gives_the_longer_ranges_rows(
+  take totals: Totals,
+  zone: Zone,
+  business: BusinessHours,
+  unit: Unit,
+  start: Moment,
+  end: Moment,
+) -> Bool fails MoveError | RangeError | SumOverflow {
+  spec is_same = is_report(old totals, zone, business, unit, start)
+  claim if succeeds and is_same { result }
+
+  totals.move_end(end)
+  fresh = Totals.new(zone, business, unit, start, end)
+  prove if is_same { have_same_rows(totals, fresh) } by { rows_are_unique(totals, fresh) }
+  (moved, expected) = (totals.rows(), fresh.rows())
+  moved.size == expected.size and every i, row in moved { without_events(row) == expected[i] }
+}
+
+// A later end is refused as setting up would refuse it, and otherwise only for an event in its way.
+pub fn a_move_is_refused_like_setting_up(
+  take totals: Totals,
+  zone: Zone,
+  business: BusinessHours,
+  unit: Unit,
+  start: Moment,
+  end: Moment,
+) -> Refusals {
+  spec is_same = is_report(old totals, zone, business, unit, start)
+  claim if end < (old totals).end() { result.moving == :earlier_end }
+  claim if is_same and (old totals).end() <= end {
+    match result.setting_up {
+      some(:empty_range) => false
+      some(:outside_span) => result.moving == :outside_span
+      some(:too_many_rows) => result.moving == :too_many_rows
+      none => if (old totals).passes_event(end) {
+        result.moving is some(:passes_event(_))
+      } else {
+        result.moving is none
+      }
+    }
+  }
+
+  var refusals = Refusals { setting_up: none, moving: none }
+  _ = Totals.new(zone, business, unit, start, end) catch error { refusals.setting_up = error }
+  totals.move_end(end) catch error { refusals.moving = error }
+  proof rows_are_not_too_many(zone, business, unit, start, end)
+  refusals
+}
+
+pub data Refusals { setting_up: RangeError?, moving: MoveError? }
+
+// The old rows keep their counts and their exact sums, even those that don't fit, and new rows
+// start at zero.
+pub fn a_move_keeps_the_figures(edit totals: Totals, end: Moment) fails MoveError {
+  spec before = old totals
+  claim totals.count_before() == before.count_before()
+  claim totals.count_after() == before.count_after()
+  claim before.outline().size <= totals.outline().size and totals.events() == before.events()
+  claim every i in 0..totals.outline().size { keeps_figures(before, totals, i, before.events()) }
+
+  totals.move_end(end)
+  proof longer_range_has_the_same_starts(
+    totals.zone(),
+    totals.business(),
+    totals.period(),
+    before.outline(),
+    totals.outline(),
+    before.start(),
+    before.end(),
+    end,
+  )
+  prove every i in 0..totals.outline().size {
+    keeps_figures(before, totals, i, before.events())
+  } by {
+    row_keeps_its_events(before, totals, i, before.events())
+  }
+}
+
+// Rule 14: a move that's refused changes nothing that I can read.
+pub fn a_refused_move_changes_nothing(before: Totals, end: Moment) -> Bool {
+  claim result
+
+  var after = copy before
+  after.move_end(end) catch _ { return order_and_batches_are_ignored(before, after) }
+  true
+}
+
+// Says that totals were set up with these, wherever their end is now.
+spec fn is_report(
+  totals: Totals,
+  zone: Zone,
+  business: BusinessHours,
+  unit: Unit,
+  start: Moment,
+) -> Bool {
+  totals.is_for(zone, business, start, totals.end()) and totals.period() == unit
+}
+
+inline fn without_events(row: Row) -> Row {
+  Row { ..row, count: 0, sum: 0, open_count: 0, open_sum: 0 }
+}
+
+spec fn keeps_figures(before: Totals, after: Totals, i: Int, events: [Event]) -> Bool {
+  0 <= i < after.outline().size
+    and after.figures(after.outline()[i], events)
+      == if i < before.outline().size {
+        before.figures(before.outline()[i], events)
+      } else {
+        Figures { count: 0, sum: 0, open_count: 0, open_sum: 0 }
+      }
+}
+
+proof fn row_keeps_its_events(before: Totals, after: Totals, i: Int, events: [Event]) {
+  require after.is_for(before.zone(), before.business(), before.start(), after.end())
+  require 0 <= i < after.outline().size
+  require every event in events {
+    after.outline()[i].holds(event)
+      == (i < before.outline().size and before.outline()[i].holds(event))
+  }
+
+  claim keeps_figures(before, after, i, events)
+
+  if not events.is_empty() {
+    row_keeps_its_events(before, after, i, events[..events.size - 1])
+  }
+}
+
+spec fn have_same_figures(a: Totals, b: Totals) -> Bool {
+  have_same_rows(a, b) and every i, row in a.outline() {
+    a.figures(row, a.events()) == b.figures(b.outline()[i], b.events())
+      and a.sums_fit(row) == b.sums_fit(b.outline()[i])
+  }
+}
+
+proof fn figures_ignore_order(a: Totals, b: Totals) {
+  require is_report(a, b.zone(), b.business(), b.period(), b.start()), a.end() == b.end()
+  require is_permutation(a.events(), b.events())
+  claim have_same_figures(a, b)
+
+  rows_are_unique(a, b)
 }
 
 type Reading = rows(List<Row>) | overflow(Int)

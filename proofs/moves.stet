@@ -119,3 +119,81 @@ proof fn widened_tallies_are_right(
     bin_keeps_its_events(bins, longer, events, bin)
   }
 }
+
+// Says that two totals' rows only differ in their events.
+pub spec fn have_same_rows(a: Totals, b: Totals) -> Bool {
+  a.outline().size == b.outline().size and every i, row in a.outline() {
+    other = b.outline()[i]
+    row.start == other.start
+      and row.end == other.end
+      and row.local_start == other.local_start
+      and row.occurrence == other.occurrence
+      and row.open_time == other.open_time
+  }
+}
+
+pub proof fn rows_are_unique(a: Totals, b: Totals) {
+  require a.is_for(b.zone(), b.business(), b.start(), b.end()), a.unit == b.unit
+  claim have_same_rows(a, b)
+
+  (zone, business, start, end) = (a.zone(), a.business(), a.start(), a.end())
+  longer_range_has_the_same_starts(
+    zone,
+    business,
+    a.unit,
+    a.outline(),
+    b.outline(),
+    start,
+    end,
+    end,
+  )
+  longer_range_has_the_same_starts(
+    zone,
+    business,
+    a.unit,
+    b.outline(),
+    a.outline(),
+    start,
+    end,
+    end,
+  )
+}
+
+// No range both has its rows and has too many.
+pub proof fn rows_are_not_too_many(
+  zone: Zone,
+  business: BusinessHours,
+  unit: Unit,
+  start: Moment,
+  end: Moment,
+) {
+  claim every rows: List<Row> {
+    every first: List<Row> {
+      not (zone.are_rows(business, unit, rows, start, end)
+        and zone.are_too_many(business, unit, first, start, end))
+    }
+  } by {
+    first_rows_reach_the_end(zone, business, unit, rows, first, start, end)
+  }
+}
+
+proof fn first_rows_reach_the_end(
+  zone: Zone,
+  business: BusinessHours,
+  unit: Unit,
+  rows: [Row],
+  first: [Row],
+  start: Moment,
+  end: Moment,
+) {
+  claim not (zone.are_rows(business, unit, rows, start, end)
+    and zone.are_too_many(business, unit, first, start, end))
+
+  if zone.are_rows(business, unit, rows, start, end)
+      and zone.are_too_many(business, unit, first, start, end) {
+    reached = first[first.size - 1].end
+    prove zone.are_rows(business, unit, first, start, reached)
+    longer_range_has_the_same_starts(zone, business, unit, first, rows, start, reached, end)
+    row_ends_alike(zone, business, unit, first[first.size - 1], rows[first.size - 1], end, end)
+  }
+}
