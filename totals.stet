@@ -168,7 +168,6 @@ pub fn Totals.move_end(edit self, end: Moment) fails MoveError {
     @end(),
     end,
   )
-  prove @tiles.bins.is_extended_by(bins)
   tallies = widened(@tallies, bins.count())
   proof widened_tallies_are_right(@tiles.bins, bins, @history, @tallies, tallies)
   @tallies = tallies

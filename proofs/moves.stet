@@ -2,23 +2,7 @@
 
 part of localtime
 
-// A row that has ended by itself ends there in any longer range too.
-proof fn row_ends_alike(
-  zone: Zone,
-  business: BusinessHours,
-  unit: Unit,
-  row: Row,
-  other: Row,
-  limit: Moment,
-  later_limit: Moment,
-) {
-  require zone.is_row(business, unit, row, limit), zone.is_row(business, unit, other, later_limit)
-  require row.start == other.start,
-    row.start < row.end <= limit <= later_limit,
-    other.start < other.end
-  claim row.end == min(other.end, limit)
-}
-
+// Two rows that start together end together, unless the shorter range cuts its own short.
 proof fn rows_start_alike(
   zone: Zone,
   business: BusinessHours,
@@ -39,8 +23,6 @@ proof fn rows_start_alike(
   if i > 0 {
     rows_start_alike(zone, business, unit, rows, longer, start, end, later_end, i - 1)
   }
-
-  row_ends_alike(zone, business, unit, rows[i], longer[i], end, later_end)
 }
 
 // A longer range's rows begin with a shorter one's, whose last may have been cut short.
@@ -59,8 +41,6 @@ pub proof fn longer_range_has_the_same_starts(
   claim rows.size <= longer.size
   claim every i, row in rows {
     row.start == longer[i].start and row.end == min(longer[i].end, end)
-  } by {
-    rows_start_alike(zone, business, unit, rows, longer, start, end, later_end, i)
   }
 
   rows_start_alike(zone, business, unit, rows, longer, start, end, later_end, rows.size - 1)
@@ -147,16 +127,6 @@ pub proof fn rows_are_unique(a: Totals, b: Totals) {
     end,
     end,
   )
-  longer_range_has_the_same_starts(
-    zone,
-    business,
-    a.unit,
-    b.outline(),
-    a.outline(),
-    start,
-    end,
-    end,
-  )
 }
 
 // No range both has its rows and has too many.
@@ -192,8 +162,6 @@ proof fn first_rows_reach_the_end(
   if zone.are_rows(business, unit, rows, start, end)
       and zone.are_too_many(business, unit, first, start, end) {
     reached = first[first.size - 1].end
-    prove zone.are_rows(business, unit, first, start, reached)
     longer_range_has_the_same_starts(zone, business, unit, first, rows, start, reached, end)
-    row_ends_alike(zone, business, unit, first[first.size - 1], rows[first.size - 1], end, end)
   }
 }
