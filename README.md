@@ -110,6 +110,7 @@ fn main() {
 |-|-|
 | `Totals.new(zone, business, unit, start, end)` | Sets up rows by `:hour`, `:day`, `:week` (from Monday) or `:month`, from `start` until just before `end`. It fails with a RangeError: `empty_range`, or else `outside_span`, or else `too_many_rows` for more than 1,000,000. |
 | `totals.add(moments, amounts)` | Counts a batch, in any order. If you leave `amounts` out, each is 0. It fails with a BatchError, and then changes nothing: `counts_differ(timestamps, amounts)`, or else `outside_span(index)`, or else `too_many_events` past 2^63 - 1 events in all. |
+| `totals.move_end(end)` | Gives the range a later end. It fails with a MoveError, and then changes nothing: see Moving the end, below. |
 | `totals.rows()` | Returns every row so far, in order of moment, including those with no events. It fails with `SumOverflow { row }` for the first row whose `sum` or `open_sum` doesn't then fit in an Int. You can still add batches. |
 | `totals.count_before()`, `totals.count_after()` | Return how many events came before the range, and how many at or after its end. They never fail. |
 
@@ -122,6 +123,27 @@ A row is a longest unbroken stretch of the range in which the local clock stays 
 | `open_time` | The real time for which the business was open. Both passes through a repeated time count, and skipped time doesn't. |
 | `count`, `sum` | Its events, and their amounts. |
 | `open_count`, `open_sum` | The same, for just those in business hours. |
+
+### Moving the end
+A report that grows each night can keep its totals. Move the end first, and then add the new events:
+
+```stet
+totals.move_end(utc("2026-11-04T05:00:00Z"))
+totals.add([utc("2026-11-03T15:00:00Z")], [250])
+```
+
+The rows become those that setting up the longer range gives, so a last row that was cut short grows, along with its open time. The old rows keep their counts and sums, even a sum that doesn't fit in an Int, and new rows start at zero. You can move the end any number of times, and giving the one that it already has changes nothing.
+
+A move fails with the first of these that applies, and you can go on using the totals:
+
+| MoveError | Why |
+|-|-|
+| `earlier_end` | The new end is before the present one. |
+| `outside_span` | Some of the longer range is outside the table's span. |
+| `too_many_rows` | The longer range has more than 1,000,000 rows. |
+| `passes_event(moment)` | The longer range holds an event that was already counted after the range. `moment` is the earliest such event's. |
+
+Totals keep no events, so one that's in `count_after()` can't be put in a row later. The end can move as far as its moment, but never past it, and for a longer range you have to set up new totals. So **if you'll move the end again, hold back any events at or after the present end** until you have.
 
 ## Speed
 The list is cut into blocks of 64, and the table is narrowed to the changes that each could meet.
@@ -162,6 +184,7 @@ To time your own machine, run `stet build bench/totals.stet -o tmp/totals && tmp
 - Longer ranges are slower. In batches, 30 years take 3 to 5 ns an event if they're sorted, and otherwise 7 to 13, or about 40 by hour.
 - If the business opens and closes too often for the table, each event needs a search. That takes 25 to 70 ns, as for 200 years by month or a business that closes every other minute. Shuffled events take 90 to 700 ns in ranges of 400,000 rows or more.
 - Totals keep no events. They take about 140 bytes a row, a copy of the Zone, and up to 600 KB more. A reading takes 72 bytes a row. While the cores share a batch, which needs over 64 events a row, they take another 384 bytes a row. A million rows are set up in about 0.2 s.
+- A move works out all of the rows again, so it takes about as long as setting up the longer range, however many events were added. On an AMD EPYC, that's 1 ms for a year by hour, and 0.1 to 0.2 s for a million rows. It holds both the old rows and the new while it runs, and moves near a million rows peaked at 270 MB.
 
 ## What's proved
 These hold for every table, every span, every list and every order, however short or long the list is. They cover all the shortcuts described under Speed. proved.stet states rules 1 to 7 in terms of the public calls, and the `_into` calls have the same claims as the calls that return new lists.
@@ -177,14 +200,17 @@ These hold for every table, every span, every list and every order, however shor
 9. `BusinessHours.new` refuses exactly the openings that close as they open, or whose times aren't whole minutes from 00:00 to 23:59 (or 24:00 to close), and it names the first. `Zone.new` refuses a span whose start isn't before its end. Otherwise it only refuses a table that has two offsets for one moment, or two changes less than 52 hours apart.
 10. No call panics or runs forever, given arguments that pass the run-time checks below. Some guards are still compiled in, but they're proved never to fail.
 
-These hold of totals, for every table, business, unit, range and series of batches, and rule 10 covers their calls too. They're claims of the calls in totals.stet, and proved.stet draws out rules 11, 14 and 15.
+These hold of totals, for every table, business, unit, range and series of batches and moves, and rule 10 covers their calls too. They're claims of the calls in totals.stet, and proved.stet draws out rules 11, 14, 15 and 17 to 19.
 
 11. The rows cover the range exactly, in order, with no gap, no overlap and no row of zero length.
 12. A row lasts just as long as the clock stays in the hour, day, week or Gregorian month in which it started, or until the range ends. An hour's row also ends when the offset changes. Its local start and marker are those that `to_local` gives.
 13. A row's open time is the number of its microseconds that `to_local` would put in business hours.
 14. Each event in an accepted batch is counted exactly once: before the range, after it, or in the row that holds its moment, with the status that `to_local` gives. Sums are exact.
-15. Totals that were set up alike and given the same events read the same, in any order and any batches. A batch that fails changes nothing.
+15. Totals that have the same table, business, unit and range, and were given the same events, read the same, whatever the order, the batches and the moves. A batch that fails changes nothing.
 16. Setting up, adding and reading fail exactly when the table under Totals says, and with that error.
+17. After any moves, the rows have the moments, local starts, markers and open times that setting up the longer range gives.
+18. A move keeps the old rows' counts and exact sums, and the counts before and after the range. New rows start at zero.
+19. A move fails exactly when the table under Moving the end says, and with that error. One that fails changes nothing, and nor does one to the present end.
 
 The proofs are about the source code. They rely on the compiler, and on the claims of Stet's standard library, such as that a parallel loop gives a plain loop's result. They say nothing about speed or running out of memory. The claims' terms are defined in clock.stet, resolving.stet and counting.stet, and beside the types that they describe.
 
@@ -198,8 +224,8 @@ A program that adds this package proves some of these claims again in its own fi
 - That the answers match a plain version which was written separately (tests/plain.tests). It's compared on generated tables, with up to 150 openings, for sorted and shuffled lists, including ones that the cores share. The shorter lists are also compared under generated spans, and with damaged times and markers.
 - The built vector code, on real cores. test/millions.stet compares lists of three million in New York with the ordinary loop, whole and in batches, and tries the whole lists under two spans.
 - That the claims' calendar is the real one. Every month in Moment's range is compared with the `time` library's, by the 400-year cycle.
-- That totals match a plain version (tests/plain_totals.tests), on generated tables, openings, ranges and batches, including long ranges, refused batches and lists that the cores share.
-- The built code for totals. test/totals.stet compares the counts and sums of three million events with an ordinary loop's, by each unit and for up to a million rows. Speed and memory were only measured by hand.
+- That totals match a plain version (tests/plain_totals.tests), on generated tables, openings, ranges and batches, including long ranges, refused batches, lists that the cores share, and moves between batches.
+- The built code for totals. test/totals.stet compares the counts and sums of three million events with an ordinary loop's, by each unit and for up to a million rows, with and without moves. Speed and memory were only measured by hand, and that includes a move's.
 
 ## What's checked at run time
 These panic if a caller breaks them: an offset is within 26 hours, and a `LocalTime(micros)` is within about 18,000 years of 1970. For a number from outside, use `OffsetSeconds.of(n)` or `LocalTime.of(n)`, which return none if it's out of range.
