@@ -128,8 +128,15 @@ A row is a longest unbroken stretch of the range in which the local clock stays 
 A report that grows each night can keep its totals. Move the end first, and then add the new events:
 
 ```stet
-totals.move_end(utc("2026-11-04T05:00:00Z"))
-totals.add([utc("2026-11-03T15:00:00Z")], [250])
+(first, tenth_ends) = (utc("2026-03-01T05:00:00Z"), utc("2026-03-11T04:00:00Z"))
+var march = Totals.new(new_york, office, :month, first, tenth_ends)
+march.add([utc("2026-03-10T14:00:00Z")], [250])
+
+// This is the next night.
+march.move_end(utc("2026-03-12T04:00:00Z"))
+march.add([utc("2026-03-11T14:00:00Z")], [100])
+row = march.rows()[0]
+Console.print("{row.sum} cents in {row.open_time / 1h} open hours")  // 350 cents in 64 open hours
 ```
 
 The rows become those that setting up the longer range gives, so a last row that was cut short grows, along with its open time. The old rows keep their counts and sums, even a sum that doesn't fit in an Int, and new rows start at zero. You can move the end any number of times, and giving the one that it already has changes nothing.
