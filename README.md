@@ -194,34 +194,36 @@ To time your own machine, run `stet build bench/totals.stet -o tmp/totals && tmp
 - A move works out all of the rows again, so it takes about as long as setting up the longer range, however many events were added. On an AMD EPYC, that's 1 ms for a year by hour, and 0.1 to 0.2 s for a million rows. It holds both the old rows and the new while it runs, and moves near a million rows peaked at 270 MB.
 
 ## What's proved
-These hold for every table, every span, every list and every order, however short or long the list is. They cover all the shortcuts described under Speed. proved.stet states rules 1 to 7 in terms of the public calls, and the `_into` calls have the same claims as the calls that return new lists.
+These hold for every table, every span, every list and every order, however short or long the list is. They cover the `_into` calls, and all the shortcuts described under Speed.
+
+Every rule, including those of totals, takes your table's word for what the clocks do. No call can tell that a change is missing or wrong, or that saved times came from another table, so restore them with the table that made them.
 
 1. Each timestamp gets the offset of the table's latest change at or before it, or the first offset if there's none.
-2. A time is marked `first` or `second` exactly when the clocks show it again later, or showed it before. Converting back, under any policy, it's flagged `repeated` exactly when they show it twice, and `skipped` exactly when they never do.
-3. `restore` accepts whatever `to_local` gave, and returns the same timestamps. It accepts no lists of times and markers that `to_local` couldn't have given.
-4. A repeated time gets the earlier or the later of its moments, as the policy says. A skipped one is read with the offset from after its jump for `earlier`, and from before it for `later`, which gives the answers in the table above. A call that's told to reject such a time fails.
+2. A time is marked `first` exactly when the clocks show it again later, and `second` exactly when they showed it before. Converting back, under any policy, it's flagged `repeated` exactly when they show it twice, and `skipped` exactly when they never do.
+3. With the same Zone, `restore` accepts whatever `to_local` gave, and returns the same timestamps. It accepts no lists of times and markers that `to_local` couldn't have given.
+4. A repeated time gets the earlier or the later of its moments, as the policy says. For a skipped one, `earlier` uses the offset from after the jump, and `later` the one from before it, so New York's 02:30 becomes 01:30 or 03:30. A call that's told to reject such a time fails.
 5. The weekday and the hour are those of the local time, and the business is open exactly when one of its openings says so.
 6. A time gets the same answer in any list as it does by itself.
 7. No call gives an answer for a moment outside the span. If a call succeeds with no span, and its moments are all inside a span, it gives the same answers with that span.
-8. A conversion only fails for a time that the policy rejects, a marker that doesn't fit, or a moment that's out of range or outside the span. The error names the first such time, and is `outside_span` only if nothing else is wrong with that time. Ahead of those, `restore` fails with both counts if it gets more or fewer markers than times. An `_into` call that fails leaves its lists empty.
-9. `BusinessHours.new` refuses exactly the openings that close as they open, or whose times aren't whole minutes from 00:00 to 23:59 (or 24:00 to close), and it names the first. `Zone.new` refuses a span whose start isn't before its end. Otherwise it only refuses a table that has two offsets for one moment, or two changes less than 52 hours apart.
-10. No call panics or runs forever, given arguments that pass the run-time checks below. Some guards are still compiled in, but they're proved never to fail.
+8. A conversion only fails for a time that the policy rejects, a marker that doesn't fit, or a moment that's out of range or outside the span. The error names the first such time, and is `outside_span` only if nothing else is wrong with that time. The one other failure comes first: `restore` refuses more or fewer markers than times, and gives both counts. An `_into` call that fails leaves its lists empty.
+9. `BusinessHours.new` accepts an opening exactly when its two times differ, and are whole minutes from 00:00 to 23:59 (or 24:00 to close). Its error names the first bad opening. `Zone.new` refuses a span whose start isn't before its end. Otherwise it only refuses a table that has two offsets for one moment, or two changes less than 52 hours apart.
+10. No call panics or runs forever, given arguments that pass the run-time checks below.
 
-These hold of totals, for every table, business, unit, range and series of batches and moves, and rule 10 covers their calls too. They're claims of the calls in totals.stet, and proved.stet draws out rules 11, 14, 15 and 17 to 19.
+These hold of totals, for every table, business, unit, range and series of batches and moves, and rule 10 covers their calls too.
 
 11. The rows cover the range exactly, in order, with no gap, no overlap and no row of zero length.
 12. A row lasts just as long as the clock stays in the hour, day, week or Gregorian month in which it started, or until the range ends. An hour's row also ends when the offset changes. Its local start and marker are those that `to_local` gives.
 13. A row's open time is the number of its microseconds that `to_local` would put in business hours.
-14. Each event in an accepted batch is counted exactly once: before the range, after it, or in the row that holds its moment, with the status that `to_local` gives. Sums are exact.
-15. Totals that have the same table, business, unit and range, and were given the same events, read the same, whatever the order, the batches and the moves. A batch that fails changes nothing.
-16. Setting up, adding and reading fail exactly when the table under Totals says, and with that error.
+14. Each event in an accepted batch is counted exactly once: before the range, after it, or in the row that holds its moment, with the business-hours status that `to_local` gives. Sums are exact. A batch that you add twice counts twice.
+15. Totals that have accepted the same events, and now have the same Zone, business hours, unit and range, read the same. The events' order and their batches don't matter, and a batch that fails changes nothing.
+16. Setting up, adding and reading fail exactly as listed under [Totals](#totals), and with those errors.
 17. After any moves, the rows have the moments, local starts, markers and open times that setting up the longer range gives.
 18. A move keeps the old rows' counts and exact sums, and the counts before and after the range. New rows start at zero.
-19. A move fails exactly when the table under Moving the end says, and with that error. One that fails changes nothing, and nor does one to the present end.
+19. A move fails exactly as listed under [Moving the end](#moving-the-end), and with those errors. So it matters whether you add or move first: the end can never pass an event that was counted after the range. A move that fails changes nothing, and nor does one to the present end.
 
-The proofs are about the source code. They rely on the compiler, and on the claims of Stet's standard library, such as that a parallel loop gives a plain loop's result. They say nothing about speed or running out of memory. The claims' terms are defined in clock.stet, resolving.stet and counting.stet, and beside the types that they describe.
+The proofs are about the source code. They rely on the compiler, and on the claims of Stet's standard library, such as that a parallel loop gives a plain loop's result. They say nothing about speed or running out of memory. The claims are on the calls themselves, and in proved.stet, which numbers the rules as NOTES.md does. Their terms are defined in clock.stet, resolving.stet and counting.stet, and beside the types that they describe.
 
-A program that adds this package proves some of these claims again in its own first `stet prove`, which takes about a minute. Its first build is slow too, and has taken 34 to 47 seconds.
+A program that adds this package proves some of these claims again in its own first `stet prove`, which takes a minute or two. Its first build is slow too, and has taken 34 to 47 seconds.
 
 ## What's only tested
 - Exactly which changes less than 52 hours apart are refused as `too_close`. The rules above hold for any table that's accepted.
