@@ -1,73 +1,14 @@
 // Times totals of ten million events by hour over a year, beside converting them and looping over
 // the results.
 
-import localtime { BusinessHours, LocalTimes, Totals, Zone }
+import localtime { Zone }
 import random
+import ./race { Load, count }
 import ./workload
 
-const count = 10_000_000
-const rounds = 15
-const hour = 3_600_000_000
-
-data Load { zone: Zone, shop: BusinessHours, start: Moment, log: List<Moment>, amounts: List<Int> }
-
-data Hour { count: Int = 0, sum: Int = 0, open_count: Int = 0, open_sum: Int = 0 }
-
-// This is as quick as such a loop gets. It reuses its lists, has no branches, takes every event to
-// be in the year, and doesn't tell a repeated hour's two passes apart.
-fn Load.by_hand(self, batch_size: Int, has_amounts: Bool) -> Int {
-  var hours = List.filled(367 * 24, Hour {}), local = LocalTimes {}
-  origin = (@start - 24h).micros()
-  for at in 0..count by batch_size {
-    @zone.to_local_into(@log[at..at + batch_size], @shop, edit local)
-    amounts = @amounts[at..at + batch_size]
-    if has_amounts {
-      for i, time in local.times {
-        edit total = hours[(time.micros() - origin) / hour]
-        is_open = Int(local.in_business_hours[i])
-        total.count += 1
-        total.sum += amounts[i]
-        total.open_count += is_open
-        total.open_sum += is_open * amounts[i]
-      }
-    } else {
-      for i, time in local.times {
-        edit total = hours[(time.micros() - origin) / hour]
-        total.count += 1
-        total.open_count += Int(local.in_business_hours[i])
-      }
-    }
-  }
-
-  hours.sum(total => total.count + total.sum + total.open_count + total.open_sum)
-}
-
-fn Load.by_totals(self, batch_size: Int, has_amounts: Bool) -> Int {
-  var totals = Totals.new(@zone, @shop, :hour, @start, @start + 365 * 24h)
-  for at in 0..count by batch_size {
-    batch = @log[at..at + batch_size]
-    if has_amounts { totals.add(batch, @amounts[at..at + batch_size]) } else { totals.add(batch) }
-  }
-
-  totals.rows().sum(row => row.count + row.sum + row.open_count + row.open_sum)
-}
-
-// Runs the two ways in turn, and prints each one's median in nanoseconds for each event.
-fn Load.print_row(self, label: Str, batch_size: Int, has_amounts: Bool) {
-  var by_hand = List<Duration>(), by_totals = List<Duration>()
-  for _ in 0..rounds {
-    start = Clock.monotonic()
-    expected = @by_hand(batch_size, has_amounts)
-    middle = Clock.monotonic()
-    if @by_totals(batch_size, has_amounts) != expected { panic("both ways count the same events") }
-    by_totals.push(Clock.monotonic() - middle)
-    by_hand.push(middle - start)
-  }
-
-  cells = [by_hand, by_totals].map(times => {
-    (F64(times.sorted()[rounds / 2].micros()) * 1000.0 / F64(count)).to_fixed(2).pad_start(10)
-  })
-
+fn print_row(load: Load, label: Str, batch_size: Int, has_amounts: Bool) {
+  times = load.race(batch_size, has_amounts, rounds: 15)
+  cells = [times.by_hand, times.by_totals].map(time => time.to_fixed(2).pad_start(10))
   Console.print(label.pad_end(44) + cells.join(""))
 }
 
@@ -79,6 +20,7 @@ fn main() {
     zone: Zone.new(region.first_offset_seconds, region.changes, workload.span()),
     shop: workload.shop(),
     start: log[0],
+    length: 365 * 24h,
     log,
     amounts: List.filled_by(count, _ => rng.below(100_000)),
   }
@@ -87,8 +29,8 @@ fn main() {
   for order in ["sorted", "shuffled"] {
     for has_amounts in [true, false] {
       label = "{order}, {if has_amounts { "with amounts" } else { "no amounts" }}"
-      load.print_row("{label}, whole", count, has_amounts)
-      load.print_row("{label}, batches", 4000, has_amounts)
+      print_row(load, "{label}, whole", count, has_amounts)
+      print_row(load, "{label}, batches", 4000, has_amounts)
     }
 
     rng.shuffle(edit load.log)
