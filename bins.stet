@@ -61,7 +61,16 @@ fn Bins.run_from(self, moment: Moment) -> Run {
   claim result.bin == @bin_at(moment) and @has_run(moment.micros(), result)
   claim moment.micros() < result.end
 
-  section = @bounds.partition_point(bound => bound <= moment)
+  @run_in(@bounds.partition_point(bound => bound <= moment), moment)
+}
+
+// Finds the run that follows one, which is in the same section or the next.
+fn Bins.run_after(self, run: Run) -> Run {
+  (section, moment) = (Int(run.bin / 2), Moment.epoch() + run.end * 1us)
+  @run_in(section + Int(@bounds[section] <= moment), moment)
+}
+
+inline fn Bins.run_in(self, section: Size, moment: Moment) -> Run {
   if section == @bounds.size {
     return Run { bin: bin_for(section, false), end: Int.max_value() }
   }
