@@ -51,9 +51,10 @@ fn Bins.end(self) -> Moment { @bounds[@bounds.size - 1] }
 data Run { bin: Bin, end: Int }
 
 spec fn Bins.has_run(self, from: Int, run: Run) -> Bool {
-  (is_moment(run.end) or run.end == Int.max_value()) and every moment: Moment {
-    if from <= moment.micros() < run.end { @bin_at(moment) == run.bin }
-  }
+  ((is_moment(run.end) and run.bin / 2 < @bounds.size) or run.end == Int.max_value())
+    and every moment: Moment {
+      if from <= moment.micros() < run.end { @bin_at(moment) == run.bin }
+    }
 }
 
 // Finds a moment's bin, and the next moment at which that may change.
@@ -66,11 +67,23 @@ fn Bins.run_from(self, moment: Moment) -> Run {
 
 // Finds the run that follows one, which is in the same section or the next.
 fn Bins.run_after(self, run: Run) -> Run {
+  proved require is_moment(run.end) and is_moment(run.end - 1) and @has_run(run.end - 1, run)
+  claim @has_run(run.end, result) and run.end < result.end
+  claim 0 <= result.bin / 2 - run.bin / 2 <= 1
+
   (section, moment) = (Int(run.bin / 2), Moment.epoch() + run.end * 1us)
+  prove moment.micros() == run.end and (moment - 1us).micros() == run.end - 1
+  prove @section_at(moment - 1us) == section
+  proof section_is_between(self, moment - 1us)
+  proof section_is_between(self, moment)
   @run_in(section + Int(@bounds[section] <= moment), moment)
 }
 
 inline fn Bins.run_in(self, section: Size, moment: Moment) -> Run {
+  proved require section == @section_at(moment)
+  claim result.bin == @bin_at(moment) and @has_run(moment.micros(), result)
+  claim moment.micros() < result.end
+
   if section == @bounds.size {
     return Run { bin: bin_for(section, false), end: Int.max_value() }
   }

@@ -10,14 +10,14 @@ part of localtime
 // stand for all the time before and after the others. `halves` has `crowded`, and then the two
 // halves of each tile that was split.
 type Tiles { bins: Bins, start: Moment, shift: TileShift, all: List<Tile>, halves: List<Tile> }
-  where 2 <= all.size <= max_rows * tiles_per_row + 2, 1 <= halves.size
+  where 2 <= all.size <= max_rows * tiles_per_row + 2, 1 <= halves.size <= max_halves
   claim @bins.fit(@start, @shift, @all, @halves)
 
 // Says that each moment's tile leads to its bin, or doesn't know.
 spec fn Bins.fit(self, start: Moment, shift: TileShift, all: [Tile], halves: [Tile]) -> Bool {
   opaque
 
-  all.size > 0 and every moment: Moment {
+  all.size > 0 and halves.first() == crowded and every moment: Moment {
     tile = all[min(max(index_from(start, shift, moment), 0), all.size - 1)]
     leads_to(
       tile.entry_at(place_from(start, shift, moment)),
@@ -51,6 +51,7 @@ const cached_tiles = 1 << 16
 // So that memory only grows with the rows, one tile may be split for each row, or else this many,
 // which is all of a year's.
 const min_splits = 1 << 15
+const max_halves = 2 * max_rows + 2
 
 // What a tile says of a place: a bin, or else `unknown` plus the index of a half to look in.
 type Entry = i32 where 0 <= it < 1 << 22
@@ -105,8 +106,36 @@ fn Tiles.new(take bins: Bins) -> Tiles {
   var run = bins.run_from(start)
   all.reserve((length >> shift) + 2)
   for index in 0..(length >> shift) + 1 {
+    invariant all.size == index + 1 and all[0] == Tile.whole(bin_for(0, false))
+    invariant 1 <= halves.size <= max_halves and halves[0] == crowded
+    invariant bins.has_run(start.micros() + (index << shift), run)
+    invariant every moment: Moment {
+      (at, place) = (index_from(start, shift, moment), place_from(start, shift, moment))
+      if 1 <= at < all.size {
+        leads_to(all[at].entry_at(place), halves, place, bins.bin_at(moment))
+      }
+    }
+
     from = start + (index << shift) * 1us
+    prove from.micros() == start.micros() + (index << shift)
+    prove every moment: Moment {
+      if index_from(start, shift, moment) == all.size {
+        place_from(start, shift, moment) == moment.micros() - from.micros()
+          and moment.micros() - from.micros() < 1 << shift
+      }
+    }
+
     all.push(bins.tile_from(from, from.micros() + (1 << shift), edit run, edit halves))
+  }
+
+  prove every moment: Moment {
+    at = index_from(start, shift, moment)
+    (at >= 1 or moment < start) and (at < all.size or moment >= end)
+  }
+
+  prove every moment: Moment {
+    (moment >= start or bins.bin_at(moment) == 0)
+      and (moment < end or bins.bin_at(moment) == 2 * (rows + 1))
   }
 
   all.push(Tile.whole(bin_for(rows + 1, false)))
@@ -116,6 +145,18 @@ fn Tiles.new(take bins: Bins) -> Tiles {
 // Makes the tile from `from` until just before `until`. `run` is the latest that was found, and may
 // last for many tiles.
 fn Bins.tile_from(self, from: Moment, until: Int, edit run: Run, edit halves: List<Tile>) -> Tile {
+  proved require 0 < until - from.micros() <= 1 << place_bits and @has_run(from.micros(), run)
+  proved require 1 <= halves.size <= max_halves and halves[0] == crowded
+  claim @has_run(until, run)
+  claim (old halves).size <= halves.size <= max_halves
+  claim every i, half in old halves { halves[i] == half }
+  claim every moment: Moment {
+    place = moment.micros() - from.micros()
+    if 0 <= place and moment.micros() < until {
+      leads_to(result.entry_at(place), halves, place, @bin_at(moment))
+    }
+  }
+
   if run.end <= from.micros() { run = @run_from(from) }
   if run.end >= until { return Tile.whole(run.bin) }
 
@@ -133,6 +174,14 @@ fn Bins.tile_from(self, from: Moment, until: Int, edit run: Run, edit halves: Li
 
 // Moves on to the next run, and returns a tile that begins at `from` and has that change.
 fn Bins.tile_across(self, from: Moment, edit run: Run) -> Tile {
+  proved require 0 < run.end - from.micros() < 1 << place_bits and @has_run(run.end - 1, run)
+
+  spec before = old run
+  claim @has_run(before.end, run) and before.end < run.end
+  claim every place: Place {
+    result.entry_at(place) == if from.micros() + place < before.end { before.bin } else { run.bin }
+  }
+
   earlier = run
   run = @run_after(run)
   Tile.new(earlier.bin, earlier.end - from.micros(), run.bin)
@@ -141,11 +190,16 @@ fn Bins.tile_across(self, from: Moment, edit run: Run) -> Tile {
 // The clamp is how the end tiles stand for all the time beyond them.
 inline fn Tiles.index_of(self, moment: Moment) -> i32 {
   claim 0 <= result < @all.size
+  claim @leads_to_bin(@all[result].entry_at(@place_of(moment)), moment)
 
   i32(index_from(@start, @shift, moment).clamp(0, @all.size - 1))
 }
 
 inline fn Tiles.place_of(self, moment: Moment) -> Place { place_from(@start, @shift, moment) }
+
+spec fn Tiles.leads_to_bin(self, entry: Int, moment: Moment) -> Bool {
+  leads_to(entry, @halves, @place_of(moment), @bins.bin_at(moment))
+}
 
 fn Tiles.bin_of(self, moment: Moment) -> Bin {
   claim result == @bins.bin_at(moment)
@@ -162,6 +216,8 @@ inline fn Tiles.find_bins(self, moments: [Moment], edit found: [i32; block_size]
   claim every i, moment in moments { found[i] == @bins.bin_at(moment) }
 
   for row in 0..4 {
+    invariant every i in 0..row * 16 { @leads_to_bin(found[i], moments[i]) }
+
     var indexes = [i32(0); 16], tiles = [crowded; 16], entries = [i32(0); 16]
     for k in 0..16 { indexes[k] = @index_of(moments[row * 16 + k]) }
     for k in 0..16 { tiles[k] = @all[Int(indexes[k])] }
@@ -192,8 +248,13 @@ inline fn Tiles.find_bins(self, moments: [Moment], edit found: [i32; block_size]
 // Replaces each entry that stands for a half with what that half says.
 inline fn Tiles.look_in_halves(self, moments: [Moment], edit found: [i32; block_size]) {
   require moments.size == block_size
+  proved require every i, moment in moments { @leads_to_bin(found[i], moment) }
+  claim every i, moment in moments { found[i] == unknown or found[i] == @bins.bin_at(moment) }
 
   for row in 0..4 {
+    invariant every i in 0..row * 16 { found[i] == unknown or found[i] == @bins.bin_at(moments[i]) }
+    invariant every i in row * 16..block_size { @leads_to_bin(found[i], moments[i]) }
+
     var entries = [i32(0); 16], indexes = [i32(0); 16], halves = [crowded; 16]
     for k in 0..16 { entries[k] = found[row * 16 + k] }
 
