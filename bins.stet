@@ -72,10 +72,7 @@ fn Bins.run_after(self, run: Run) -> Run {
   claim 0 <= result.bin / 2 - run.bin / 2 <= 1
 
   (section, moment) = (Int(run.bin / 2), Moment.epoch() + run.end * 1us)
-  prove moment.micros() == run.end and (moment - 1us).micros() == run.end - 1
   prove @section_at(moment - 1us) == section
-  proof section_is_between(self, moment - 1us)
-  proof section_is_between(self, moment)
   @run_in(section + Int(@bounds[section] <= moment), moment)
 }
 

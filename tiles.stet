@@ -2,7 +2,7 @@
 //
 // The range is cut into equal tiles, which are short enough that the bin seldom changes twice in
 // one. A tile holds the exact microsecond of its change, and the bins on each side, so an event
-// that's on a change is as quick as any other. A tile with more changes is split in two.
+// that's on a change is as quick as any other. A tile with two or three is split into halves.
 
 part of localtime
 
@@ -19,12 +19,8 @@ spec fn Bins.fit(self, start: Moment, shift: TileShift, all: [Tile], halves: [Ti
 
   all.size > 0 and halves.first() == crowded and every moment: Moment {
     tile = all[min(max(index_from(start, shift, moment), 0), all.size - 1)]
-    leads_to(
-      tile.entry_at(place_from(start, shift, moment)),
-      halves,
-      place_from(start, shift, moment),
-      @bin_at(moment),
-    )
+    place = place_from(start, shift, moment)
+    leads_to(tile.entry_at(place), halves, place, @bin_at(moment))
   }
 }
 
@@ -107,7 +103,6 @@ fn Tiles.new(take bins: Bins) -> Tiles {
   all.reserve((length >> shift) + 2)
   for index in 0..(length >> shift) + 1 {
     invariant all.size == index + 1 and all[0] == Tile.whole(bin_for(0, false))
-    invariant 1 <= halves.size <= max_halves and halves[0] == crowded
     invariant bins.has_run(start.micros() + (index << shift), run)
     invariant every moment: Moment {
       (at, place) = (index_from(start, shift, moment), place_from(start, shift, moment))
@@ -117,20 +112,7 @@ fn Tiles.new(take bins: Bins) -> Tiles {
     }
 
     from = start + (index << shift) * 1us
-    prove from.micros() == start.micros() + (index << shift)
-    prove every moment: Moment {
-      if index_from(start, shift, moment) == all.size {
-        place_from(start, shift, moment) == moment.micros() - from.micros()
-          and moment.micros() - from.micros() < 1 << shift
-      }
-    }
-
     all.push(bins.tile_from(from, from.micros() + (1 << shift), edit run, edit halves))
-  }
-
-  prove every moment: Moment {
-    at = index_from(start, shift, moment)
-    (at >= 1 or moment < start) and (at < all.size or moment >= end)
   }
 
   prove every moment: Moment {
@@ -216,8 +198,6 @@ inline fn Tiles.find_bins(self, moments: [Moment], edit found: [i32; block_size]
   claim every i, moment in moments { found[i] == @bins.bin_at(moment) }
 
   for row in 0..4 {
-    invariant every i in 0..row * 16 { @leads_to_bin(found[i], moments[i]) }
-
     var indexes = [i32(0); 16], tiles = [crowded; 16], entries = [i32(0); 16]
     for k in 0..16 { indexes[k] = @index_of(moments[row * 16 + k]) }
     for k in 0..16 { tiles[k] = @all[Int(indexes[k])] }
@@ -252,6 +232,7 @@ inline fn Tiles.look_in_halves(self, moments: [Moment], edit found: [i32; block_
   claim every i, moment in moments { found[i] == unknown or found[i] == @bins.bin_at(moment) }
 
   for row in 0..4 {
+    // The rows so far have been looked up, and the rest are as they came.
     invariant every i in 0..row * 16 { found[i] == unknown or found[i] == @bins.bin_at(moments[i]) }
     invariant every i in row * 16..block_size { @leads_to_bin(found[i], moments[i]) }
 
