@@ -3,14 +3,15 @@
 import random
 import ./tests/generated { any_moments, any_openings, any_table, one_of }
 
-// Adds moments from the range's start on, both in whole blocks and singly, and counts the searches.
-// It moves the bounds that a search reads, so that what's searched for seems to be before the
-// range.
-fn count_searches(take totals: Totals, moments: [Moment]) -> Int {
-  totals.tiles.bins.bounds = List.filled(totals.tiles.bins.bounds.size, last_moment)
-  totals.add(moments)
-  for moment in moments { totals.add([moment]) }
-  totals.count_before()
+// Tallies moments from the range's start on, both in whole blocks and singly, and counts the
+// searches. It moves the bounds that a search reads, so what's searched for lands before the range.
+fn count_searches(totals: Totals, moments: [Moment]) -> Int {
+  var tiles = copy totals.tiles, tallies = copy totals.tallies
+  size = tiles.bins.bounds.size
+  tiles.bins.bounds = List.filled_by(size, i => last_moment - (size - i) * 1us)
+  _ = tiles.tally(moments, [], edit tallies)
+  for moment in moments { _ = tiles.tally([moment], [], edit tallies) }
+  tallies[0].count
 }
 
 const new_year = Moment.from_seconds(1_767_243_600)  // 2026-01-01T05:00:00Z
