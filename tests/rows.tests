@@ -2,7 +2,7 @@
 
 import localtime {
   BusinessHours, Change, LocalTime, Occurrence, Opening, RangeError, Row, Totals, Unit, Weekday,
-  Zone,
+  Zone, monday_to_friday,
 }
 import time
 import ./samples { new_york_2026, nine_to_five, utc, wall }
@@ -165,4 +165,13 @@ test "a range may have a million rows, and no more" {
   expect rows_between(zone, :hour, start, end).size == 1_000_000
   expect rows_between(zone, :hour, start, end + 1us) fails RangeError.too_many_rows
   expect rows_between(zone, :day, start, end + 1us).size == 41_667
+}
+
+test "Christmas Day is open like any Friday, and an earlier closing time is on the next day" {
+  (start, end) = (utc("2026-12-21T05:00"), utc("2026-12-28T05:00"))
+  expect rows_between(new_york_2026(), :week, start, end).map(row => row.open_time) == [40h]
+
+  nights = BusinessHours.new([Opening { days: monday_to_friday, opens: 9h, closes: 5h }])
+  rows = Totals.new(new_york_2026(), nights, :week, start, end).rows()
+  expect rows.map(row => row.open_time) == [100h]
 }
