@@ -1,7 +1,7 @@
 # Notes
 
 ## Open questions
-- Should the end of my totals be able to move past an event that was already counted after the range? The ticket for moves lists no refusal for that. But totals keep no events, so it couldn't be put in its row, and would stay "after" a range that holds it, against rule 11. For now, just those moves are refused. Allowing them means either keeping such events, so that memory grows with them, or loosening rules 11 and 12.
+- Does rule 17 have to hold for a business that opens or closes four or more times in 18 minutes, counting an hour's start as one? Its events there still need a search, rounded or not, and a loop by hand can be quicker. For now, the rule is taken to be about the timestamps, and README.md lists that case as slow.
 
 ## Rules that must always hold
 1. Each timestamp gets the offset that my table gives for that moment.
@@ -18,6 +18,9 @@
 12. The totals don't depend on the events' order, or on how I cut them into batches. A batch that fails changes nothing.
 13. After any moves of their end, the rows of my totals begin and end just where they would if I'd set up the longer range at first.
 14. A move that's refused changes nothing, and I can go on using the totals.
+15. The end never moves past an event that was counted after the range, and totals keep no events. Their memory grows with the rows, and not with the events.
+16. An event exactly at a row's start, or at an opening or closing time, is counted on the later side of it. One that's a microsecond earlier is counted on the earlier side.
+17. Totalling a year by hour beats converting and looping, however my timestamps are rounded, and wherever the range starts.
 
 ## Other rules
 - A timestamp is a `Moment`, which counts microseconds and ignores leap seconds.
@@ -32,7 +35,6 @@
 - A conversion that fails gives no results, and names the first time at fault for any reason. An `_into` call then leaves its lists empty.
 - If `restore` gets more or fewer markers than times, it fails with both counts, ahead of any fault in a single time.
 - A local time whose moment would be outside Moment's range fails with `out_of_range`. A repeated time is still flagged if only one of its two moments is in that range.
-- Business hours are a weekly pattern on the local clock, with no holidays.
 - A business is open at its opening time, and closed at its closing time. A night shift belongs to the day on which it opens.
 - An opening that closes as it opens is refused, since it could mean no time or a whole day.
 - A LocalTime prints like a Moment without the Z. Within 26 hours of the ends of its range, it prints as microseconds. `LocalTime.parse` reads back whatever it prints, and gives none for any text whose second is 60.

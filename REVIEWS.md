@@ -1,4 +1,5 @@
 # Reviews
+The owner has settled every question below. Totals of rounded timestamps were tuned, and the rest stay as the package stood.
 
 ## 2027-01-07, of 816ca84
 **No bug was found.**
