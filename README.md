@@ -44,7 +44,7 @@ demo/main.stet is a similar program, which `stet build demo/main.stet -o tmp/dem
 | Call | What it does |
 |-|-|
 | `Zone.new(first_offset_seconds, changes, span)` | Checks and prepares a table. The span is the moments that it covers, and may be left out. |
-| `BusinessHours.new(openings)` | Takes any weekly pattern in whole minutes, including lunch breaks and night shifts. |
+| `BusinessHours.new(openings)` | Takes any weekly pattern in whole minutes, including lunch breaks and night shifts. An earlier `closes` means the next day, and there are no holidays: see [Business hours](#business-hours). |
 | `zone.to_local(moments, business)` | Returns lists of `times`, `occurrences`, `weekdays`, `hours` and `in_business_hours`. An occurrence is the repeat marker: `once`, `first` or `second`. It fails if a moment is outside the span. |
 | `zone.restore(times, occurrences)` | Undoes `to_local`. It fails with `counts_differ(times, markers)` if the lists aren't the same size, and otherwise if a marker doesn't fit its time. |
 | `zone.to_universal(times, policy)` | Converts local times that have no markers. Like `restore`, it returns `moments`, and `statuses` of `ordinary`, `repeated` or `skipped`. |
@@ -59,6 +59,11 @@ A policy makes one choice for repeated times and another for skipped ones. With 
 | `earlier` | The first 01:30 | 01:30, before the jump |
 | `later` | The second 01:30 | 03:30, after the jump |
 | `reject` | Fails with `repeated(index)` | Fails with `skipped(index)` |
+
+## Business hours
+On each of its `days`, an `Opening` is open from `opens` until just before `closes`, on a 24-hour local clock.
+- **A closing time that's earlier than the opening time means the next day.** That's how you write a night shift, such as `opens: 22h, closes: 6h`, so it isn't an error. Nine to five is `opens: 9h, closes: 17h`. With `closes: 5h`, each shift lasts 20 hours, and Monday to Friday is open for 100 hours, not 40.
+- **There are no holidays.** Every week is the same, so if Christmas Day falls on one of your days, it counts as open. That goes for `in_business_hours`, and for the open time, counts and sums of totals.
 
 ## Spans
 A `Span { start, end }` includes its start and not its end. You can leave out either or both, but then the first or the latest offset applies forever on that side, and nothing tells you when the table has run out. `Zone.new` fails with `empty_span` if the start isn't before the end.
@@ -114,18 +119,20 @@ fn main() {
 | `totals.rows()` | Returns every row so far, in order of moment, including those with no events. It fails with `SumOverflow { row }` for the first row whose `sum` or `open_sum` doesn't then fit in an Int. You can still add batches. |
 | `totals.count_before()`, `totals.count_after()` | Return how many events came before the range, and how many at or after its end. They never fail. |
 
-A row is a longest unbroken stretch of the range in which the local clock stays in one period. An hour's row also ends whenever the clocks move, so a repeated hour gets two rows. A period that the clocks skip has none, and one that they go back into gets another.
+**Totals can't be saved or loaded.** They last only as long as your program runs, so a nightly job that starts afresh has to add all of its events again.
+
+A row is a longest unbroken stretch of the range in which the local clock stays in one period. An hour's row also ends whenever the clocks move, so a repeated hour gets two rows. A period that the clocks skip has none, and one that they go back into gets another. An event that's exactly at a row's start, or at an opening or closing time, is counted on the later side of it.
 
 | A Row's fields | What they are |
 |-|-|
 | `start`, `end` | Its moments. It really lasted `end - start`. |
 | `local_start`, `occurrence` | The local time and the repeat marker of `start`. |
-| `open_time` | The real time for which the business was open. Both passes through a repeated time count, and skipped time doesn't. |
+| `open_time` | The real time for which the business was open. Both passes through a repeated time count, and skipped time doesn't. A holiday counts like any other day. |
 | `count`, `sum` | Its events, and their amounts. |
 | `open_count`, `open_sum` | The same, for just those in business hours. |
 
 ### Moving the end
-A report that grows each night can keep its totals. Move the end first, and then add the new events:
+A report that grows each night can keep its totals, if its program keeps running, since they can't be saved. Move the end first, and then add the new events:
 
 ```stet
 (first, tenth_ends) = (utc("2026-03-01T05:00:00Z"), utc("2026-03-11T04:00:00Z"))
@@ -181,17 +188,31 @@ Totals look most events up in a small table, without converting them. These are 
 
 | Input | Added as | By hand, with amounts | Totals, with amounts | By hand, without | Totals, without |
 |-|-|-:|-:|-:|-:|
-| Sorted | One list | 6.0 | 1.0 | 4.0 | 0.9 |
-| Sorted | Batches of 4,000 | 5.4 | 2.3 | 3.6 | 1.6 |
-| Shuffled | One list | 5.7 | 1.9 | 4.3 | 1.5 |
-| Shuffled | Batches of 4,000 | 6.7 | 4.8 | 4.6 | 3.2 |
+| Sorted | One list | 5.4 | 0.8 | 4.7 | 0.7 |
+| Sorted | Batches of 4,000 | 3.5 | 1.4 | 2.9 | 1.1 |
+| Shuffled | One list | 3.9 | 1.5 | 3.6 | 1.1 |
+| Shuffled | Batches of 4,000 | 3.6 | 2.7 | 2.8 | 2.0 |
 
 To time your own machine, run `stet build bench/totals.stet -o tmp/totals && tmp/totals`.
 
+Rounded timestamps, such as meter readings and bookings, are as quick as any others, wherever the range starts. These are from the same machine, for events with amounts in 2026, and a business that's open Monday to Friday from 09:00 to 17:00. Each cell has the time of totals, and then the time by hand.
+
+| Rounded to | Sorted, one list | Sorted, batches | Shuffled, one list | Shuffled, batches |
+|-|-:|-:|-:|-:|
+| A second | 0.8 / 5.6 | 1.6 / 4.6 | 1.3 / 3.4 | 2.6 / 3.6 |
+| A minute | 0.8 / 5.4 | 1.5 / 4.0 | 1.3 / 5.6 | 3.7 / 5.9 |
+| 5 minutes | 0.8 / 6.5 | 1.9 / 5.1 | 1.4 / 5.7 | 2.8 / 3.6 |
+| 15 minutes | 0.9 / 6.0 | 2.0 / 5.1 | 1.5 / 5.9 | 3.3 / 4.6 |
+| An hour | 0.9 / 5.8 | 1.7 / 4.6 | 1.3 / 3.6 | 2.6 / 3.7 |
+| An hour, plus 59:59 | 1.1 / 5.7 | 1.5 / 4.2 | 1.7 / 3.6 | 2.7 / 3.6 |
+| An hour, if it's open from 09:05 to 16:55 | 0.8 / 5.6 | 1.5 / 4.2 | 1.3 / 3.5 | 2.9 / 3.5 |
+
+To time these, run `stet build slow/rounded.stet -o tmp/rounded && tmp/rounded`, which takes about a minute. It also tries them without amounts, and with other roundings, hours and starts, and it fails if the loop ever wins. Totals won all of its 104 races, also with only AVX2.
+
 - Longer ranges are slower. In batches, 30 years take 3 to 5 ns an event if they're sorted, and otherwise 7 to 13, or about 40 by hour.
-- If the business opens and closes too often for the table, each event needs a search. That takes 25 to 70 ns, as for 200 years by month or a business that closes every other minute. Shuffled events take 90 to 700 ns in ranges of 400,000 rows or more.
-- Totals keep no events. They take about 140 bytes a row, a copy of the Zone, and up to 600 KB more. A reading takes 72 bytes a row. While the cores share a batch, which needs over 64 events a row, they take another 384 bytes a row. A million rows are set up in about 0.2 s.
-- A move works out all of the rows again, so it takes about as long as setting up the longer range, however many events were added. On an AMD EPYC, that's 1 ms for a year by hour, and 0.1 to 0.2 s for a million rows. It holds both the old rows and the new while it runs, and moves near a million rows peaked at 270 MB.
+- If the business opens and closes too often for the table, events need a search, whether or not they're rounded. That takes 20 to 70 ns, as for 200 years by month with a lunch break, or a business that closes every other minute. In a year by hour, it only happens where four or more edges come within 18 minutes. An edge is a row's start or end, an opening, a closing, a clock change, or either end of a repeated time. Shuffled events take 90 to 700 ns in ranges of 400,000 rows or more.
+- Totals keep no events. They take about 155 bytes a row, or 170 if the business opens and closes very often, a copy of the Zone, and up to 1.1 MB more. A reading takes 72 bytes a row. While the cores share a batch, which needs over 64 events a row, they take another 384 bytes a row. A million rows are set up in about 0.2 s.
+- A move works out all of the rows again, so it takes about as long as setting up the longer range, however many events were added. On an AMD EPYC, that's 1 ms for a year by hour, and 0.1 to 0.2 s for a million rows. It holds both the old rows and the new while it runs, and moves near a million rows peaked at 280 to 320 MB.
 
 ## What's proved
 These hold for every table, every span, every list and every order, however short or long the list is. They cover the `_into` calls, and all the shortcuts described under Speed.
@@ -234,7 +255,8 @@ A program that adds this package proves some of these claims again in its own fi
 - The built vector code, on real cores. test/millions.stet compares lists of three million in New York with the ordinary loop, whole and in batches, and tries the whole lists under two spans.
 - That the claims' calendar is the real one. Every month in Moment's range is compared with the `time` library's, by the 400-year cycle.
 - That totals match a plain version (tests/plain_totals.tests), on generated tables, openings, ranges and batches, including long ranges, refused batches, lists that the cores share, and moves between batches.
-- The built code for totals. test/totals.stet compares the counts and sums of three million events with an ordinary loop's, by each unit and for up to a million rows, with and without moves. Speed and memory were only measured by hand, and that includes a move's.
+- The built code for totals. test/totals.stet compares the counts and sums of three million events with an ordinary loop's, by each unit and for up to a million rows, with and without moves. test/rounded.stet checks every row of a year with ten million rounded timestamps.
+- That totals by hour need no search, except as described under Speed of totals. tiles.tests counts the searches, on generated tables, openings and ranges. Speed and memory were only measured by hand, and that includes a move's.
 
 ## What's checked at run time
 These panic if a caller breaks them: an offset is within 26 hours, and a `LocalTime(micros)` is within about 18,000 years of 1970. For a number from outside, use `OffsetSeconds.of(n)` or `LocalTime.of(n)`, which return none if it's out of range.

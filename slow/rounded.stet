@@ -1,5 +1,5 @@
 // Times totals of rounded timestamps beside converting them and looping over the results, and fails
-// if the loop ever wins. It takes a few minutes, and needs a quiet machine.
+// if the loop ever wins. It takes about a minute, and needs a quiet machine.
 
 import localtime { BusinessHours, Change, Opening, Span, Zone, monday_to_friday }
 import random
