@@ -1,17 +1,12 @@
 // How the end of totals moves later.
 
 import localtime { MoveError, Row, SumOverflow, Totals, Unit, Zone }
-import ./samples { move_refusal, new_york_2026, nine_to_five, utc, wall }
+import ./samples { move_refusal, new_york_2026, nine_to_five, times_and_figures, utc, wall }
 
 fn in_2026(text: Str) -> Moment { utc("2026-{text}") }
 
 fn totals_by(unit: Unit, start: Str, end: Str) -> Totals {
   Totals.new(new_york_2026(), nine_to_five(), unit, in_2026(start), in_2026(end))
-}
-
-// A row's length, its open time, and its counts and sums.
-fn figures(row: Row) -> (Duration, Duration, Int, Int, Int, Int) {
-  (row.end - row.start, row.open_time, row.count, row.sum, row.open_count, row.open_sum)
 }
 
 fn reading(totals: Totals) -> (List<Row>, Int, Int) {
@@ -30,21 +25,22 @@ test "old rows keep their events, and later batches may be anywhere in the longe
   totals.move_end(in_2026("03-10T04:00"))
   totals.add(["03-09T13:00", "03-06T22:00", "03-10T04:00"].map(in_2026), [5, 3, 9])
   expect (totals.count_before(), totals.count_after()) == (1, 1)
-  expect totals.rows().map(figures) == [
-    (24h, 8h, 2, 103, 1, 100),
-    (24h, 0h, 1, 20, 0, 0),
-    (23h, 0h, 0, 0, 0, 0),
-    (24h, 8h, 1, 5, 1, 5),
+  expect totals.rows().map(times_and_figures) == [
+    (24h, 8h, (2, 103, 1, 100)),
+    (24h, 0h, (1, 20, 0, 0)),
+    (23h, 0h, (0, 0, 0, 0)),
+    (24h, 8h, (1, 5, 1, 5)),
   ]
 }
 
 test "a last row that was cut short grows" {
   var totals = march_so_far()
-  expect totals.rows().map(figures) == [(239h, 56h, 1, 250, 1, 250)]
+  expect totals.rows().map(times_and_figures) == [(239h, 56h, (1, 250, 1, 250))]
   totals.move_end(in_2026("03-12T04:00"))
-  expect totals.rows().map(figures) == [(263h, 64h, 1, 250, 1, 250)]
+  expect totals.rows().map(times_and_figures) == [(263h, 64h, (1, 250, 1, 250))]
   totals.move_end(in_2026("04-02T04:00"))
-  expect totals.rows().map(figures) == [(743h, 176h, 1, 250, 1, 250), (24h, 8h, 0, 0, 0, 0)]
+  expect totals.rows().map(times_and_figures)
+    == [(743h, 176h, (1, 250, 1, 250)), (24h, 8h, (0, 0, 0, 0))]
 }
 
 test "a move through a repeated hour gives each pass its own row" {
@@ -83,7 +79,7 @@ test "the same end and a refused one change nothing, and the end can still move"
 
   totals.move_end(span_end)
   expect totals.rows().size == 10
-  expect figures(totals.rows()[8]) == (721h, 168h, 0, 0, 0, 0)
+  expect times_and_figures(totals.rows()[8]) == (721h, 168h, (0, 0, 0, 0))
 }
 
 test "a move may reach a million rows, and no more" {
@@ -116,7 +112,7 @@ test "a sum that doesn't fit doesn't stop a move, and is still exact" {
 
   totals.add([in_2026("07-15T13:30")], [-2])
   sum = Int.max_value() - 1
-  expect totals.rows().map(figures) == [(744h, 184h, 3, sum, 3, sum)]
+  expect totals.rows().map(times_and_figures) == [(744h, 184h, (3, sum, 3, sum))]
 }
 
 test "the end can move up to an event that was counted after the range, but not past it" {
@@ -132,7 +128,7 @@ test "the end can move up to an event that was counted after the range, but not 
   totals.move_end(late)
   expect move_refusal(edit totals, late + 1us) == :passes_event(late)
   totals.add([late - 1us], [4])
-  expect totals.rows().map(figures) == [(274h, 66h, 2, 254, 2, 254)]
+  expect totals.rows().map(times_and_figures) == [(274h, 66h, (2, 254, 2, 254))]
   expect totals.count_after() == 3
 }
 
@@ -140,7 +136,7 @@ test "an event in a batch that failed doesn't stop a move" {
   var totals = march_so_far()
   expect totals.add([in_2026("03-11T15:00"), utc("2028-01-01T00:00")]) fails :outside_span(1)
   totals.move_end(in_2026("03-12T04:00"))
-  expect totals.rows().map(figures) == [(263h, 64h, 1, 250, 1, 250)]
+  expect totals.rows().map(times_and_figures) == [(263h, 64h, (1, 250, 1, 250))]
 }
 
 test "the end can move to the last moment that there is" {

@@ -1,17 +1,17 @@
 import localtime { LocalTime, Occurrence, Status, UniversalTimes, Zone }
 import random
 import ./generated { any_moments, any_table }
-import ./samples { Outcome, new_york, nine_to_five, outcome, utc, wall }
+import ./samples { Outcome, new_york_2027, nine_to_five, outcome, utc, wall }
 
 test "the marker says which of a repeated time's moments is meant" {
   twice = wall("2027-11-07T01:30")
-  universal = new_york().restore([twice, twice], [:second, :first])
+  universal = new_york_2027().restore([twice, twice], [:second, :first])
   expect universal.moments == [utc("2027-11-07T06:30"), utc("2027-11-07T05:30")]
   expect universal.statuses == [:repeated, :repeated]
 }
 
 test "a marker that doesn't fit its time is refused" {
-  zone = new_york()
+  zone = new_york_2027()
   expect zone.restore([wall("2027-11-07T01:30")], [:once]) fails :repeated(0)
   expect zone.restore([wall("2027-03-14T02:30")], [each(Occurrence.all)]) fails :skipped(0)
   marker = each(Occurrence.first, Occurrence.second)
@@ -21,14 +21,14 @@ test "a marker that doesn't fit its time is refused" {
 test "a list of markers that was cut off is an error" {
   times = List.filled(3, wall("2027-01-07T12:00"))
   markers = "once once".words().filter_map(name => Occurrence.from_name(name))
-  expect new_york().restore(times, markers) fails :counts_differ(3, 2)
+  expect new_york_2027().restore(times, markers) fails :counts_differ(3, 2)
 }
 
 test "counts that differ come ahead of a skipped time, and leave reused lists empty" {
   (time_count, marker_count) = each((3, 2), (2, 3), (0, 1), (1, 0), (64, 63), (131_073, 131_072))
   times = List.filled(time_count, wall(each("2027-01-07T12:00", "2027-03-14T02:30")))
   markers = List.filled(marker_count, Occurrence.once)
-  zone = new_york()
+  zone = new_york_2027()
   expected = Outcome.failed(:counts_differ(time_count, marker_count))
   expect outcome(() => zone.restore(times, markers)) == expected
 
@@ -77,7 +77,7 @@ test "a wrong marker is found wherever it is, in a list of any length" {
   var markers = List.filled(size, Occurrence.once)
   markers[index] = :second
   times = List.filled(size, wall("2027-01-07T12:00"))
-  zone = new_york()
+  zone = new_york_2027()
   _ = zone.restore(times, markers) catch error {
     expect error == :not_repeated(index)
     return

@@ -1,7 +1,7 @@
 import localtime { BusinessHours, LocalTimes, Policy, UniversalTimes, Zone }
 import random
 import ./generated { any_moments, any_openings, any_table }
-import ./samples { new_york, nine_to_five, utc, wall }
+import ./samples { new_york_2027, nine_to_five, utc, wall }
 
 test "reused lists keep nothing from the batch before" (seed: Int) {
   var rng = random.new(seed), local = LocalTimes {}, universal = UniversalTimes {}
@@ -19,7 +19,7 @@ test "reused lists keep nothing from the batch before" (seed: Int) {
 
 test "a rejection leaves no guess behind" {
   var universal = UniversalTimes {}
-  zone = new_york()
+  zone = new_york_2027()
   times = [wall("2027-01-07T12:00"), wall("2027-03-14T02:30")]
   zone.to_universal_into(times, Policy { repeated: :later, skipped: :later }, edit universal)
   expect universal.statuses == [:ordinary, :skipped]
@@ -31,7 +31,7 @@ test "a rejection leaves no guess behind" {
 
 test "reused lists may be longer or shorter than the next batch, or have to be emptied" {
   var local = LocalTimes {}, universal = UniversalTimes {}
-  (zone, business) = (new_york(), nine_to_five())
+  (zone, business) = (new_york_2027(), nine_to_five())
   for size in [3, 140_000, 100, 0, 131_073, 63, 64, 0] {
     moments = List.filled_by(size, i => utc("2027-11-07T05:00") + (size + i) * 1s)
     zone.to_local_into(moments, business, edit local)

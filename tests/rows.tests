@@ -51,7 +51,7 @@ test "a repeated hour gets two rows, and makes its day longer" {
 
 test "a skipped hour has no row, and a change that keeps the offset ends none" {
   idle = Change { at: utc("2026-03-08T06:10"), offset_seconds: -5 * 3600 }
-  zone = each(new_york_2026(), new_york_2026([idle]))
+  zone = each(new_york_2026(), new_york_2026(more_changes: [idle]))
   expect outline(zone, :hour, "2026-03-08T05:20", "2026-03-08T07:45") == [
     (wall("2026-03-08T00:20"), :once, 40m),
     (wall("2026-03-08T01:00"), :once, 60m),
@@ -109,7 +109,7 @@ test "both passes through a repeated time are open time" {
 test "skipped time isn't open time" {
   night = BusinessHours.new([Opening { days: [:sunday], opens: 90m, closes: 150m }])
   idle = Change { at: utc("2026-03-08T06:10"), offset_seconds: -5 * 3600 }
-  zone = each(new_york_2026(), new_york_2026([idle]))
+  zone = each(new_york_2026(), new_york_2026(more_changes: [idle]))
   expect open_times(zone, night, :hour, "2026-03-08T05:20", "2026-03-08T07:45") == [0m, 30m, 0m]
 
   samoa = one_change(-10h, 14h, "2011-12-30T10:00")
@@ -167,11 +167,13 @@ test "a range may have a million rows, and no more" {
   expect rows_between(zone, :day, start, end + 1us).size == 41_667
 }
 
-test "Christmas Day is open like any Friday, and an earlier closing time is on the next day" {
-  (start, end) = (utc("2026-12-21T05:00"), utc("2026-12-28T05:00"))
-  expect rows_between(new_york_2026(), :week, start, end).map(row => row.open_time) == [40h]
+test "Christmas Day is open like any Friday" {
+  (zone, office) = (new_york_2026(), nine_to_five())
+  expect open_times(zone, office, :week, "2026-12-21T05:00", "2026-12-28T05:00") == [40h]
+}
 
+test "a closing time that's before the opening time is on the next day" {
   nights = BusinessHours.new([Opening { days: monday_to_friday, opens: 9h, closes: 5h }])
-  rows = Totals.new(new_york_2026(), nights, :week, start, end).rows()
-  expect rows.map(row => row.open_time) == [100h]
+  expect open_times(new_york_2026(), nights, :week, "2026-12-21T05:00", "2026-12-28T05:00")
+    == [100h]
 }

@@ -1,21 +1,8 @@
-import localtime { Change, LocalTime, LocalTimes, Policy, Span, UniversalTimes, Zone }
-import ./samples { failure, nine_to_five, utc, wall }
+import localtime { LocalTime, LocalTimes, Policy, Span, UniversalTimes }
+import ./samples { failure, new_york_2026, nine_to_five, utc, wall, year_2026 }
 
 const strict = Policy { repeated: :reject, skipped: :reject }
 const lenient = Policy { repeated: :later, skipped: :later }
-
-fn new_york_2026(span: Span) -> Zone {
-  changes = [
-    Change { at: utc("2026-03-08T07:00"), offset_seconds: -4 * 3600 },
-    Change { at: utc("2026-11-01T06:00"), offset_seconds: -5 * 3600 },
-  ]
-
-  Zone.new(-5 * 3600, changes, span)
-}
-
-fn year_2026() -> Span {
-  Span { start: utc("2026-01-01T05:00"), end: utc("2027-01-01T05:00") }
-}
 
 test "a span whose start isn't before its end is refused" {
   start = utc("2026-01-01T05:00")
@@ -30,7 +17,7 @@ test "a span of one microsecond converts just that moment" {
 }
 
 test "a span's first and last microseconds are converted and restored, and the next ones aren't" {
-  zone = new_york_2026(year_2026())
+  zone = new_york_2026()
   (first, last) = (utc("2026-01-01T05:00"), utc("2027-01-01T05:00") - 1us)
   local = zone.to_local([first, last], nine_to_five())
   expect "{local.times[0]} {local.times[1]}" == "2026-01-01T00:00:00.000 2026-12-31T23:59:59.999999"
@@ -41,7 +28,7 @@ test "a span's first and last microseconds are converted and restored, and the n
 
 test "either side of a span may be left out" {
   julys = [2026, 2027, 2025].map(year => utc("{year}-07-01T13:30"))
-  (year, office) = (year_2026(), nine_to_five())
+  (year, office) = (year_2026, nine_to_five())
   expect new_york_2026(year).to_local(julys, office) fails :outside_span(1)
   expect new_york_2026(Span { start: year.start }).to_local(julys, office) fails :outside_span(2)
   expect new_york_2026(Span { end: year.end }).to_local(julys, office) fails :outside_span(1)
@@ -50,7 +37,7 @@ test "either side of a span may be left out" {
 }
 
 test "a local time a microsecond outside the span isn't converted back" {
-  zone = new_york_2026(year_2026())
+  zone = new_york_2026()
   times = [each(LocalTime(wall("2026-01-01T00:00").micros() - 1), wall("2027-01-01T00:00"))]
   expect zone.to_universal(times, strict) fails :outside_span(0)
   expect zone.restore(times, [:once]) fails :outside_span(0)
@@ -59,7 +46,7 @@ test "a local time a microsecond outside the span isn't converted back" {
 }
 
 test "the first time at fault is named, whether it's skipped or outside the span" {
-  zone = new_york_2026(year_2026())
+  zone = new_york_2026()
   times = [wall("2026-03-08T02:30"), wall("2027-03-14T02:30")]
   expect zone.to_universal(times, lenient) fails :outside_span(1)
   expect zone.to_universal(times, strict) fails :skipped(0)
@@ -67,7 +54,7 @@ test "the first time at fault is named, whether it's skipped or outside the span
 }
 
 test "a span may end between the two moments of a repeated time" {
-  zone = new_york_2026(Span { ..year_2026(), end: utc("2026-11-01T06:00") })
+  zone = new_york_2026(Span { ..year_2026, end: utc("2026-11-01T06:00") })
   times = [wall("2026-11-01T01:30")]
   local = zone.to_local([utc("2026-11-01T05:30")], nine_to_five())
   expect local.times == times and local.occurrences == [:first]
@@ -99,7 +86,7 @@ test "a time that would also fail without the span keeps that error" {
 test "a local time outside the span is found wherever it is, in a list of any length" {
   size = each(1, 63, 64, 65, 130, 131_073)
   index = each(0, size / 2, size - 1)
-  zone = new_york_2026(year_2026())
+  zone = new_york_2026()
   var times = List.filled(size, wall("2026-12-31T23:59"))
   var universal = zone.to_universal(times, strict)
   for at in [index, size - 1] { times[at] = wall("2027-01-01T00:00") }
@@ -111,7 +98,7 @@ test "a local time outside the span is found wherever it is, in a list of any le
 test "a moment outside the span is found wherever it is, in a list of any length" {
   size = each(1, 63, 64, 65, 130, 131_073)
   index = each(0, size / 2, size - 1)
-  (zone, office) = (new_york_2026(year_2026()), nine_to_five())
+  (zone, office) = (new_york_2026(), nine_to_five())
   var moments = List.filled(size, utc("2026-01-01T05:00"))
   var local = zone.to_local(moments, office)
   for at in [index, size - 1] { moments[at] -= 1us }
@@ -121,7 +108,7 @@ test "a moment outside the span is found wherever it is, in a list of any length
 }
 
 test "the first of two stale timestamps in a million is named, and no list keeps anything" {
-  (zone, office) = (new_york_2026(year_2026()), nine_to_five())
+  (zone, office) = (new_york_2026(), nine_to_five())
   june = utc("2026-06-01T00:00")
   var moments = List.filled_by(1_000_000, i => june + i * 1s)
   var local = zone.to_local(moments, office)

@@ -1,19 +1,19 @@
 import localtime { Change, Choice, LocalTime, Occurrence, Policy, Status, Zone }
-import ./samples { new_york, outcome, utc, wall }
+import ./samples { new_york_2027, outcome, utc, wall }
 
 const strict = Policy { repeated: :reject, skipped: :reject }
 
 test "a repeated time is flagged, and resolved by its own half of the policy" {
   (repeated, moment) = each((Choice.earlier, "05:30"), (Choice.later, "06:30"))
   policy = Policy { repeated, skipped: each(Choice.all) }
-  universal = new_york().to_universal([wall("2027-11-07T01:30")], policy)
+  universal = new_york_2027().to_universal([wall("2027-11-07T01:30")], policy)
   expect universal.moments == [utc("2027-11-07T{moment}")] and universal.statuses == [:repeated]
 }
 
 test "a skipped time is flagged, and resolved by its own half of the policy" {
   (skipped, moment) = each((Choice.earlier, "06:30"), (Choice.later, "07:30"))
   policy = Policy { repeated: each(Choice.all), skipped }
-  universal = new_york().to_universal([wall("2027-03-14T02:30")], policy)
+  universal = new_york_2027().to_universal([wall("2027-03-14T02:30")], policy)
   expect universal.moments == [utc("2027-03-14T{moment}")] and universal.statuses == [:skipped]
 }
 
@@ -25,7 +25,7 @@ test "the times just outside those hours are ordinary" {
     wall("2027-11-07T02:00"),
   ]
 
-  expect new_york().to_universal(times, strict).moments == [
+  expect new_york_2027().to_universal(times, strict).moments == [
     utc("2027-03-14T07:00") - 1us,
     utc("2027-03-14T07:00"),
     utc("2027-11-07T05:00") - 1us,
@@ -36,10 +36,10 @@ test "the times just outside those hours are ordinary" {
 test "a rejection names the first time at fault, whichever block it's in" {
   var times = List.filled(2000, wall("2027-01-07T12:00"))
   times[1900] = wall("2027-03-14T02:00")
-  expect new_york().to_universal(times, strict) fails :skipped(1900)
+  expect new_york_2027().to_universal(times, strict) fails :skipped(1900)
   times[700] = wall("2027-11-07T01:00")
   times[701] = wall("2027-03-14T02:00")
-  expect new_york().to_universal(times, strict) fails :repeated(700)
+  expect new_york_2027().to_universal(times, strict) fails :repeated(700)
 }
 
 test "a time whose moment would be out of range is refused, and not clamped" {
@@ -55,9 +55,9 @@ test "a time whose moment would be out of range is refused, and not clamped" {
 test "a rejection names the first time at fault in a list that the cores share" {
   var times = List.filled(140_000, wall("2027-01-07T12:00"))
   times[139_999] = wall("2027-03-14T02:00")
-  expect new_york().to_universal(times, strict) fails :skipped(139_999)
+  expect new_york_2027().to_universal(times, strict) fails :skipped(139_999)
   times[70_000] = wall("2027-11-07T01:00")
-  expect new_york().to_universal(times, strict) fails :repeated(70_000)
+  expect new_york_2027().to_universal(times, strict) fails :repeated(70_000)
 }
 
 test "a time that's out of range is found wherever it is in a block" {

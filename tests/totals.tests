@@ -1,8 +1,8 @@
 // How totals count events.
 
-import localtime { BatchError, BusinessHours, Opening, Row, SumOverflow, Totals }
+import localtime { BatchError, BusinessHours, Opening, SumOverflow, Totals }
 import random
-import ./samples { new_york_2026, nine_to_five, utc }
+import ./samples { figures, new_york_2026, nine_to_five, utc }
 
 fn months_of_2026() -> Totals {
   Totals.new(
@@ -18,8 +18,6 @@ fn steady_year() -> List<Moment> {
   start = utc("2026-01-01T05:00")
   List.filled_by(1_051_200, i => start + i * 30s)
 }
-
-fn figures(row: Row) -> (Int, Int, Int, Int) { (row.count, row.sum, row.open_count, row.open_sum) }
 
 test "each pass through a repeated hour has its own events" {
   bar = BusinessHours.new([Opening { days: [:saturday], opens: 22h, closes: 90m }])
