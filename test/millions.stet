@@ -4,22 +4,7 @@
 import localtime { BusinessHours, LocalTime, Opening, Policy, Span, Zone, monday_to_friday }
 import random
 import ../bench/workload
-
-fn first_skipped(zone: Zone, times: [LocalTime]) -> Int? {
-  _ = zone.to_universal(times, Policy { repeated: :later, skipped: :reject }) catch error {
-    return if error is :skipped(index) { index } else { none }
-  }
-
-  none
-}
-
-fn first_outside<T>(convert: fn() -> T fails localtime.ConversionError) -> Int? {
-  _ = convert() catch error {
-    return if error is :outside_span(index) { index } else { none }
-  }
-
-  none
-}
+import ../tests/outcomes { outcome }
 
 // One span just holds the moments, and another leaves out their last month.
 fn check_spans(region: workload.Region, moments: [Moment], office: BusinessHours, load: Str) {
@@ -34,9 +19,10 @@ fn check_spans(region: workload.Region, moments: [Moment], office: BusinessHours
 
   early_end = end - 30 * 24h
   stale = Zone.new(region.first_offset_seconds, region.changes, Span { end: early_end })
-  first = moments.find_where(moment => moment >= early_end)
-  if first_outside(() => stale.to_local(moments, office)) != first
-      or first_outside(() => stale.restore(local.times, local.occurrences)) != first {
+  first = moments.find_where(moment => moment >= early_end) else panic("some are later")
+  if outcome(() => stale.to_local(moments, office)) != :failed(:outside_span(first))
+      or outcome(() => stale.restore(local.times, local.occurrences))
+        != :failed(:outside_span(first)) {
     panic("the wrong time is outside the span: {load}")
   }
 }
@@ -67,7 +53,8 @@ fn main() {
 
       // Parts fail on several cores at once, and the first time at fault is still the one named.
       first = universal.statuses.find(:skipped) else panic("some times were skipped")
-      if first_skipped(zone, times) != first { panic("the wrong time is rejected: {load}") }
+      rejected = outcome(() => zone.to_universal(times, Policy { ..policy, skipped: :reject }))
+      if rejected != :failed(:skipped(first)) { panic("the wrong time is rejected: {load}") }
 
       check_spans(region, moments, office, load)
 

@@ -1,27 +1,20 @@
 // Totals millions of events in built code, and compares every row with an ordinary loop's.
 
-import localtime {
-  BatchError, BusinessHours, MoveError, Opening, Row, Totals, Unit, Zone, monday_to_friday,
-}
+import localtime { BusinessHours, Opening, Totals, Unit, Zone, monday_to_friday }
 import random
 import ../bench/workload
+import ../tests/outcomes { Reading, outcome, reading }
 
-data Counted { rows: List<Row>, before: Int, after: Int }
-
-fn counted(totals: Totals) -> Counted {
-  Counted { rows: totals.rows(), before: totals.count_before(), after: totals.count_after() }
-}
-
-fn count_singly(empty: Totals, moments: [Moment], amounts: [Int], is_open: [Bool]) -> Counted {
-  var all = counted(empty)
+fn count_singly(empty: Totals, moments: [Moment], amounts: [Int], is_open: [Bool]) -> Reading {
+  var rows = empty.rows(), before = 0, after = 0
   for i, moment in moments {
-    index = all.rows.partition_point(row => row.end <= moment)
-    if moment < all.rows[0].start {
-      all.before += 1
-    } else if index == all.rows.size {
-      all.after += 1
+    index = rows.partition_point(row => row.end <= moment)
+    if moment < rows[0].start {
+      before += 1
+    } else if index == rows.size {
+      after += 1
     } else {
-      edit row = all.rows[index]
+      edit row = rows[index]
       row.count += 1
       row.sum += amounts[i]
       if is_open[i] {
@@ -31,17 +24,7 @@ fn count_singly(empty: Totals, moments: [Moment], amounts: [Int], is_open: [Bool
     }
   }
 
-  all
-}
-
-fn refusal(edit totals: Totals, moments: [Moment]) -> BatchError? {
-  totals.add(moments) catch error { return error }
-  none
-}
-
-fn move_refusal(edit totals: Totals, end: Moment) -> MoveError? {
-  totals.move_end(end) catch error { return error }
-  none
+  Reading { rows: :succeeded(rows), before, after }
 }
 
 // Adds the events in three turns, and moves the end ahead of each but the first.
@@ -50,7 +33,7 @@ fn count_with_moves(
   end: Moment,
   moments: [Moment],
   amounts: [Int],
-) -> Counted {
+) -> Reading {
   first_end = totals.rows().last()?.end else panic("there's always a row")
   middle = first_end + (end - first_end) / 2
   turns = moments.map(moment => Int(first_end <= moment < end) + Int(middle <= moment < end))
@@ -66,7 +49,7 @@ fn count_with_moves(
     totals.add(batch, batch_amounts)
   }
 
-  counted(totals)
+  reading(totals)
 }
 
 fn main() {
@@ -88,18 +71,18 @@ fn main() {
         var whole = Totals.new(zone, office, unit, start, start + length), batched = copy whole
         expected = count_singly(whole, moments, amounts, is_open)
         whole.add(moments, amounts)
-        if refusal(edit whole, spoiled) != :outside_span(moments.size) {
+        if outcome(() => whole.add(spoiled)) != :failed(:outside_span(moments.size)) {
           panic("the last timestamp isn't refused: {load}")
         }
 
-        if counted(whole) != expected { panic("the whole list differs: {load}") }
+        if reading(whole) != expected { panic("the whole list differs: {load}") }
 
         for at in 0..moments.size by 3999 {
           end = min(at + 3999, moments.size)
           batched.add(moments[at..end], amounts[at..end])
         }
 
-        if counted(batched) != expected { panic("the batches differ: {load}") }
+        if reading(batched) != expected { panic("the batches differ: {load}") }
 
         var short = Totals.new(zone, office, unit, start, start + length / 3)
         if count_with_moves(short, start + length, moments, amounts) != expected {
@@ -109,7 +92,7 @@ fn main() {
         short.add(moments)
         passed =
           moments.filter(moment => moment >= start + length / 3).min() else panic("some are later")
-        if move_refusal(edit short, start + length) != :passes_event(passed) {
+        if outcome(() => short.move_end(start + length)) != :failed(:passes_event(passed)) {
           panic("a move past an event isn't refused: {load}")
         }
       }

@@ -1,10 +1,11 @@
 // Compares the package with the plain version.
 
-import localtime { BusinessHours, ConversionError, LocalTime, Occurrence, Policy, Zone }
+import localtime { BusinessHours, LocalTime, Occurrence, Policy, Zone }
 import random
 import ./generated { any_local_times, any_moments, any_openings, any_span, any_table, one_of }
+import ./outcomes { outcome }
 import ./plain
-import ./samples { failure, nine_to_five, outcome }
+import ./samples { nine_to_five }
 
 test "sorted and shuffled moments get the plain version's local times" (seed: Int) {
   var rng = random.new(seed)
@@ -82,9 +83,11 @@ test "a span refuses the first moment outside it, and those inside come back exa
   unlimited = Zone.new(rules.first_offset_seconds, rules.changes)
   office = nine_to_five()
   for _ in ["sorted", "shuffled"] {
-    first_outside = moments.find_where(moment => plain.is_outside(span, moment))
-    expect failure(() => zone.to_local(moments, office))
-      == first_outside.map(index => ConversionError.outside_span(index))
+    if moments.find_where(moment => plain.is_outside(span, moment)) is some(first) {
+      expect zone.to_local(moments, office) fails :outside_span(first)
+    } else {
+      expect zone.to_local(moments, office) succeeds
+    }
 
     inside = moments.filter(moment => not plain.is_outside(span, moment))
     local = zone.to_local(inside, office)

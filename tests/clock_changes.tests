@@ -1,4 +1,5 @@
 import localtime { Change, OffsetSeconds, Zone }
+import ./outcomes { outcome }
 import ./samples { nine_to_five }
 
 fn change(since_1970: Duration, offset_seconds: OffsetSeconds) -> Change {
@@ -23,10 +24,6 @@ test "changes may come back to back, but not so that a time happens three times"
 }
 
 test "a refusal names the change" {
-  _ = Zone.new(0, [change(0h, 3600), change(30m, 0)]) catch error {
-    expect "{error}".starts_with("the change at 1970-01-01T00:30:00.000Z ")
-    return
-  }
-
-  expect false
+  expect outcome(() => Zone.new(0, [change(0h, 3600), change(30m, 0)])) is :failed(error)
+    and "{error}".starts_with("the change at 1970-01-01T00:30:00.000Z ")
 }

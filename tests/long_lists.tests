@@ -4,8 +4,8 @@
 import localtime { BusinessHours, ConversionError, LocalTime, Policy, Status, UniversalTimes, Zone }
 import random { Rng }
 import ./generated { any_local_times, any_moments, any_openings, any_table, one_of }
+import ./outcomes { outcome }
 import ./plain
-import ./samples { outcome }
 
 // Returns enough indexes below `count` for the cores to share. They're sorted, shuffled, or sorted
 // with some out of place. The parts may be whole blocks, or end in one that overlaps.

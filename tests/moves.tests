@@ -1,16 +1,13 @@
 // How the end of totals moves later.
 
-import localtime { MoveError, Row, SumOverflow, Totals, Unit, Zone }
-import ./samples { move_refusal, new_york_2026, nine_to_five, times_and_figures, utc, wall }
+import localtime { MoveError, SumOverflow, Totals, Unit, Zone }
+import ./outcomes { outcome, reading }
+import ./samples { new_york_2026, nine_to_five, times_and_figures, utc, wall }
 
 fn in_2026(text: Str) -> Moment { utc("2026-{text}") }
 
 fn totals_by(unit: Unit, start: Str, end: Str) -> Totals {
   Totals.new(new_york_2026(), nine_to_five(), unit, in_2026(start), in_2026(end))
-}
-
-fn reading(totals: Totals) -> (List<Row>, Int, Int) {
-  (totals.rows(), totals.count_before(), totals.count_after())
 }
 
 fn march_so_far() -> Totals {
@@ -73,7 +70,7 @@ test "the same end and a refused one change nothing, and the end can still move"
     (utc("2025-06-01T00:00"), MoveError.earlier_end),
     (span_end + 1us, MoveError.outside_span),
   ] {
-    expect move_refusal(edit totals, refused) == error
+    expect outcome(() => totals.move_end(refused)) == :failed(error)
     expect reading(totals) == before
   }
 
@@ -120,13 +117,13 @@ test "the end can move up to an event that was counted after the range, but not 
   var totals = march_so_far()
   totals.add([late + 48h, late, late], [1, 2, 3])
   before = reading(totals)
-  expect move_refusal(edit totals, late + each(1us, 100h)) == :passes_event(late)
+  expect totals.move_end(late + each(1us, 100h)) fails :passes_event(late)
   expect reading(totals) == before
 
   totals.move_end(late - 1h)
   totals.move_end(late)
   totals.move_end(late)
-  expect move_refusal(edit totals, late + 1us) == :passes_event(late)
+  expect totals.move_end(late + 1us) fails :passes_event(late)
   totals.add([late - 1us], [4])
   expect totals.rows().map(times_and_figures) == [(274h, 66h, (2, 254, 2, 254))]
   expect totals.count_after() == 3

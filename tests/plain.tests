@@ -1,5 +1,6 @@
 // The plain version, which takes one time at a time and reads the whole table for each. It's
-// written from SPEC.md and NOTES.md, and uses only the package's types. Times are in microseconds.
+// written from SPEC.md, README.md and NOTES.md, and uses only the package's types. Times are in
+// microseconds.
 
 import localtime {
   Change, ConversionError, Occurrence, Opening, Policy, Span, Status, UniversalTimes, Weekday,

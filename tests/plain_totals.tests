@@ -1,5 +1,5 @@
-// The plain version of totals. It's written from the rules in NOTES.md, and uses only the package's
-// types. Times are in microseconds.
+// The plain version of totals. It's written from README.md and NOTES.md, and uses only the
+// package's types. Times are in microseconds.
 
 import localtime { LocalTime, MoveError, Opening, Row, Span, SumOverflow, Unit }
 import time
@@ -36,12 +36,13 @@ pub fn Report.rows(self, events: [Event]) -> List<Row> fails SumOverflow {
   rows
 }
 
-// The error for moving the end after these events, if any. No report here has too many rows.
-pub fn Report.move_refusal(self, span: Span, events: [Event], end: Moment) -> MoveError? {
-  if end < @end { return :earlier_end }
-  if plain.is_outside(span, end - 1us) { return :outside_span }
+// Moves the end, once these events have been added. No report here has too many rows.
+pub fn Report.move_end(edit self, span: Span, events: [Event], end: Moment) fails MoveError {
+  if end < @end { fail :earlier_end }
+  if plain.is_outside(span, end - 1us) { fail :outside_span }
   passed = events.map(event => event.at).filter(at => @end <= at < end)
-  :passes_event(try passed.min())
+  if passed.min() is some(earliest) { fail :passes_event(earliest) }
+  @end = end
 }
 
 fn exact_sum(events: [Event]) -> Int? { Int.of(events.map(event => i128(event.amount)).sum()) }

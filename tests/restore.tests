@@ -1,7 +1,7 @@
 import localtime { LocalTime, Occurrence, Status, UniversalTimes, Zone }
 import random
 import ./generated { any_moments, any_table }
-import ./samples { Outcome, new_york_2027, nine_to_five, outcome, utc, wall }
+import ./samples { new_york_2027, nine_to_five, utc, wall }
 
 test "the marker says which of a repeated time's moments is meant" {
   twice = wall("2027-11-07T01:30")
@@ -29,15 +29,12 @@ test "counts that differ come ahead of a skipped time, and leave reused lists em
   times = List.filled(time_count, wall(each("2027-01-07T12:00", "2027-03-14T02:30")))
   markers = List.filled(marker_count, Occurrence.once)
   zone = new_york_2027()
-  expected = Outcome.failed(:counts_differ(time_count, marker_count))
-  expect outcome(() => zone.restore(times, markers)) == expected
+  expect zone.restore(times, markers) fails :counts_differ(time_count, marker_count)
 
   var universal = zone.restore([wall("2027-01-07T12:00")], [:once])
-  expect outcome(() => {
-    zone.restore_into(times, markers, edit universal)
-    universal
-  }) == expected
-
+  expect zone.restore_into(times, markers, edit universal) fails :counts_differ(
+    time_count, marker_count,
+  )
   expect universal == UniversalTimes {}
 }
 
@@ -77,13 +74,7 @@ test "a wrong marker is found wherever it is, in a list of any length" {
   var markers = List.filled(size, Occurrence.once)
   markers[index] = :second
   times = List.filled(size, wall("2027-01-07T12:00"))
-  zone = new_york_2027()
-  _ = zone.restore(times, markers) catch error {
-    expect error == :not_repeated(index)
-    return
-  }
-
-  expect false
+  expect new_york_2027().restore(times, markers) fails :not_repeated(index)
 }
 
 test "a date that stands for \"no end\" is restored from its local time's text" {

@@ -1,9 +1,6 @@
-// Tables, times and helpers that several test files share.
+// Tables, times and views of a row that several test files share.
 
-import localtime {
-  BusinessHours, Change, ConversionError, LocalTime, MoveError, Opening, Row, Span, Totals,
-  UniversalTimes, Zone, monday_to_friday,
-}
+import localtime { BusinessHours, Change, LocalTime, Opening, Row, Span, Zone, monday_to_friday }
 import time
 
 pub fn utc(text: Str) -> Moment {
@@ -47,20 +44,4 @@ pub fn figures(row: Row) -> (Int, Int, Int, Int) {
 // A row's length and its open time, and then its figures.
 pub fn times_and_figures(row: Row) -> (Duration, Duration, (Int, Int, Int, Int)) {
   (row.end - row.start, row.open_time, figures(row))
-}
-
-pub type Outcome = converted(UniversalTimes) | failed(ConversionError)
-
-pub fn outcome(convert: fn() -> UniversalTimes fails ConversionError) -> Outcome {
-  :converted(convert() catch error { return :failed(error) })
-}
-
-pub fn failure<T>(convert: fn() -> T fails ConversionError) -> ConversionError? {
-  _ = convert() catch error { return error }
-  none
-}
-
-pub fn move_refusal(edit totals: Totals, end: Moment) -> MoveError? {
-  totals.move_end(end) catch error { return error }
-  none
 }

@@ -1,5 +1,5 @@
 import localtime { LocalTime, LocalTimes, Policy, Span, UniversalTimes }
-import ./samples { failure, new_york_2026, nine_to_five, utc, wall, year_2026 }
+import ./samples { new_york_2026, nine_to_five, utc, wall, year_2026 }
 
 const strict = Policy { repeated: :reject, skipped: :reject }
 const lenient = Policy { repeated: :later, skipped: :later }
@@ -90,7 +90,7 @@ test "a local time outside the span is found wherever it is, in a list of any le
   var times = List.filled(size, wall("2026-12-31T23:59"))
   var universal = zone.to_universal(times, strict)
   for at in [index, size - 1] { times[at] = wall("2027-01-01T00:00") }
-  expect failure(() => zone.to_universal(times, strict)) == :outside_span(index)
+  expect zone.to_universal(times, strict) fails :outside_span(index)
   expect zone.to_universal_into(times, strict, edit universal) fails :outside_span(_)
   expect universal == UniversalTimes {}
 }
@@ -102,7 +102,7 @@ test "a moment outside the span is found wherever it is, in a list of any length
   var moments = List.filled(size, utc("2026-01-01T05:00"))
   var local = zone.to_local(moments, office)
   for at in [index, size - 1] { moments[at] -= 1us }
-  expect failure(() => zone.to_local(moments, office)) == :outside_span(index)
+  expect zone.to_local(moments, office) fails :outside_span(index)
   expect zone.to_local_into(moments, office, edit local) fails :outside_span(_)
   expect local == LocalTimes {}
 }

@@ -1,5 +1,5 @@
 import localtime { Change, Choice, LocalTime, Occurrence, Policy, Status, Zone }
-import ./samples { new_york_2027, outcome, utc, wall }
+import ./samples { new_york_2027, utc, wall }
 
 const strict = Policy { repeated: :reject, skipped: :reject }
 
@@ -64,13 +64,7 @@ test "a time that's out of range is found wherever it is in a block" {
   var times = List.filled(100, wall("2027-01-07T12:00"))
   index = each(0..100)
   times[index] = LocalTime((1 << 59) + 1)
-  zone = Zone.new(0, [])
-  _ = zone.to_universal(times, strict) catch error {
-    expect error == :out_of_range(index)
-    return
-  }
-
-  expect false
+  expect Zone.new(0, []).to_universal(times, strict) fails :out_of_range(index)
 }
 
 test "every time in a day that Samoa skipped is flagged, however many are converted together" {
@@ -91,6 +85,6 @@ test "a time that's out of range is named by its index in a list that the cores 
   index = each(8_750, 70_001, 139_999)
   times[index] = LocalTime((1 << 59) + 1)
   (zone, markers) = (Zone.new(0, []), times.map(_ => Occurrence.once))
-  expect outcome(() => zone.to_universal(times, strict)) == :failed(:out_of_range(index))
-  expect outcome(() => zone.restore(times, markers)) == :failed(:out_of_range(index))
+  expect zone.to_universal(times, strict) fails :out_of_range(index)
+  expect zone.restore(times, markers) fails :out_of_range(index)
 }

@@ -1,11 +1,11 @@
 // Compares totals with their plain version.
 
-import localtime { BatchError, BusinessHours, Row, Span, SumOverflow, Totals, Unit, Zone }
+import localtime { BatchError, BusinessHours, Row, Span, Totals, Unit, Zone }
 import random { Rng }
 import ./generated { any_moments, any_openings, any_table, one_of }
+import ./outcomes { outcome }
 import ./plain
 import ./plain_totals { Event, Report }
-import ./samples { move_refusal }
 
 // Its range is around a change, and has from a microsecond or two to some dozens of rows.
 fn any_report(edit rng: Rng, unit: Unit) -> Report {
@@ -54,14 +54,8 @@ fn add_events(edit totals: Totals, events: [Event]) fails BatchError {
   totals.add(events.map(event => event.at), events.map(event => event.amount))
 }
 
-type Reading = rows(List<Row>) | overflow(Int)
-
-fn reading(rows: fn() -> List<Row> fails SumOverflow) -> Reading {
-  :rows(rows() catch error { return :overflow(error.row) })
-}
-
 fn expect_plain_totals(totals: Totals, report: Report, events: [Event]) {
-  expect reading(() => totals.rows()) == reading(() => report.rows(events))
+  expect outcome(() => totals.rows()) == outcome(() => report.rows(events))
   expect totals.count_before() == events.count(event => event.at < report.start)
   expect totals.count_after() == events.count(event => event.at >= report.end)
 }
@@ -141,9 +135,7 @@ test "moves between batches give the plain version's totals for the longer range
     // The last of these is as far as the end can go, if an event is in its way.
     reachable = added.map(event => event.at).filter(at => report.end <= at < next).min() else next
     for end in outside + [report.end - 1us, next, reachable] {
-      expected = report.move_refusal(span, added, end)
-      expect move_refusal(edit totals, end) == expected
-      if expected is none { report.end = end }
+      expect outcome(() => totals.move_end(end)) == outcome(() => report.move_end(span, added, end))
     }
 
     expect report.end == reachable
@@ -181,12 +173,12 @@ test "a list that the cores share gets the plain version's totals" (seed: Int, u
 
   var totals = totals_for(report)
   add_events(edit totals, events)
-  expected = reading(() => {
+  expected = outcome(() => {
     rows = report.rows(small.map(event => Event { ..event, amount: event.amount * copies }))
     rows.map(row => Row { ..row, count: row.count * copies, open_count: row.open_count * copies })
   })
 
-  expect reading(() => totals.rows()) == expected
+  expect outcome(() => totals.rows()) == expected
   expect totals.count_before() == events.count(event => event.at < report.start)
   expect totals.count_after() == events.count(event => event.at >= report.end)
 }
