@@ -1,8 +1,8 @@
 // Events that are on an edge, or a microsecond from one. test/rounded.stet has a year of them.
 
-import localtime { BusinessHours, MoveError, Opening, Totals, Zone, monday_to_friday }
+import localtime { BusinessHours, Change, MoveError, Opening, Totals, Zone, monday_to_friday }
 import random
-import ./samples { new_york_2026, nine_to_five, utc, wall }
+import ./samples { new_york_2026, nine_to_five, times_and_figures, utc, wall }
 
 // Adds 100 of each event, sorted or shuffled, and whole or in batches.
 fn add_hundreds(edit totals: Totals, events: [(Moment, Int)], has_amounts: Bool = true) {
@@ -57,4 +57,38 @@ test "an event at an opening or a closing is on its later side, wherever the ran
   ])
 
   expect totals.rows().map(row => (row.sum, row.open_sum)) == [(100, 0), (6200, 2400)]
+}
+
+test "a change from an offset with odd seconds cuts rows and events at its microsecond" {
+  (start, end) = (utc("1972-01-06T23:00"), utc("1972-01-07T02:00"))
+  change = utc("1972-01-07T00:44") + 30s
+  monrovia = Zone.new(-(44 * 60 + 30), [Change { at: change, offset_seconds: 0 }])
+  var totals = Totals.new(monrovia, nine_to_five(), :hour, start, end)
+  totals.add([change - 1us, change], [1, 10])
+  expect totals.rows().map(row => ("{row.local_start}", row.end - row.start, row.sum)) == [
+    ("1972-01-06T22:15:30.000", 44m + 30s, 0),
+    ("1972-01-06T23:00:00.000", 1h, 1),
+    ("1972-01-07T00:44:30.000", 15m + 30s, 10),
+    ("1972-01-07T01:00:00.000", 1h, 0),
+  ]
+}
+
+test "events get their statuses among openings that are a minute apart" {
+  fitful = BusinessHours.new([1m, 3m, 5m].map(past => {
+    Opening { days: monday_to_friday, opens: 9h + past, closes: 9h + past + 1m }
+  }))
+
+  nine = utc("2026-07-01T09:00")
+  var totals = Totals.new(Zone.new(0, []), fitful, :hour, nine, nine + 1h)
+  add_hundreds(edit totals, List.filled_by(8, i => (nine + i * 1m, 1 << i)))
+  expect totals.rows().map(times_and_figures) == [(1h, 3m, (800, 25_500, 300, 4200))]
+}
+
+test "Sunday's night shift is shared between two weeks" {
+  night = BusinessHours.new([Opening { days: [:sunday], opens: 22h, closes: 6h }])
+  monday = utc("2026-12-28T00:00")
+  var totals = Totals.new(Zone.new(0, []), night, :week, monday - 24h, utc("2027-01-04T03:00"))
+  totals.add([monday - 1us, monday, monday + 6h], [1, 10, 100])
+  expect totals.rows().map(times_and_figures)
+    == [(24h, 2h, (1, 1, 1, 1)), (168h, 8h, (2, 110, 1, 10)), (3h, 3h, (0, 0, 0, 0))]
 }

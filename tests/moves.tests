@@ -144,3 +144,12 @@ test "the end can move to the last moment that there is" {
   totals.move_end(last)
   expect totals.rows().last()?.end == last and totals.count_after() == added
 }
+
+test "a move gives February its leap day" {
+  (start, end) = (utc("2028-02-01T00:00"), utc("2028-02-29T00:00"))
+  var totals = Totals.new(Zone.new(0, []), nine_to_five(), :month, start, end)
+  totals.add([utc("2028-02-28T10:00")], [7])
+  totals.move_end(utc("2028-03-01T12:00"))
+  expect totals.rows().map(times_and_figures)
+    == [(696h, 168h, (1, 7, 1, 7)), (12h, 3h, (0, 0, 0, 0))]
+}

@@ -5,7 +5,7 @@ import localtime {
   Zone, monday_to_friday,
 }
 import time
-import ./samples { new_york_2026, nine_to_five, utc, wall }
+import ./samples { new_york_2026, nine_to_five, one_change, utc, wall }
 
 fn rows_between(zone: Zone, unit: Unit, start: Moment, end: Moment) -> List<Row> {
   Totals.new(zone, nine_to_five(), unit, start, end).rows()
@@ -31,10 +31,6 @@ fn open_times(
   end: Str,
 ) -> List<Duration> {
   Totals.new(zone, business, unit, utc(start), utc(end)).rows().map(row => row.open_time)
-}
-
-fn one_change(before: Duration, after: Duration, at: Str) -> Zone {
-  Zone.new(before.seconds(), [Change { at: utc(at), offset_seconds: after.seconds() }])
 }
 
 test "a repeated hour gets two rows, and makes its day longer" {
@@ -176,4 +172,16 @@ test "a closing time that's before the opening time is on the next day" {
   nights = BusinessHours.new([Opening { days: monday_to_friday, opens: 9h, closes: 5h }])
   expect open_times(new_york_2026(), nights, :week, "2026-12-21T05:00", "2026-12-28T05:00")
     == [100h]
+}
+
+test "an opening may have no days, or close at 00:00" {
+  zone = Zone.new(0, [])
+  business = BusinessHours.new([
+    Opening { days: [], opens: 9h, closes: 17h },
+    Opening { days: [:friday], opens: 22h, closes: 0h },
+  ])
+
+  moments = [12h, 22h, 24h - 1us, 24h].map(clock => utc("2026-07-03T00:00") + clock)
+  expect zone.to_local(moments, business).in_business_hours == [false, true, true, false]
+  expect open_times(zone, business, :week, "2026-06-29T00:00", "2026-07-06T00:00") == [2h]
 }

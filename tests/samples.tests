@@ -33,6 +33,10 @@ pub fn new_york_2026(span: Span = year_2026, more_changes: [Change] = []) -> Zon
   Zone.new(-5 * 3600, changes + more_changes, span)
 }
 
+pub fn one_change(before: Duration, after: Duration, at: Str) -> Zone {
+  Zone.new(before.seconds(), [Change { at: utc(at), offset_seconds: after.seconds() }])
+}
+
 pub fn nine_to_five() -> BusinessHours {
   BusinessHours.new([Opening { days: monday_to_friday, opens: 9h, closes: 17h }])
 }

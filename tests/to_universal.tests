@@ -1,5 +1,5 @@
 import localtime { Change, Choice, LocalTime, Occurrence, Policy, Status, Zone }
-import ./samples { new_york_2027, utc, wall }
+import ./samples { new_york_2027, one_change, utc, wall }
 
 const strict = Policy { repeated: :reject, skipped: :reject }
 
@@ -87,4 +87,16 @@ test "a time that's out of range is named by its index in a list that the cores 
   (zone, markers) = (Zone.new(0, []), times.map(_ => Occurrence.once))
   expect zone.to_universal(times, strict) fails :out_of_range(index)
   expect zone.restore(times, markers) fails :out_of_range(index)
+}
+
+test "a jump of half an hour skips just that half hour" {
+  lord_howe = one_change(630m, 11h, "2026-10-03T15:30")
+  (two, jump) = (wall("2026-10-04T02:00"), utc("2026-10-03T15:30"))
+  times = [LocalTime(two.micros() - 1), two, wall("2026-10-04T02:15"), wall("2026-10-04T02:30")]
+  expect lord_howe.to_universal(times, strict) fails :skipped(1)
+
+  (skipped, first) = each((Choice.earlier, jump - 30m), (Choice.later, jump))
+  universal = lord_howe.to_universal(times, Policy { ..strict, skipped })
+  expect universal.moments == [jump - 1us, first, first + 15m, jump]
+  expect universal.statuses == [:ordinary, :skipped, :skipped, :ordinary]
 }
