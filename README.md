@@ -38,7 +38,7 @@ fn main() {
 }
 ```
 
-demo/main.stet is a similar program, which `stet build demo/main.stet -o tmp/demo` builds. bench/workload.stet shows how to fill a table from the `tzdata` library.
+demo/main.stet is a similar program, which `stet build demo/main.stet -o tmp/demo` builds. bench/loads.stet shows how to fill a table from the `tzdata` library.
 
 ## The calls
 | Call | What it does |

@@ -1,10 +1,9 @@
 // Times ten million timestamps through each conversion, beside an ordinary loop.
 
-import localtime {
-  BusinessHours, LocalTimes, Opening, Policy, UniversalTimes, Zone, monday_to_friday,
-}
+import localtime { BusinessHours, LocalTimes, Policy, UniversalTimes, Zone }
 import random
-import ./workload
+import ./loads
+import ./ordinary { Converter }
 
 const count = 10_000_000
 
@@ -25,20 +24,20 @@ fn print_row(label: Str, cells: [Text]) {
 }
 
 fn main() {
-  region = workload.new_york()
-  zone = Zone.new(region.first_offset_seconds, region.changes)
-  office = BusinessHours.new([Opening { days: monday_to_friday, opens: 9h, closes: 17h }])
+  region = loads.new_york()
+  zone = region.zone()
+  (office, ordinary) = (BusinessHours.new(loads.office), Converter.new(region, loads.office))
   policy = Policy { repeated: :later, skipped: :later }
   var rng = random.new(1)
 
   Console.print("ns for each timestamp                ordinary new lists    reused")
   var local = LocalTimes {}, universal = UniversalTimes {}
   for years in [1, 50] {
-    var moments = workload.sorted_moments(count, years)
+    var moments = loads.sorted_moments(count, years)
     for order in ["sorted", "shuffled"] {
       load = "{years.with_noun("year", "years")}, {order}".pad_end(21)
       print_row("{load}to_local", [
-        best_time(() => region.to_local(moments).times.size),
+        best_time(() => ordinary.to_local(moments).times.size),
         best_time(() => zone.to_local(moments, office).times.size),
         best_time(() => {
           zone.to_local_into(moments, office, edit local)
@@ -47,7 +46,7 @@ fn main() {
       ])
 
       print_row("{load}to_universal", [
-        best_time(() => region.to_universal(local.times).moments.size),
+        best_time(() => ordinary.to_universal(local.times).moments.size),
         best_time(() => zone.to_universal(local.times, policy).moments.size),
         best_time(() => {
           zone.to_universal_into(local.times, policy, edit universal)

@@ -4,7 +4,7 @@
 
 import localtime { BusinessHours, LocalTimes, Policy, Span, UniversalTimes, Zone }
 import random
-import ./workload
+import ./loads
 
 const count = 10_000_000
 const batch_size = 4000
@@ -72,17 +72,17 @@ fn print_row(label: Str, all: [Costs]) {
 }
 
 fn main() {
-  region = workload.new_york()
-  span = if Env.args() is ["span"] { workload.span() } else { Span {} }
-  zone = Zone.new(region.first_offset_seconds, region.changes, span)
-  shop = workload.shop()
+  region = loads.new_york()
+  span = if Env.args() is ["span"] { loads.span() } else { Span {} }
+  zone = region.zone(span)
+  shop = BusinessHours.new(loads.shop)
 
   Console.print("ns for each timestamp".pad_end(44) + "      to_local       restore  to_universal")
   var rng = random.new(1), total = 0s
   for is_shuffled in [false, true] {
     name = if is_shuffled { "30 years, shuffled" } else { "2 years, nearly sorted" }
-    var log = workload.sorted_moments(count, if is_shuffled { 30 } else { 2 })
-    if is_shuffled { rng.shuffle(edit log) } else { workload.delay_some(edit log, edit rng) }
+    var log = loads.sorted_moments(count, if is_shuffled { 30 } else { 2 })
+    if is_shuffled { rng.shuffle(edit log) } else { loads.delay_some(edit log, edit rng) }
 
     start = Clock.monotonic()
     whole = List.filled_by(rounds, _ => with_new_lists(zone, shop, log, count))

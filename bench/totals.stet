@@ -1,10 +1,10 @@
 // Times totals of ten million events by hour over a year, beside converting them and looping over
 // the results.
 
-import localtime { Zone }
+import localtime { BusinessHours }
 import random
 import ./race { Load, count }
-import ./workload
+import ./loads
 
 fn print_row(load: Load, label: Str, batch_size: Int, has_amounts: Bool) {
   times = load.race(batch_size, has_amounts, rounds: 15)
@@ -13,12 +13,12 @@ fn print_row(load: Load, label: Str, batch_size: Int, has_amounts: Bool) {
 }
 
 fn main() {
-  region = workload.new_york()
+  region = loads.new_york()
   var rng = random.new(1)
-  log = workload.sorted_moments(count, 1)
+  log = loads.sorted_moments(count, 1)
   var load = Load {
-    zone: Zone.new(region.first_offset_seconds, region.changes, workload.span()),
-    shop: workload.shop(),
+    zone: region.zone(loads.span()),
+    shop: BusinessHours.new(loads.shop),
     start: log[0],
     length: 365 * 24h,
     log,

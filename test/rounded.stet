@@ -4,7 +4,7 @@
 import localtime { BusinessHours, Opening, Row, Span, Totals, Zone, monday_to_friday }
 import random
 import time
-import ../bench/workload
+import ../bench/loads
 
 const count = 8760 * 1200
 
@@ -13,8 +13,8 @@ fn utc(text: Str) -> Moment { time.parse(text) else panic("{text} isn't a timest
 // Returns the rows, which have to be the same each way. Every amount is 5.
 fn rows_for(opens: Duration, closes: Duration, step: Duration, later: Duration) -> List<Row> {
   (start, end) = (utc("2026-01-01T05:00:00Z"), utc("2027-01-01T05:00:00Z"))
-  region = workload.new_york()
-  zone = Zone.new(region.first_offset_seconds, region.changes, Span { start, end })
+  region = loads.new_york()
+  zone = region.zone(Span { start, end })
   business = BusinessHours.new([Opening { days: monday_to_friday, opens, closes }])
   per_step = 1200 / (1h / step)
   var moments = List.filled_by(count, i => start + (i / per_step) * step + later)

@@ -1,8 +1,9 @@
 // Totals millions of events in built code, and compares every row with an ordinary loop's.
 
-import localtime { BusinessHours, Opening, Totals, Unit, Zone, monday_to_friday }
+import localtime { BusinessHours, Totals, Unit, Zone }
 import random
-import ../bench/workload
+import ../bench/loads
+import ../bench/ordinary { Converter }
 import ../tests/outcomes { Reading, outcome, reading }
 
 fn count_singly(empty: Totals, moments: [Moment], amounts: [Int], is_open: [Bool]) -> Reading {
@@ -53,18 +54,18 @@ fn count_with_moves(
 }
 
 fn main() {
-  region = workload.new_york()
-  zone = Zone.new(region.first_offset_seconds, region.changes, workload.span())
-  office = BusinessHours.new([Opening { days: monday_to_friday, opens: 9h, closes: 17h }])
+  region = loads.new_york()
+  zone = region.zone(loads.span())
+  (office, ordinary) = (BusinessHours.new(loads.office), Converter.new(region, loads.office))
   var rng = random.new(1)
   amounts = List.filled_by(3_000_001, _ => rng.between(-(1 << 50), 1 << 50))
 
   // By hour, the longer range has the most rows that are allowed.
   for (years, length) in [(1, 8000h), (120, 1_000_000h)] {
-    var moments = workload.sorted_moments(amounts.size, years)
+    var moments = loads.sorted_moments(amounts.size, years)
     start = moments[0] + 100h
     for order in ["sorted", "shuffled"] {
-      is_open = region.to_local(moments).in_business_hours
+      is_open = ordinary.to_local(moments).in_business_hours
       spoiled = copy moments + [start + 2_000_000h]
       for unit in Unit.all {
         load = "{years} years, {order}, by {unit.name}"
