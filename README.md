@@ -174,7 +174,7 @@ These are nanoseconds for each of ten million timestamps in New York, with a lun
 | 30 years, shuffled | One list | 1.4 | 1.1 | 1.2 |
 | 30 years, shuffled | Batches of 4,000 | 2.1 | 1.1 | 1.1 |
 
-To time your own machine, run `stet build bench/report.stet -o tmp/report && tmp/report`. Run `tmp/report span` to time a table that has a span. bench/main.stet compares the calls with the ordinary loop.
+To time your own machine, run `stet build bench/conversions.stet -o tmp/conversions && tmp/conversions`, which times the ordinary loop too. Run `tmp/conversions span` to time a table that has a span.
 
 - A list of more than 131,072 is shared among all cores, except inside a server's request. Much of its time goes on fresh memory, so the `_into` calls are about twice as fast. They make little difference to a batch.
 - A span adds up to about 0.1 ns a timestamp, or 0.2 with only AVX2, since each block is compared with its ends. That was on a faster machine than the table's, an AMD EPYC, where sorted batches took 30 to 40% longer to convert back, and the other loads up to 15% longer. With no span, those comparisons are skipped.
