@@ -27,6 +27,13 @@ fn part_size_for(size: Size) -> Size {
 // and the system clears one for each of them.
 const max_part_size = 524_288
 
+// Says that none of the first `count` parts has failed.
+spec fn have_succeeded(errors: [ConversionError?], count: Int) -> Bool {
+  require count <= errors.size
+
+  every part in 0..count { errors[part] is none }
+}
+
 // The cores total a long list in a fixed number of shares, since each needs tallies of its own.
 const share_count = 8
 

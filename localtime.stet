@@ -10,6 +10,7 @@ part bins
 part business_hours
 part clock
 part clock_changes
+part conversion_error
 part counting
 part lists
 part open_time
@@ -24,6 +25,7 @@ part to_universal
 part totals
 part wall_clock
 part week
+part zone_timelines
 part proofs/bins, proofs/clock, proofs/clock_changes, proofs/moves, proofs/open_time
 part proofs/periods, proofs/tallies, proofs/week
 
@@ -47,28 +49,6 @@ pub type Zone {
   jumps: ProofOnly<List<Jump>>,
 }
   claim are_made_from(@by_moment, @earlier_by_local, @later_by_local, @first_offset, @jumps)
-
-// Says that all three timelines describe the same jumps. Only proofs keep those.
-spec fn are_made_from(
-  by_moment: Timeline,
-  earlier_by_local: Timeline,
-  later_by_local: Timeline,
-  first_offset: OffsetSeconds,
-  jumps: [Jump],
-) -> Bool {
-  opaque
-
-  are_in_sequence(first_offset, jumps)
-    and (every moment: Int {
-      is_universal_code(by_moment.code_at(moment), first_offset, jumps, moment)
-    })
-    and every local: Int {
-      sides = sides_among(first_offset, jumps, local)
-      status_of(earlier_by_local.code_at(local)) == sides.status()
-        and offset_of(earlier_by_local.code_at(local)) == max(sides.before, sides.after)
-        and offset_of(later_by_local.code_at(local)) == min(sides.before, sides.after)
-    }
-}
 
 // `first_offset_seconds` applies before the earliest change, and the latest change's offset applies
 // after it. The changes may be in any order. Only moments in `span` are converted, but changes
@@ -118,5 +98,3 @@ fn Zone.without_span(first_offset_seconds: OffsetSeconds, changes: [Change]) -> 
     jumps: proof_only(jumps),
   }
 }
-
-inline fn offset_micros(code: Code) -> Int { offset_of(code) * micros_per_second }

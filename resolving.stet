@@ -87,15 +87,6 @@ spec fn Zone.is_fault(self, local: LocalTime, choice: Choice, error: ConversionE
   }
 }
 
-// It's -1 for an error that isn't about a single time.
-pub spec fn ConversionError.index(self) -> Int {
-  match self {
-    :repeated(index) | :skipped(index) | :not_repeated(index) | :out_of_range(index) => index
-    :outside_span(index) => index
-    :counts_differ(_, _) => -1
-  }
-}
-
 // What the caller asked for, for the time at an index.
 spec fn Zone.choice_for(self, resolver: Resolver, index: Int, local: LocalTime) -> Choice {
   resolver.choice_for(index, @status_at(Int(local)))

@@ -284,73 +284,6 @@ simd fn Zone.blocks_to_local(
   }
 }
 
-// Its times are universal, and its tags are Occurrences.
-fn universal_timeline(first_offset: OffsetSeconds, jumps: [Jump]) -> Timeline {
-  proved require are_in_sequence(first_offset, jumps)
-  claim every moment: Int {
-    is_universal_code(result.code_at(moment), first_offset, jumps, moment)
-  }
-
-  first = Occurrence.once.code(first_offset)
-  var steps = List<Step>()
-  for done, jump in jumps {
-    invariant steps.is_sorted_by(step => step.start) and steps.size <= 3 * done
-    invariant done == 0
-      or steps[steps.size - 1].start
-        == jumps[done - 1].window_end() - jumps[done - 1].after * micros_per_second
-    invariant every moment: Int {
-      is_universal_code(code_after(first, steps, moment), first_offset, jumps[..done], moment)
-    }
-
-    at = jump.at.micros()
-    repeated = max(jump.before - jump.after, 0) * micros_per_second
-    if repeated > 0 {
-      steps.push(Step { start: at - repeated, code: Occurrence.first.code(jump.before) })
-      steps.push(Step { start: at, code: Occurrence.second.code(jump.after) })
-    }
-
-    steps.push(Step { start: at + repeated, code: Occurrence.once.code(jump.after) })
-  }
-
-  Timeline.new(first, steps)
-}
-
-spec fn is_universal_code(
-  code: Code,
-  first_offset: OffsetSeconds,
-  jumps: [Jump],
-  moment: Int,
-) -> Bool {
-  offset_of(code) == offset_among(first_offset, jumps, moment)
-    and occurrence_of(code) == marker_among(jumps, moment)
-}
-
-spec fn marker_among(jumps: [Jump], moment: Int) -> Occurrence {
-  last = jumps.last() else return :once
-  if last.at.micros() <= moment {
-    return if moment + last.after * micros_per_second < last.window_end()
-        and last.after < last.before {
-      :second
-    } else {
-      :once
-    }
-  }
-
-  if moment + last.before * micros_per_second >= last.window_start() { return :first }
-  marker_among(jumps[..jumps.size - 1], moment)
-}
-
-fn Occurrence.code(self, offset: OffsetSeconds) -> Code {
-  claim offset_of(result) == offset and occurrence_of(result) == self
-
-  encode(offset, i32(Int(self)))
-}
-
-inline fn occurrence_of(code: Code) -> Occurrence {
-  tag = u8(tag_of(code))
-  if tag == 0 { :once } else if tag == 1 { :first } else { :second }
-}
-
 inline fn Zone.apply_offsets(
   self,
   stretch: Stretch,
@@ -399,8 +332,4 @@ simd fn Zone.apply_near_change(
   codes = @by_moment.look_up(moments, moment => moment.micros())
   for i in 0..block_size { times[i] = local_time_of(moments[i], codes[i]) }
   for i in 0..block_size { occurrences[i] = occurrence_of(codes[i]) }
-}
-
-inline fn local_time_of(moment: Moment, code: Code) -> LocalTime {
-  LocalTime(moment.micros() + offset_micros(code))
 }

@@ -19,29 +19,6 @@ fn UniversalTimes.clear(edit self) {
   @statuses.clear()
 }
 
-// Each case but the last holds the index of the first time that couldn't be converted.
-pub type ConversionError =
-  | repeated(Int)
-  | skipped(Int)
-  | not_repeated(Int)
-  | out_of_range(Int)
-  | outside_span(Int)
-  | counts_differ(times: Int, markers: Int)
-
-pub ConversionError is Shown {
-  fn text(self) -> Text {
-    match self {
-      :repeated(index) => "local time {index} happened twice"
-      :skipped(index) => "local time {index} never happened"
-      :not_repeated(index) => "local time {index} is marked as repeated, but happened once"
-      :out_of_range(index) => "local time {index} is too far from 1970 to be a Moment"
-      :outside_span(index) => "time {index} is outside the table's span"
-      :counts_differ(times, markers) =>
-        "the number of local times is {times}, but the number of markers is {markers}"
-    }
-  }
-}
-
 // Returns the moment of each local time, and flags those that the policy had to resolve. The times
 // may be in any order.
 pub fn Zone.to_universal(self, times: [LocalTime], policy: Policy) -> UniversalTimes
@@ -235,12 +212,6 @@ fn Zone.parts_to_universal(
   }
 }
 
-spec fn have_succeeded(errors: [ConversionError?], count: Int) -> Bool {
-  require count <= errors.size
-
-  every part in 0..count { errors[part] is none }
-}
-
 // Converts one core's part of a long list, which is at `start` in that list.
 fn Zone.part_to_universal(
   self,
@@ -430,64 +401,6 @@ inline fn Policy.choose(self, status: Status) -> Choice {
 inline fn Occurrence.choose(self, status: Status) -> Choice {
   fits = if self is :once { status is :ordinary } else { status is :repeated }
   if not fits { :reject } else if self is :second { :later } else { :earlier }
-}
-
-// Its times are local, and its tags are Statuses. `pick` says which of a jump's two offsets applies
-// in its window.
-fn local_timeline(
-  first_offset: OffsetSeconds,
-  jumps: [Jump],
-  pick: fn(OffsetSeconds, OffsetSeconds) -> OffsetSeconds,
-) -> Timeline {
-  proved require are_in_sequence(first_offset, jumps)
-  claim every local: Int {
-    sides = sides_among(first_offset, jumps, local)
-    status_of(result.code_at(local)) == sides.status()
-      and offset_of(result.code_at(local)) == pick(sides.before, sides.after)
-  }
-
-  first = Status.ordinary.code(first_offset)
-  var steps = List<Step>()
-  for done, jump in jumps {
-    invariant done == 0 or steps[steps.size - 1].start == jumps[done - 1].window_end()
-    invariant every local: Int {
-      sides = sides_among(first_offset, jumps[..done], local)
-      status_of(code_after(first, steps, local)) == sides.status()
-        and offset_of(code_after(first, steps, local)) == pick(sides.before, sides.after)
-    }
-
-    status: Status = if jump.after < jump.before { :repeated } else { :skipped }
-    in_window = status.code(pick(jump.before, jump.after))
-    steps.push(Step { start: jump.window_start(), code: in_window })
-    steps.push(Step { start: jump.window_end(), code: Status.ordinary.code(jump.after) })
-  }
-
-  Timeline.new(first, steps)
-}
-
-// The two offsets that a local time can be read with. They're equal unless it's in a jump's window.
-spec data Sides { before: OffsetSeconds, after: OffsetSeconds }
-
-spec fn Sides.status(self) -> Status {
-  if @after == @before { :ordinary } else if @after < @before { :repeated } else { :skipped }
-}
-
-spec fn sides_among(first_offset: OffsetSeconds, jumps: [Jump], local: Int) -> Sides {
-  last = jumps.last() else return Sides { before: first_offset, after: first_offset }
-  if last.window_end() <= local { return Sides { before: last.after, after: last.after } }
-  if last.window_start() <= local { return Sides { before: last.before, after: last.after } }
-  sides_among(first_offset, jumps[..jumps.size - 1], local)
-}
-
-fn Status.code(self, offset: OffsetSeconds) -> Code {
-  claim offset_of(result) == offset and status_of(result) == self
-
-  encode(offset, i32(Int(self)))
-}
-
-inline fn status_of(code: Code) -> Status {
-  tag = u8(tag_of(code))
-  if tag == 0 { :ordinary } else if tag == 1 { :repeated } else { :skipped }
 }
 
 // Converts any block. It's at `at` in a part, which is at `start` in the caller's list.
