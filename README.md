@@ -242,7 +242,7 @@ These hold of totals, for every table, business, unit, range and series of batch
 18. A move keeps the old rows' counts and exact sums, and the counts before and after the range. New rows start at zero.
 19. A move fails exactly as listed under [Moving the end](#moving-the-end), and with those errors. So it matters whether you add or move first: the end can never pass an event that was counted after the range. A move that fails changes nothing, and nor does one to the present end.
 
-The proofs are about the source code. They rely on the compiler, and on the claims of Stet's standard library, such as that a parallel loop gives a plain loop's result. They say nothing about speed or running out of memory. The claims are on the calls themselves, and in proved.stet, which numbers the rules as NOTES.md does. Their terms are defined in clock.stet, resolving.stet and counting.stet, and beside the types that they describe.
+The proofs are about the source code. They rely on the compiler, and on the claims of Stet's standard library, such as that a parallel loop gives a plain loop's result. They say nothing about speed or running out of memory. The claims are on the calls themselves, and in proved.stet, which numbers the rules as NOTES.md does. Their terms are defined in clock.stet, each direction's terms.stet and counting.stet, and beside the types that they describe.
 
 A program that adds this package proves some of these claims again in its own first `stet prove`, which takes a minute or two. Its first build is slow too, and has taken 34 to 47 seconds.
 

@@ -15,13 +15,13 @@ part counting
 part lists
 part open_time
 part periods
-part resolving
 part rows
 part span
 part tallies
 part tiles
-part to_local
-part to_universal
+part to_local, to_local/lists, to_local/blocks, to_local/terms
+part to_universal, to_universal/lists, to_universal/blocks, to_universal/terms
+part to_universal/resolver
 part totals
 part wall_clock
 part week
