@@ -34,6 +34,20 @@ spec fn have_succeeded(errors: [ConversionError?], count: Int) -> Bool {
   every part in 0..count { errors[part] is none }
 }
 
+// Fails as the first part that failed did.
+fn fail_with_first(errors: [ConversionError?]) fails ConversionError {
+  claim if succeeds { have_succeeded(errors, errors.size) }
+  claim if fails error {
+    any part in 0..errors.size { errors[part] == error and have_succeeded(errors, part) }
+  }
+
+  for done, outcome in errors {
+    invariant have_succeeded(errors, done)
+
+    if outcome is some(error) { fail error }
+  }
+}
+
 // The cores total a long list in a fixed number of shares, since each needs tallies of its own.
 const share_count = 8
 

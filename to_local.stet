@@ -43,13 +43,5 @@ pub fn Zone.to_local_into(self, moments: [Moment], business: BusinessHours, edit
   claim if fails error { @is_first_outside(moments, 0, error) }
   claim if fails { local == LocalTimes {} }
 
-  {
-    if moments.size >= block_size { return @fill_local(moments, business, edit local) }
-    if moments.size > 0 { @fill_local(padded(moments), business, edit local) }
-  } catch error {
-    local.truncate(0)
-    fail error
-  }
-
-  local.truncate(moments.size)
+  @list_to_local(moments, business, edit local)
 }

@@ -14,9 +14,9 @@ pub data Policy { repeated: Choice, skipped: Choice }
 // Item i of each list is about local time i.
 pub data UniversalTimes { moments: List<Moment> = [], statuses: List<Status> = [] }
 
-fn UniversalTimes.clear(edit self) {
-  @moments.clear()
-  @statuses.clear()
+fn UniversalTimes.truncate(edit self, size: Size) {
+  @moments.truncate(size)
+  @statuses.truncate(size)
 }
 
 // Returns the moment of each local time, and flags those that the policy had to resolve. The times
@@ -45,7 +45,7 @@ pub fn Zone.to_universal_into(
     universal.moments.is_empty() and universal.statuses.is_empty()
   }
 
-  @resolve(times, :policy(policy), edit universal)
+  @list_to_universal(times, :policy(policy), edit universal)
 }
 
 // Undoes `to_local`, given its `times` and `occurrences`. It refuses times and markers that
@@ -75,9 +75,9 @@ pub fn Zone.restore_into(
   }
 
   if occurrences.size != times.size {
-    universal.clear()
+    universal.truncate(0)
     fail :counts_differ(times: times.size, markers: occurrences.size)
   }
 
-  @resolve(times, :markers(occurrences), edit universal)
+  @list_to_universal(times, :markers(occurrences), edit universal)
 }

@@ -43,7 +43,10 @@ simd fn Zone.blocks_to_local(
     prefetch_ahead(moments, at)
     if @span.first_outside(moments[at..end]) is some(i) { fail :outside_span(start + at + i) }
 
-    @apply_offsets(stretch, moments[at..end], edit times, edit occurrences[at..end])
+    if not @try_block_to_local(stretch, moments[at..end], edit times, edit occurrences[at..end]) {
+      @any_block_to_local(moments[at..end], edit times, edit occurrences[at..end])
+    }
+
     put_times(at, times)
 
     // In a busy, sorted log, a block is usually in the same slot as the one before. This tests the
@@ -67,28 +70,32 @@ simd fn Zone.blocks_to_local(
   }
 }
 
-inline fn Zone.apply_offsets(
+// Converts a block, if it's all in the stretch or the buckets know all its offsets. If not, it
+// returns false, and the results mean nothing.
+inline fn Zone.try_block_to_local(
   self,
   stretch: Stretch,
   moments: [Moment],
   edit times: [LocalTime],
   edit occurrences: [Occurrence],
-) {
+) -> Bool {
   require moments.size == block_size, times.size == block_size, occurrences.size == block_size
   proved require @by_moment.has_stretch(stretch)
-  claim every i, moment in moments {
-    times[i] == @time_at(moment) and occurrences[i] == @marker_at(moment.micros())
+  claim if result {
+    every i, moment in moments {
+      times[i] == @time_at(moment) and occurrences[i] == @marker_at(moment.micros())
+    }
   }
 
   if stretch.covers(moments, moment => moment.micros()) {
     for i in 0..block_size { times[i] = local_time_of(moments[i], stretch.code) }
     for i in 0..block_size { occurrences[i] = occurrence_of(stretch.code) }
-    return
+    return true
   }
 
   var offsets: [Quarters; block_size] = [0; block_size]
   if @by_moment.known_offsets(moments, moment => moment.micros(), edit offsets) != 0 {
-    return @apply_near_change(moments, edit times, edit occurrences)
+    return false
   }
 
   for i in 0..block_size {
@@ -96,10 +103,11 @@ inline fn Zone.apply_offsets(
   }
 
   for i in 0..block_size { occurrences[i] = :once }
+  true
 }
 
-// Takes any block. It's rarely needed, so it's kept out of the loop over blocks.
-simd fn Zone.apply_near_change(
+// Converts any block. It's rarely needed, so it's kept out of the loop over blocks.
+simd fn Zone.any_block_to_local(
   self,
   moments: [Moment],
   edit times: [LocalTime],

@@ -3,6 +3,36 @@
 
 part of localtime
 
+// Converts a list of any length. One that's shorter than a block is padded.
+fn Zone.list_to_local(self, moments: [Moment], business: BusinessHours, edit local: LocalTimes)
+    fails ConversionError {
+  claim if succeeds { @are_local_times(moments, business, local) }
+  claim if fails error { @is_first_outside(moments, 0, error) }
+  claim if fails { local == LocalTimes {} }
+
+  {
+    if moments.size >= block_size { return @fill_local(moments, business, edit local) }
+    if moments.size > 0 { @padded_to_local(moments, business, edit local) }
+  } catch error {
+    // Some of these are new, and some are left from an earlier call.
+    local.truncate(0)
+    fail error
+  }
+
+  local.truncate(moments.size)
+}
+
+// The padding repeats the last moment, so it's never the first to fail.
+fn Zone.padded_to_local(self, moments: [Moment], business: BusinessHours, edit local: LocalTimes)
+    fails ConversionError {
+  require 1 <= moments.size <= block_size
+  claim if succeeds { @are_local_times(padded(moments), business, local) }
+  claim if fails error { @is_first_outside(moments, 0, error) }
+
+  @fill_local(padded(moments), business, edit local)
+}
+
+// Converts a list that holds a block. A short one stays on this core, and a long one is shared.
 fn Zone.fill_local(self, moments: [Moment], business: BusinessHours, edit local: LocalTimes)
     fails ConversionError {
   require moments.size >= block_size
@@ -38,7 +68,41 @@ fn Zone.fill_local(self, moments: [Moment], business: BusinessHours, edit local:
   }
 
   resize(edit local.times, moments.size, LocalTime(0))
-  edit times = local.times[..]
+  @parts_to_local(
+    moments,
+    business,
+    edit local.times,
+    edit occurrences,
+    edit weekdays,
+    edit hours,
+    edit is_open,
+  )
+}
+
+// Shares a long list among the cores. If several parts fail, it fails as the first of them did.
+fn Zone.parts_to_local(
+  self,
+  moments: [Moment],
+  business: BusinessHours,
+  edit times: [LocalTime],
+  edit occurrences: [Occurrence],
+  edit weekdays: [Weekday],
+  edit hours: [u8],
+  edit is_open: [Bool],
+) fails ConversionError {
+  require moments.size > max_short_size,
+    times.size == moments.size,
+    occurrences.size == moments.size
+  require weekdays.size == moments.size, hours.size == moments.size, is_open.size == moments.size
+  claim if succeeds {
+    every i, moment in moments {
+      @covers(moment.micros())
+        and times[i] == @time_at(moment)
+        and @describes(moment, business, occurrences[i], weekdays[i], hours[i], is_open[i])
+    }
+  }
+
+  claim if fails error { @is_first_outside(moments, 0, error) }
 
   // Each part keeps its own failure, since a parallel loop that can fail can't have an invariant.
   part_size = part_size_for(moments.size)
@@ -72,9 +136,7 @@ fn Zone.fill_local(self, moments: [Moment], business: BusinessHours, edit local:
     }
   })
 
-  for outcome in errors {
-    if outcome is some(error) { fail error }
-  }
+  fail_with_first(errors)
 }
 
 // Converts one core's part of a long list, which is at `start` in that list.

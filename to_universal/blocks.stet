@@ -35,10 +35,18 @@ simd fn Zone.blocks_to_universal(
     at = min(next, times.size - block_size)
     end = at + block_size
     prefetch_ahead(times, at)
-    if resolver.has_no_marks(at) and @try_ordinary(stretch, times[at..end], edit moments) {
+    if resolver.has_no_marks(at)
+        and @try_block_to_universal(stretch, times[at..end], edit moments) {
       for i in 0..block_size { statuses[at + i] = :ordinary }
     } else {
-      @resolve_block(start, at, times[at..end], resolver, edit moments, edit statuses[at..end])
+      @any_block_to_universal(
+        start,
+        at,
+        times[at..end],
+        resolver,
+        edit moments,
+        edit statuses[at..end],
+      )
     }
 
     put_moments(at, moments)
@@ -47,7 +55,7 @@ simd fn Zone.blocks_to_universal(
 
 // Converts a block, if all its times are ordinary, in range and in the span. If not, it returns
 // false, and the moments mean nothing.
-inline fn Zone.try_ordinary(
+inline fn Zone.try_block_to_universal(
   self,
   stretch: Stretch,
   times: [LocalTime],
@@ -70,8 +78,9 @@ inline fn Zone.try_ordinary(
     and @span.first_outside(moments) is none
 }
 
-// Converts any block. It's at `at` in a part, which is at `start` in the caller's list.
-simd fn Zone.resolve_block(
+// Converts any block. It's rarely needed, so it's kept out of the loop over blocks. The block is at
+// `at` in a part, which is at `start` in the caller's list.
+simd fn Zone.any_block_to_universal(
   self,
   start: Size,
   at: Size,

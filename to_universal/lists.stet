@@ -3,8 +3,13 @@
 
 part of localtime
 
-fn Zone.resolve(self, times: [LocalTime], resolver: Resolver, edit universal: UniversalTimes)
-    fails ConversionError {
+// Converts a list of any length. One that's shorter than a block is padded.
+fn Zone.list_to_universal(
+  self,
+  times: [LocalTime],
+  resolver: Resolver,
+  edit universal: UniversalTimes,
+) fails ConversionError {
   proved require resolver.fits(times)
   claim if succeeds { @are_moments(times, resolver, universal) }
   claim if fails error { @is_first_fault(times, resolver, 0, error) }
@@ -14,19 +19,18 @@ fn Zone.resolve(self, times: [LocalTime], resolver: Resolver, edit universal: Un
 
   {
     if times.size >= block_size { return @fill_universal(times, resolver, edit universal) }
-    if times.size > 0 { @fill_from_padded(times, resolver, edit universal) }
+    if times.size > 0 { @padded_to_universal(times, resolver, edit universal) }
   } catch error {
     // Some of these are guesses, and some are left from an earlier call.
-    universal.clear()
+    universal.truncate(0)
     fail error
   }
 
-  universal.moments.truncate(times.size)
-  universal.statuses.truncate(times.size)
+  universal.truncate(times.size)
 }
 
 // The padding repeats the last time and its marker, so it's never the first to fail.
-fn Zone.fill_from_padded(
+fn Zone.padded_to_universal(
   self,
   times: [LocalTime],
   resolver: Resolver,
@@ -52,6 +56,7 @@ fn Zone.fill_from_padded(
   }
 }
 
+// Converts a list that holds a block. A short one stays on this core, and a long one is shared.
 fn Zone.fill_universal(self, times: [LocalTime], resolver: Resolver, edit universal: UniversalTimes)
     fails ConversionError {
   require times.size >= block_size
@@ -123,11 +128,7 @@ fn Zone.parts_to_universal(
     }
   })
 
-  for done, outcome in errors {
-    invariant have_succeeded(errors, done)
-
-    if outcome is some(error) { fail error }
-  }
+  fail_with_first(errors)
 }
 
 // Converts one core's part of a long list, which is at `start` in that list.
