@@ -12,12 +12,14 @@ part clock
 part clock_changes
 part conversion_error
 part counting
+part late_events
 part lists
+part moves
 part open_time
 part periods
 part rows
 part span
-part tallies
+part tallies, tallies/blocks, tallies/shares
 part tiles
 part to_local, to_local/lists, to_local/blocks, to_local/terms
 part to_universal, to_universal/lists, to_universal/blocks, to_universal/terms

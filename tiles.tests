@@ -3,6 +3,8 @@
 import random
 import ./tests/generated { any_moments, any_openings, any_table, one_of }
 
+const last_moment = Moment.epoch() + (1 << 59) * 1us
+
 // Tallies moments from the range's start on, both in whole blocks and singly, and counts the
 // searches. It moves the bounds that a search reads, so what's searched for lands before the range.
 fn count_searches(totals: Totals, moments: [Moment]) -> Int {

@@ -3,7 +3,7 @@
 part of localtime
 
 // Running totals for each row of a range. Only proofs keep the events. `earliest_after` is the
-// earliest event that was counted after the range, or else `last_moment`.
+// earliest event that was counted after the range, or else `no_late_event`.
 pub type Totals {
   unit: Unit,
   empty_rows: List<Row>,
@@ -46,21 +46,6 @@ pub BatchError is Shown {
   }
 }
 
-// `passes_event` holds the moment of the earliest event that was counted after the range, which is
-// as far as the end can go.
-pub type MoveError = earlier_end | outside_span | too_many_rows | passes_event(Moment)
-
-pub MoveError is Shown {
-  fn text(self) -> Text {
-    match self {
-      :earlier_end => "the new end is before the present one"
-      :outside_span => "{RangeError.outside_span}"
-      :too_many_rows => "{RangeError.too_many_rows}"
-      :passes_event(moment) => "an event at {moment} was already counted after the range"
-    }
-  }
-}
-
 // `row` is the index of the first row with a sum that doesn't fit in an Int.
 pub data SumOverflow { row: Int }
 
@@ -95,7 +80,7 @@ pub fn Totals.new(
     tiles: Tiles.new(bins),
     tallies,
     event_count: 0,
-    earliest_after: last_moment,
+    earliest_after: no_late_event,
     history: proof_only([]),
   }
 }
@@ -123,56 +108,6 @@ pub fn Totals.add(edit self, moments: [Moment], amounts: [Int]? = none) fails Ba
   @event_count = @event_count.checked_add(moments.size) else fail :too_many_events
   @earliest_after = min(@earliest_after, @tiles.tally(moments, amounts else [], edit @tallies))
   @history = proof_only(@history + events_of(moments, amounts else []))
-}
-
-// Gives the range a later end. The rows become those of the longer range, and keep their events. If
-// it fails, it changes nothing.
-pub fn Totals.move_end(edit self, end: Moment) fails MoveError {
-  spec before = old self
-  claim if fails error { before.is_move_fault(end, error) and identical(self, before) }
-  claim if end == before.end() { succeeds and identical(self, before) }
-  claim if succeeds { before.end() <= end and not before.passes_event(end) }
-  claim if succeeds {
-    @is_for(before.zone(), before.business(), before.start(), end)
-  }
-
-  claim if succeeds {
-    @zone().are_rows(@business(), @period(), @outline(), @start(), end)
-  }
-
-  claim @period() == before.period() and @events() == before.events()
-
-  (zone, week) = (@tiles.bins.zone, @tiles.bins.week)
-  if end < @tiles.bins.end() { fail :earlier_end }
-  if end == @tiles.bins.end() { return }
-
-  empty_rows = zone.rows_between(week, @unit, @tiles.bins.bounds[0], end) catch error {
-    fail match error {
-      :empty_range => MoveError.earlier_end
-      :outside_span => MoveError.outside_span
-      :too_many_rows => MoveError.too_many_rows
-    }
-  }
-
-  // That event would belong in a row, but its amount wasn't kept apart from the later ones'.
-  if @earliest_after < end { fail :passes_event(@earliest_after) }
-
-  bins = Bins { zone, week, bounds: empty_rows.map(row => row.start) + [end] }
-  proof longer_range_has_the_same_starts(
-    zone,
-    week.business,
-    @unit,
-    @empty_rows,
-    empty_rows,
-    @start(),
-    @end(),
-    end,
-  )
-  tallies = widened(@tallies, bins.count())
-  proof widened_tallies_are_right(@tiles.bins, bins, @history, @tallies, tallies)
-  @tallies = tallies
-  @tiles = Tiles.new(bins)
-  @empty_rows = empty_rows
 }
 
 // Returns every row with its totals so far, in order of moment. If a sum doesn't fit, a later batch

@@ -14,7 +14,7 @@ test "totals keep the earliest event after the range, wherever it is in a batch"
   (start, end) = (Moment.epoch(), Moment.epoch() + 1h)
   var totals = Totals.new(Zone.new(0, []), BusinessHours.new([]), :day, start, end)
   totals.add([start - 1us, end - 1us])
-  expect totals.earliest_after == last_moment
+  expect totals.earliest_after == no_late_event
 
   // The cores share the longer list, and each has a few events past its last whole block.
   size = each(130, max_short_size + 9)
