@@ -22,20 +22,23 @@ pub spec fn events_of(moments: [Moment], amounts: [Int]) -> [Event] {
 pub spec fn Totals.events(self) -> [Event] { @history }
 
 // The rows, without their events.
-pub spec fn Totals.outline(self) -> [Row] { @empty_rows }
+pub spec fn Totals.outline(self) -> [Row] { @layout.empty_rows }
 
-pub spec fn Totals.zone(self) -> Zone { @tiles.bins.zone }
+pub spec fn Totals.zone(self) -> Zone { @layout.tiles.bins.zone }
 
-pub spec fn Totals.business(self) -> BusinessHours { @tiles.bins.week.business }
+pub spec fn Totals.business(self) -> BusinessHours { @layout.tiles.bins.week.business }
 
-pub spec fn Totals.period(self) -> Unit { @unit }
+pub spec fn Totals.period(self) -> Unit { @layout.unit }
 
-pub spec fn Totals.start(self) -> Moment { @tiles.bins.bounds[0] }
+pub spec fn Totals.start(self) -> Moment { @layout.tiles.bins.bounds[0] }
 
-pub spec fn Totals.end(self) -> Moment { @tiles.bins.bounds[@tiles.bins.bounds.size - 1] }
+pub spec fn Totals.end(self) -> Moment {
+  bounds = @layout.tiles.bins.bounds
+  bounds[bounds.size - 1]
+}
 
 pub spec fn Totals.is_open_at(self, moment: Moment) -> Bool {
-  @tiles.bins.zone.is_open_at(@tiles.bins.week.business, moment)
+  @zone().is_open_at(@business(), moment)
 }
 
 pub spec fn Totals.is_for(
@@ -45,16 +48,14 @@ pub spec fn Totals.is_for(
   start: Moment,
   end: Moment,
 ) -> Bool {
-  identical(@tiles.bins.zone, zone)
-    and identical(@tiles.bins.week.business, business)
+  identical(@zone(), zone)
+    and identical(@business(), business)
     and @start() == start
     and @end() == end
 }
 
 // Says that two Totals only differ in their events.
-pub spec fn Totals.is_set_up_like(self, other: Totals) -> Bool {
-  identical(@tiles, other.tiles) and @empty_rows == other.empty_rows and @unit == other.unit
-}
+pub spec fn Totals.is_set_up_like(self, other: Totals) -> Bool { identical(@layout, other.layout) }
 
 // The error that a batch should get, if any.
 pub spec fn Totals.refusal(self, moments: [Moment], amounts: [Int]?) -> BatchError? {
@@ -64,7 +65,7 @@ pub spec fn Totals.refusal(self, moments: [Moment], amounts: [Int]?) -> BatchErr
     return :counts_differ(moments.size, all.size)
   }
 
-  if moments.find_where(moment => not @tiles.bins.zone.covers(moment.micros())) is some(index) {
+  if moments.find_where(moment => not @zone().covers(moment.micros())) is some(index) {
     return :outside_span(index)
   }
 
@@ -77,13 +78,13 @@ pub spec fn Totals.is_move_fault(self, end: Moment, error: MoveError) -> Bool {
   match error {
     :earlier_end => end < @end()
     :outside_span =>
-      @end() < end and zone.is_range_fault(business, @unit, @start(), end, :outside_span)
+      @end() < end and zone.is_range_fault(business, @period(), @start(), end, :outside_span)
     :too_many_rows =>
-      @end() < end and zone.is_range_fault(business, @unit, @start(), end, :too_many_rows)
+      @end() < end and zone.is_range_fault(business, @period(), @start(), end, :too_many_rows)
     :passes_event(moment) => @end() <= moment < end
       and (any event in @events() { event.at == moment })
       and not @passes_event(moment)
-      and any rows: List<Row> { zone.are_rows(business, @unit, rows, @start(), end) }
+      and any rows: List<Row> { zone.are_rows(business, @period(), rows, @start(), end) }
   }
 }
 

@@ -13,6 +13,7 @@ part clock_changes
 part conversion_error
 part counting
 part late_events
+part layout
 part lists
 part moves
 part open_time

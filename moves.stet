@@ -34,37 +34,37 @@ pub fn Totals.move_end(edit self, end: Moment) fails MoveError {
 
   claim @period() == before.period() and @events() == before.events()
 
-  (zone, week) = (@tiles.bins.zone, @tiles.bins.week)
-  if end < @tiles.bins.end() { fail :earlier_end }
-  if end == @tiles.bins.end() { return }
+  if end < @layout.end() { fail :earlier_end }
+  if end == @layout.end() { return }
 
-  empty_rows = zone.rows_between(week, @unit, @tiles.bins.bounds[0], end) catch error {
-    fail match error {
-      :empty_range => MoveError.earlier_end
-      :outside_span => MoveError.outside_span
-      :too_many_rows => MoveError.too_many_rows
+  (zone, week, unit) = (@layout.zone(), @layout.week(), @layout.unit)
+  empty_rows = zone.rows_between(week, unit, @layout.start(), end) catch error {
+    match error {
+      // This is proved never to happen, as `must not panic` asks.
+      :empty_range => panic("the new end is after the old one, and so after the start")
+      :outside_span => fail MoveError.outside_span
+      :too_many_rows => fail MoveError.too_many_rows
     }
   }
 
   // That event would belong in a row, but its amount wasn't kept apart from the later ones'.
   if @earliest_after < end { fail :passes_event(@earliest_after) }
 
-  bins = Bins { zone, week, bounds: empty_rows.map(row => row.start) + [end] }
   proof longer_range_has_the_same_starts(
     zone,
     week.business,
-    @unit,
-    @empty_rows,
+    unit,
+    @outline(),
     empty_rows,
     @start(),
     @end(),
     end,
   )
-  tallies = widened(@tallies, bins.count())
-  proof widened_tallies_are_right(@tiles.bins, bins, @history, @tallies, tallies)
-  @tallies = tallies
-  @tiles = Tiles.new(bins)
-  @empty_rows = empty_rows
+  @layout = Layout.new(zone, week, unit, empty_rows)
+  @tallies = widened(@tallies, @layout.bin_count())
+  proof widened_tallies_are_right(
+    before.layout.tiles.bins, @layout.tiles.bins, @history, before.tallies, @tallies,
+  )
 }
 
 spec fn is_widened(tallies: [Tally], wider: [Tally]) -> Bool {

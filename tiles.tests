@@ -8,7 +8,7 @@ const last_moment = Moment.epoch() + (1 << 59) * 1us
 // Tallies moments from the range's start on, both in whole blocks and singly, and counts the
 // searches. It moves the bounds that a search reads, so what's searched for lands before the range.
 fn count_searches(totals: Totals, moments: [Moment]) -> Int {
-  var tiles = copy totals.tiles, tallies = copy totals.tallies
+  var tiles = copy totals.layout.tiles, tallies = copy totals.tallies
   size = tiles.bins.bounds.size
   tiles.bins.bounds = List.filled_by(size, i => last_moment - (size - i) * 1us)
   _ = tiles.tally(moments, [], edit tallies)

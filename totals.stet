@@ -5,29 +5,14 @@ part of localtime
 // Running totals for each row of a range. Only proofs keep the events. `earliest_after` is the
 // earliest event that was counted after the range, or else `no_late_event`.
 pub type Totals {
-  unit: Unit,
-  empty_rows: List<Row>,
-  tiles: Tiles,
+  layout: Layout,
   tallies: List<Tally>,
   event_count: Int,
   earliest_after: Moment,
   history: ProofOnly<List<Event>>,
 }
-  claim are_bounds(@tiles.bins.bounds, @empty_rows)
-  claim @tiles.bins.has_rows(@unit, @empty_rows)
-  claim @tiles.bins.are_tallies(@history, @tallies) and @event_count == @history.size
-  claim is_earliest_from(@tiles.bins.end(), @history.map(event => event.at), @earliest_after)
-
-spec fn are_bounds(bounds: [Moment], rows: [Row]) -> Bool {
-  bounds.size == rows.size + 1
-    and every i, row in rows { row.start == bounds[i] and row.end == bounds[i + 1] }
-}
-
-spec fn Bins.has_rows(self, unit: Unit, rows: [Row]) -> Bool {
-  opaque
-
-  @zone.are_rows(@week.business, unit, rows, @bounds[0], @end())
-}
+  claim @layout.tiles.bins.are_tallies(@history, @tallies) and @event_count == @history.size
+  claim is_earliest_from(@layout.end(), @history.map(event => event.at), @earliest_after)
 
 // `outside_span` holds the index in its batch of the first timestamp at fault.
 pub type BatchError =
@@ -72,17 +57,9 @@ pub fn Totals.new(
 
   week = OpenWeek.new(business)
   empty_rows = zone.rows_between(week, unit, start, end)
-  bins = Bins { zone, week, bounds: empty_rows.map(row => row.start) + [end] }
-  tallies = List.filled(bins.count(), Tally {})
-  Totals {
-    unit,
-    empty_rows,
-    tiles: Tiles.new(bins),
-    tallies,
-    event_count: 0,
-    earliest_after: no_late_event,
-    history: proof_only([]),
-  }
+  layout = Layout.new(zone, week, unit, empty_rows)
+  tallies = List.filled(layout.bin_count(), Tally {})
+  Totals { layout, tallies, event_count: 0, earliest_after: no_late_event, history: proof_only([]) }
 }
 
 // Counts a batch of events, which may be in any order. With no list of amounts, each is 0. If it
@@ -103,10 +80,11 @@ pub fn Totals.add(edit self, moments: [Moment], amounts: [Int]? = none) fails Ba
     fail :counts_differ(moments.size, all.size)
   }
 
-  if @tiles.bins.zone.span.find_outside(moments) is some(index) { fail :outside_span(index) }
+  if @layout.zone().span.find_outside(moments) is some(index) { fail :outside_span(index) }
 
   @event_count = @event_count.checked_add(moments.size) else fail :too_many_events
-  @earliest_after = min(@earliest_after, @tiles.tally(moments, amounts else [], edit @tallies))
+  @earliest_after =
+    min(@earliest_after, @layout.tiles.tally(moments, amounts else [], edit @tallies))
   @history = proof_only(@history + events_of(moments, amounts else []))
 }
 
@@ -123,9 +101,9 @@ pub fn Totals.rows(self) -> List<Row> fails SumOverflow {
   }
 
   var rows = List<Row>()
-  for index, row in @empty_rows {
+  for index, row in @layout.empty_rows {
     invariant every i in 0..index {
-      @is_filled_in(@empty_rows[i], rows[i]) and @sums_fit(@empty_rows[i])
+      @is_filled_in(@layout.empty_rows[i], rows[i]) and @sums_fit(@layout.empty_rows[i])
     }
 
     proof row_has_its_bins(self, index, @history)
@@ -142,6 +120,8 @@ pub fn Totals.rows(self) -> List<Row> fails SumOverflow {
 pub fn Totals.count_before(self) -> Int {
   claim result == @events().count(event => event.at < @start())
 
+  // The proof is slow and unsteady without this.
+  proof early_events_have_their_bins(@layout.tiles.bins, @history)
   @section_tally(0).count
 }
 
@@ -149,11 +129,11 @@ pub fn Totals.count_before(self) -> Int {
 pub fn Totals.count_after(self) -> Int {
   claim result == @events().count(event => event.at >= @end())
 
-  @section_tally(@empty_rows.size + 1).count
+  @section_tally(@layout.empty_rows.size + 1).count
 }
 
 fn Totals.section_tally(self, section: Size) -> Tally {
-  proved require section <= @empty_rows.size + 1
+  proved require section <= @layout.empty_rows.size + 1
 
   @tallies[Int(bin_for(section, false))].plus(@tallies[Int(bin_for(section, true))])
 }

@@ -113,14 +113,14 @@ pub spec fn have_same_rows(a: Totals, b: Totals) -> Bool {
 }
 
 pub proof fn rows_are_unique(a: Totals, b: Totals) {
-  require a.is_for(b.zone(), b.business(), b.start(), b.end()), a.unit == b.unit
+  require a.is_for(b.zone(), b.business(), b.start(), b.end()), a.period() == b.period()
   claim have_same_rows(a, b)
 
   (zone, business, start, end) = (a.zone(), a.business(), a.start(), a.end())
   longer_range_has_the_same_starts(
     zone,
     business,
-    a.unit,
+    a.period(),
     a.outline(),
     b.outline(),
     start,

@@ -45,11 +45,11 @@ proof fn found_in_turn(
 }
 
 proof fn row_has_its_bins(totals: Totals, index: Int, events: [Event]) {
-  require 0 <= index < totals.empty_rows.size
+  require 0 <= index < totals.outline().size
 
-  spec bins = totals.tiles.bins
+  spec bins = totals.layout.tiles.bins
   spec closed = 2 * (index + 1)
-  claim totals.figures(totals.empty_rows[index], events) == Figures {
+  claim totals.figures(totals.outline()[index], events) == Figures {
     count: bins.count_in(closed, events) + bins.count_in(closed + 1, events),
     sum: bins.sum_in(closed, events) + bins.sum_in(closed + 1, events),
     open_count: bins.count_in(closed + 1, events),
@@ -57,8 +57,18 @@ proof fn row_has_its_bins(totals: Totals, index: Int, events: [Event]) {
   }
 
   if events.last() is some(last) {
-    prove totals.empty_rows[index].holds(last) == (bins.section_at(last.at) == index + 1)
+    prove totals.outline()[index].holds(last) == (bins.section_at(last.at) == index + 1)
     row_has_its_bins(totals, index, events[..events.size - 1])
+  }
+}
+
+proof fn early_events_have_their_bins(bins: Bins, events: [Event]) {
+  claim events.count(event => event.at < bins.bounds[0])
+    == bins.count_in(0, events) + bins.count_in(1, events)
+
+  if events.last() is some(last) {
+    prove (last.at < bins.bounds[0]) == (bins.section_at(last.at) == 0)
+    early_events_have_their_bins(bins, events[..events.size - 1])
   }
 }
 
