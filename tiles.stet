@@ -2,40 +2,44 @@
 //
 // The range is cut into equal tiles, which are short enough that the bin seldom changes twice in
 // one. A tile holds the exact microsecond of its change, and the bins on each side, so an event
-// that's on a change is as quick as any other. A tile with two or three is split into halves.
+// that's on a change is as quick as any other. A tile with two or three changes is split at the
+// second, into two pieces. Each piece is a tile too, with the same start, and holds one change.
+// If there are more than three, the second piece doesn't know, and its events need a search.
 
 part of localtime
 
 // A tile lasts 2^shift microseconds, and the second begins at `start`. The first tile and the last
-// stand for all the time before and after the others. `halves` has `crowded`, and then the two
-// halves of each tile that was split.
-type Tiles { bins: Bins, start: Moment, shift: TileShift, all: List<Tile>, halves: List<Tile> }
-  where 2 <= all.size <= max_rows * tiles_per_row + 2, 1 <= halves.size <= max_halves
-  claim @bins.fit(@start, @shift, @all, @halves)
+// stand for all the time before and after the others. `pieces` has `crowded`, and then the two
+// pieces of each tile that was split.
+type Tiles { bins: Bins, start: Moment, shift: TileShift, all: List<Tile>, pieces: List<Tile> }
+  where 2 <= all.size <= max_rows * tiles_per_row + 2, 1 <= pieces.size <= max_pieces
+  claim @bins.fit(@start, @shift, @all, @pieces)
 
 // Says that each moment's tile leads to its bin, or doesn't know.
-spec fn Bins.fit(self, start: Moment, shift: TileShift, all: [Tile], halves: [Tile]) -> Bool {
+spec fn Bins.fit(self, start: Moment, shift: TileShift, all: [Tile], pieces: [Tile]) -> Bool {
   opaque
 
-  all.size > 0 and halves.first() == crowded and every moment: Moment {
+  all.size > 0 and pieces.first() == crowded and every moment: Moment {
     tile = all[min(max(index_from(start, shift, moment), 0), all.size - 1)]
-    place = place_from(start, shift, moment)
-    leads_to(tile.entry_at(place), halves, place, @bin_at(moment))
+    elapsed = elapsed_from(start, shift, moment)
+    leads_to(tile.entry_at(elapsed), pieces, elapsed, @bin_at(moment))
   }
 }
 
 // The shortest tiles last about 18 minutes, and the longest about 13 days.
-type TileShift = Int where 30 <= it <= place_bits
+type TileShift = Int where min_tile_shift <= it <= max_tile_shift
+const min_tile_shift = 30
+const max_tile_shift = 40
 
 // A number of microseconds since the start of a tile.
-type Place = Int where 0 <= it < 1 << place_bits
-const place_bits = 40
+type Elapsed = Int where 0 <= it < 1 << elapsed_bits
+const elapsed_bits = max_tile_shift
 
 inline fn index_from(start: Moment, shift: TileShift, moment: Moment) -> Int {
   ((moment.micros() - start.micros()) >> shift) + 1
 }
 
-inline fn place_from(start: Moment, shift: TileShift, moment: Moment) -> Place {
+inline fn elapsed_from(start: Moment, shift: TileShift, moment: Moment) -> Elapsed {
   (moment.micros() - start.micros()) & ((1 << shift) - 1)
 }
 
@@ -47,44 +51,62 @@ const cached_tiles = 1 << 16
 // So that memory only grows with the rows, one tile may be split for each row, or else this many,
 // which is all of a year's.
 const min_splits = 1 << 15
-const max_halves = 2 * max_rows + 2
+const max_pieces = 2 * max_rows + 2
 
-// What a tile says of a place: a bin, or else `unknown` plus the index of a half to look in.
-type Entry = i32 where 0 <= it < 1 << 22
+// What a tile says of a moment. It's one number so that it fills one lane, and is one of these:
+// - A bin, which is below `unknown`.
+// - `unknown`, if the moment has to be searched for.
+// - A piece to look in, which is `unknown` plus that piece's index.
+type Entry = i32 where 0 <= it < 1 << entry_bits
+const entry_bits = 64 - elapsed_bits - later_bits
 const unknown = max_bins
 
-// One lane can load it. From the lowest bit, it has the place of the change in 40 bits, the later
-// entry in 2, and the earlier entry. The later one is counted from the earlier, rounded down to
-// even, which for a bin is the start of its section.
+inline fn is_bin(entry: i32) -> Bool { entry < unknown }
+inline fn is_unknown(entry: i32) -> Bool { entry == unknown }
+inline fn is_piece(entry: i32) -> Bool { entry > unknown }
+
+inline fn entry_for_piece(index: Size) -> Entry {
+  proved require 1 <= index < max_pieces
+
+  unknown + i32(index)
+}
+
+// Any entry that isn't a piece gets 0, where `crowded` is. So every lane of a vector can read one.
+inline fn piece_index(entry: i32) -> i32 { max(entry, unknown) - unknown }
+
+// One lane can load it. From the lowest bit, it has the Elapsed of its change, the later entry and
+// the earlier entry. The later one is counted from the earlier, rounded down to even, which for a
+// bin is the start of its section.
 type Tile = distinct u64
+const later_bits = 2
 
 // It has too many changes, so its events are searched for.
 const crowded = Tile.whole(unknown)
 
-fn Tile.new(earlier: Entry, change: Place, later: Entry) -> Tile {
+fn Tile.new(earlier: Entry, change: Elapsed, later: Entry) -> Tile {
   proved require 0 <= later / 2 - earlier / 2 <= 1
-  claim every place: Place {
-    result.entry_at(place) == if place < change { earlier } else { later }
+  claim every elapsed: Elapsed {
+    result.entry_at(elapsed) == if elapsed < change { earlier } else { later }
   }
 
-  entries = (earlier << 2) | (later - (earlier & ~1))
-  Tile((u64(entries) << place_bits) | u64(change))
+  entries = (earlier << later_bits) | (later - (earlier & ~1))
+  Tile((u64(entries) << elapsed_bits) | u64(change))
 }
 
 fn Tile.whole(entry: Entry) -> Tile { Tile.new(entry, 0, entry) }
 
-inline fn Tile.entry_at(self, place: Place) -> i32 {
-  (entries, change) = (i32(u64(self) >> place_bits), Int(u64(self) & ((1 << place_bits) - 1)))
-  earlier = entries >> 2
-  later = (earlier & ~1) + (entries & 3)
-  if place < change { earlier } else { later }
+inline fn Tile.entry_at(self, elapsed: Elapsed) -> i32 {
+  (entries, change) = (i32(u64(self) >> elapsed_bits), Int(u64(self) & ((1 << elapsed_bits) - 1)))
+  earlier = entries >> later_bits
+  later = (earlier & ~1) + (entries & ((1 << later_bits) - 1))
+  if elapsed < change { earlier } else { later }
 }
 
-// Says that an entry is `bin`, or stands for a half that gives `bin` or doesn't know.
-spec fn leads_to(entry: Int, halves: [Tile], place: Place, bin: Int) -> Bool {
-  if entry < unknown { return entry == bin }
-  half = halves.get(entry - unknown) else return false
-  half.entry_at(place) == bin or half.entry_at(place) == unknown
+// Says that an entry is `bin`, or leads to a piece that gives `bin` or doesn't know.
+spec fn leads_to(entry: i32, pieces: [Tile], elapsed: Elapsed, bin: Int) -> Bool {
+  if is_bin(entry) { return entry == bin }
+  piece = pieces.get(piece_index(entry)) else return false
+  piece.entry_at(elapsed) == bin or is_unknown(piece.entry_at(elapsed))
 }
 
 fn Tiles.new(take bins: Bins) -> Tiles {
@@ -93,26 +115,26 @@ fn Tiles.new(take bins: Bins) -> Tiles {
   rows = bins.bounds.size - 1
   (start, end) = (bins.bounds[0], bins.bounds[rows])
   length = (end - start).micros()
-  var shift: TileShift = 30
-  while shift < place_bits and length >> shift >= max(rows * tiles_per_row, cached_tiles) {
+  var shift: TileShift = min_tile_shift
+  while shift < max_tile_shift and length >> shift >= max(rows * tiles_per_row, cached_tiles) {
     shift += 1
   }
 
-  var all: List<Tile> = [Tile.whole(bin_for(0, false))], halves: List<Tile> = [crowded]
+  var all: List<Tile> = [Tile.whole(bin_for(0, false))], pieces: List<Tile> = [crowded]
   var run = bins.run_from(start)
   all.reserve((length >> shift) + 2)
   for index in 0..(length >> shift) + 1 {
     invariant all.size == index + 1 and all[0] == Tile.whole(bin_for(0, false))
     invariant bins.has_run(start.micros() + (index << shift), run)
     invariant every moment: Moment {
-      (at, place) = (index_from(start, shift, moment), place_from(start, shift, moment))
+      (at, elapsed) = (index_from(start, shift, moment), elapsed_from(start, shift, moment))
       if 1 <= at < all.size {
-        leads_to(all[at].entry_at(place), halves, place, bins.bin_at(moment))
+        leads_to(all[at].entry_at(elapsed), pieces, elapsed, bins.bin_at(moment))
       }
     }
 
     from = start + (index << shift) * 1us
-    all.push(bins.tile_from(from, from.micros() + (1 << shift), edit run, edit halves))
+    all.push(bins.tile_from(from, from.micros() + (1 << shift), edit run, edit pieces))
   }
 
   prove every moment: Moment {
@@ -121,21 +143,21 @@ fn Tiles.new(take bins: Bins) -> Tiles {
   }
 
   all.push(Tile.whole(bin_for(rows + 1, false)))
-  Tiles { bins, start, shift, all, halves }
+  Tiles { bins, start, shift, all, pieces }
 }
 
 // Makes the tile from `from` until just before `until`. `run` is the latest that was found, and may
 // last for many tiles.
-fn Bins.tile_from(self, from: Moment, until: Int, edit run: Run, edit halves: List<Tile>) -> Tile {
-  proved require 0 < until - from.micros() <= 1 << place_bits and @has_run(from.micros(), run)
-  proved require 1 <= halves.size <= max_halves and halves[0] == crowded
+fn Bins.tile_from(self, from: Moment, until: Int, edit run: Run, edit pieces: List<Tile>) -> Tile {
+  proved require 0 < until - from.micros() <= 1 << max_tile_shift and @has_run(from.micros(), run)
+  proved require 1 <= pieces.size <= max_pieces and pieces[0] == crowded
   claim @has_run(until, run)
-  claim (old halves).size <= halves.size <= max_halves
-  claim every i, half in old halves { halves[i] == half }
+  claim (old pieces).size <= pieces.size <= max_pieces
+  claim every i, piece in old pieces { pieces[i] == piece }
   claim every moment: Moment {
-    place = moment.micros() - from.micros()
-    if 0 <= place and moment.micros() < until {
-      leads_to(result.entry_at(place), halves, place, @bin_at(moment))
+    elapsed = moment.micros() - from.micros()
+    if 0 <= elapsed and moment.micros() < until {
+      leads_to(result.entry_at(elapsed), pieces, elapsed, @bin_at(moment))
     }
   }
 
@@ -144,24 +166,25 @@ fn Bins.tile_from(self, from: Moment, until: Int, edit run: Run, edit halves: Li
 
   first = @tile_across(from, edit run)
   if run.end >= until { return first }
-  if halves.size / 2 >= max(@bounds.size - 1, min_splits) { return crowded }
+  if pieces.size / 2 >= max(@bounds.size - 1, min_splits) { return crowded }
 
-  (cut, entry) = (run.end - from.micros(), unknown + i32(halves.size))
+  (cut, entry) = (run.end - from.micros(), entry_for_piece(pieces.size))
   run = @run_after(run)
   second = if run.end >= until { Tile.whole(run.bin) } else { @tile_across(from, edit run) }
-  halves.push(first)
-  halves.push(if run.end >= until { second } else { crowded })
+  pieces.push(first)
+  pieces.push(if run.end >= until { second } else { crowded })
   Tile.new(entry, cut, entry + 1)
 }
 
 // Moves on to the next run, and returns a tile that begins at `from` and has that change.
 fn Bins.tile_across(self, from: Moment, edit run: Run) -> Tile {
-  proved require 0 < run.end - from.micros() < 1 << place_bits and @has_run(run.end - 1, run)
+  proved require 0 < run.end - from.micros() < 1 << max_tile_shift and @has_run(run.end - 1, run)
 
   spec before = old run
   claim @has_run(before.end, run) and before.end < run.end
-  claim every place: Place {
-    result.entry_at(place) == if from.micros() + place < before.end { before.bin } else { run.bin }
+  claim every elapsed: Elapsed {
+    result.entry_at(elapsed)
+      == if from.micros() + elapsed < before.end { before.bin } else { run.bin }
   }
 
   earlier = run
@@ -172,24 +195,24 @@ fn Bins.tile_across(self, from: Moment, edit run: Run) -> Tile {
 // The clamp is how the end tiles stand for all the time beyond them.
 inline fn Tiles.index_of(self, moment: Moment) -> i32 {
   claim 0 <= result < @all.size
-  claim @leads_to_bin(@all[result].entry_at(@place_of(moment)), moment)
+  claim @leads_to_bin(@all[result].entry_at(@elapsed_at(moment)), moment)
 
   i32(index_from(@start, @shift, moment).clamp(0, @all.size - 1))
 }
 
-inline fn Tiles.place_of(self, moment: Moment) -> Place { place_from(@start, @shift, moment) }
+inline fn Tiles.elapsed_at(self, moment: Moment) -> Elapsed { elapsed_from(@start, @shift, moment) }
 
-spec fn Tiles.leads_to_bin(self, entry: Int, moment: Moment) -> Bool {
-  leads_to(entry, @halves, @place_of(moment), @bins.bin_at(moment))
+spec fn Tiles.leads_to_bin(self, entry: i32, moment: Moment) -> Bool {
+  leads_to(entry, @pieces, @elapsed_at(moment), @bins.bin_at(moment))
 }
 
 fn Tiles.bin_of(self, moment: Moment) -> Bin {
   claim result == @bins.bin_at(moment)
 
-  place = @place_of(moment)
-  var entry = @all[Int(@index_of(moment))].entry_at(place)
-  if entry > unknown { entry = @halves[Int(entry - unknown)].entry_at(place) }
-  if entry == unknown { @bins.run_from(moment).bin } else { entry }
+  elapsed = @elapsed_at(moment)
+  var entry = @all[Int(@index_of(moment))].entry_at(elapsed)
+  if is_piece(entry) { entry = @pieces[Int(piece_index(entry))].entry_at(elapsed) }
+  if is_unknown(entry) { @bins.run_from(moment).bin } else { entry }
 }
 
 // Finds the bin of each of a block's moments.
@@ -202,16 +225,16 @@ inline fn Tiles.find_bins(self, moments: [Moment], edit found: [i32; block_size]
     for k in 0..16 { indexes[k] = @index_of(moments[row * 16 + k]) }
     for k in 0..16 { tiles[k] = @all[Int(indexes[k])] }
     for k in 0..16 {
-      entries[k] = tiles[k].entry_at(@place_of(moments[row * 16 + k]))
+      entries[k] = tiles[k].entry_at(@elapsed_at(moments[row * 16 + k]))
     }
 
     for k in 0..16 { found[row * 16 + k] = entries[k] }
   }
 
-  if masks.bitmask_x64(i => found[i] >= unknown) == 0 { return }
-  @look_in_halves(moments, edit found)
+  if masks.bitmask_x64(i => not is_bin(found[i])) == 0 { return }
+  @look_in_pieces(moments, edit found)
 
-  var missing = masks.bitmask_x64(i => found[i] == unknown)
+  var missing = masks.bitmask_x64(i => is_unknown(found[i]))
   while missing != 0 {
     invariant every i in 0..block_size {
       has_bit(missing, i) or found[i] == @bins.bin_at(moments[i])
@@ -225,26 +248,29 @@ inline fn Tiles.find_bins(self, moments: [Moment], edit found: [i32; block_size]
   }
 }
 
-// Replaces each entry that stands for a half with what that half says.
-inline fn Tiles.look_in_halves(self, moments: [Moment], edit found: [i32; block_size]) {
+// Replaces each entry that's a piece with what that piece says.
+inline fn Tiles.look_in_pieces(self, moments: [Moment], edit found: [i32; block_size]) {
   require moments.size == block_size
   proved require every i, moment in moments { @leads_to_bin(found[i], moment) }
-  claim every i, moment in moments { found[i] == unknown or found[i] == @bins.bin_at(moment) }
+  claim every i, moment in moments { is_unknown(found[i]) or found[i] == @bins.bin_at(moment) }
 
   for row in 0..4 {
     // The rows so far have been looked up, and the rest are as they came.
-    invariant every i in 0..row * 16 { found[i] == unknown or found[i] == @bins.bin_at(moments[i]) }
+    invariant every i in 0..row * 16 {
+      is_unknown(found[i]) or found[i] == @bins.bin_at(moments[i])
+    }
+
     invariant every i in row * 16..block_size { @leads_to_bin(found[i], moments[i]) }
 
-    var entries = [i32(0); 16], indexes = [i32(0); 16], halves = [crowded; 16]
+    var entries = [i32(0); 16], indexes = [i32(0); 16], pieces = [crowded; 16]
     for k in 0..16 { entries[k] = found[row * 16 + k] }
 
-    // A lane that already has its bin reads the first half, and ignores it.
-    for k in 0..16 { indexes[k] = max(entries[k], unknown) - unknown }
-    for k in 0..16 { halves[k] = @halves[Int(indexes[k])] }
+    // A lane that already has its bin reads the first piece, and ignores it.
+    for k in 0..16 { indexes[k] = piece_index(entries[k]) }
+    for k in 0..16 { pieces[k] = @pieces[Int(indexes[k])] }
     for k in 0..16 {
-      entry = halves[k].entry_at(@place_of(moments[row * 16 + k]))
-      entries[k] = if entries[k] < unknown { entries[k] } else { entry }
+      entry = pieces[k].entry_at(@elapsed_at(moments[row * 16 + k]))
+      entries[k] = if is_bin(entries[k]) { entries[k] } else { entry }
     }
 
     for k in 0..16 { found[row * 16 + k] = entries[k] }
