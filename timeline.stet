@@ -140,14 +140,14 @@ pub inline fn Stretch.covers<T>(self, times: [T], micros: fn(T) -> Int) -> Bool 
   }
 
   // One time is enough to turn away nearly every shuffled block.
-  if @place_of(micros(times[0])) >= @length { return false }
+  if @since_start(micros(times[0])) >= @length { return false }
 
   var furthest = [u32(0); 16]
   for row in 0..4 {
-    invariant every i in 0..row * 16 { @place_of(micros(times[i])) <= furthest[i % 16] }
+    invariant every i in 0..row * 16 { @since_start(micros(times[i])) <= furthest[i % 16] }
 
     for k in 0..16 {
-      furthest[k] = max(furthest[k], @place_of(micros(times[row * 16 + k])))
+      furthest[k] = max(furthest[k], @since_start(micros(times[row * 16 + k])))
     }
   }
 
@@ -155,7 +155,7 @@ pub inline fn Stretch.covers<T>(self, times: [T], micros: fn(T) -> Int) -> Bool 
 }
 
 // A time before the stretch wraps to a large number, so one comparison tests both ends.
-inline fn Stretch.place_of(self, micros: Int) -> u32 {
+inline fn Stretch.since_start(self, micros: Int) -> u32 {
   claim (result < @length) == @has(micros)
 
   u32.wrap(coarse(micros) -% @first)
@@ -280,7 +280,7 @@ spec fn Timeline.is_settled(self, passed: Int, micros: Int, code: Code) -> Bool 
     == if passed == 0 or @starts[passed - 1] <= micros { @codes[passed] } else { @code_at(micros) }
 }
 
-// Counts the steps that have started by a time. A group of places seldom has more than one change,
+// Counts the steps that have started by a time. A group of cells seldom has more than one change,
 // which is up to three steps, so those are tried before a search.
 inline fn Timeline.steps_passed(self, micros: Int) -> Size {
   claim result <= @starts.size

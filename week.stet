@@ -17,7 +17,7 @@ pub spec fn is_placed(
     and is_open == business.is_open_at(local)
 }
 
-inline fn place_in_week(
+inline fn describe_times(
   times: [LocalTime],
   business: BusinessHours,
   edit weekdays: [Weekday],

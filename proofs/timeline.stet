@@ -30,16 +30,16 @@ proof fn last_started(first: Code, steps: [Step], passed: Int, micros: Int) {
 // The steps that come before a time's group have all started by that time.
 proof fn group_has_started(timeline: Timeline, micros: Int) {
   spec buckets = timeline.buckets
-  spec group = buckets.place(micros) >> buckets.group_shift
+  spec group = buckets.cell(micros) >> buckets.group_shift
   claim 0 <= group < buckets.passed.size and buckets.passed[group] <= timeline.starts.size
   claim buckets.passed[group] == 0 or timeline.starts[buckets.passed[group] - 1] <= micros
 }
 
-// If a time's bucket knows its place, it gives that time's code.
+// If a time's bucket knows its cell, it gives that time's code.
 proof fn bucket_agrees(timeline: Timeline, micros: Int) {
-  spec place = timeline.buckets.place(micros)
-  claim timeline.buckets.all[place / places_per_bucket].agrees(
-    place % places_per_bucket,
+  spec cell = timeline.buckets.cell(micros)
+  claim timeline.buckets.all[cell / cells_per_bucket].agrees(
+    cell % cells_per_bucket,
     timeline.code_at(micros),
   )
 

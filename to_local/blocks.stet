@@ -57,7 +57,7 @@ simd fn Zone.blocks_to_local(
       continue
     }
 
-    place_in_week(
+    describe_times(
       times,
       business,
       edit weekdays[at..end],
