@@ -2,7 +2,7 @@
 
 pub module
 
-// No input that meets a call's types can reach a guard that fails.
+// Rule 7 in NOTES.md: no input that meets a call's types can reach a guard that fails.
 must not panic
 must terminate
 

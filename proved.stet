@@ -1,5 +1,11 @@
-// Rules 1 to 6 and 8 to 14 in NOTES.md, each stated of the public calls. This file is only here for
-// its proofs, and the package's users can't import it. `clock_at` is a moment plus its offset.
+// States the rules in NOTES.md of the public calls, in order and under the same numbers. Rules 16
+// and 17 are about memory and speed, which aren't proved. The statements' helpers come after them,
+// and their lemmas are in proofs/rules.stet.
+//
+// This file is only here for its proofs, and the package's users can't import it. `clock_at` is a
+// moment plus its offset.
+
+part proofs/rules
 
 import ./localtime {
   BatchError, BusinessHours, Change, ConversionError, Event, Figures, HoursError, LocalTime,
@@ -35,26 +41,6 @@ pub fn offsets_are_the_tables(
   }
 
   Zone.new(first_offset, changes).to_local(moments, business)
-}
-
-spec fn are_covered(zone: Zone, moments: [Moment]) -> Bool {
-  every moment in moments { zone.covers(moment.micros()) }
-}
-
-spec fn is_shown(zone: Zone, local: LocalTime) -> Bool {
-  any moment: Int { zone.clock_at(moment) == Int(local) }
-}
-
-spec fn is_shown_before(zone: Zone, local: LocalTime, moment: Moment) -> Bool {
-  any other: Int {
-    other < moment.micros() and zone.clock_at(other) == Int(local)
-  }
-}
-
-spec fn is_shown_after(zone: Zone, local: LocalTime, moment: Moment) -> Bool {
-  any other: Int {
-    other > moment.micros() and zone.clock_at(other) == Int(local)
-  }
 }
 
 // Rule 2, on the way to local time: a time that the clocks show twice is marked, and no other is.
@@ -117,28 +103,6 @@ pub fn round_trip(zone: Zone, moments: [Moment], business: BusinessHours) -> Uni
   zone.restore(local.times, local.occurrences)
 }
 
-// Rule 9: `restore` may be given any two lists, however damaged. It only accepts those that
-// `to_local` gives for the moments that it returns.
-pub fn restore_invents_nothing(
-  zone: Zone,
-  times: [LocalTime],
-  markers: [Occurrence],
-  business: BusinessHours,
-) -> LocalTimes fails ConversionError {
-  claim never panics
-  claim if succeeds { result.times == times and result.occurrences == markers }
-
-  universal = zone.restore(times, markers)
-  prove every i, moment in universal.moments {
-    zone.time_at(moment) == times[i] and zone.marker_at(moment.micros()) == markers[i]
-  } by {
-    statuses_are_true(zone, times[i])
-    markers_are_true(zone, moment)
-  }
-
-  zone.to_local(universal.moments, business) catch _ { panic("what's restored is in the span") }
-}
-
 // Rule 4: a repeated or skipped time is resolved as I asked, and never if I asked to reject it.
 pub fn policy_is_followed(zone: Zone, times: [LocalTime], policy: Policy, i: Size) -> UniversalTimes
     fails ConversionError {
@@ -165,8 +129,8 @@ pub fn policy_is_followed(zone: Zone, times: [LocalTime], policy: Policy, i: Siz
   universal
 }
 
-// A time is only refused if I asked for that, if it's within 26 hours of the ends of time, or if
-// one of its readings is outside the span.
+// Rule 4, the other way: a time is only refused if I asked for that, if it's within 26 hours of the
+// ends of time, or if one of its readings is outside the span.
 pub fn refusals_have_a_reason(zone: Zone, times: [LocalTime], policy: Policy) -> UniversalTimes
     fails ConversionError {
   claim if fails error {
@@ -216,7 +180,8 @@ pub fn local_time_stands_alone(
     and all.in_business_hours[i] == alone.in_business_hours[0]
 }
 
-// So does a local time, and a list only fails at a time that would fail by itself.
+// Rule 6, on the way back: so does a local time, and a list only fails at a time that would fail by
+// itself.
 pub fn moment_stands_alone(zone: Zone, times: [LocalTime], policy: Policy, i: Size) -> Bool {
   require i < times.size
   claim result
@@ -230,10 +195,10 @@ pub fn moment_stands_alone(zone: Zone, times: [LocalTime], policy: Policy, i: Si
   all.moments[i] == alone.moments[0] and all.statuses[i] == alone.statuses[0]
 }
 
-// Rule 8: I never get an answer for a moment outside my span. Inside it, I get the answer that I'd
-// get with no span. Each of these makes one call both ways, and keeps none for a failure.
-pub data Answers<T> { with_span: T?, without: T? }
+// Rule 7, that no call panics, is the line `must not panic` in localtime.stet.
 
+// Rule 8: I never get an answer for a moment outside my span. Inside it, I get the answer that I'd
+// get with no span. This and the next two each make one call both ways.
 pub fn span_only_limits_to_local(
   first_offset: OffsetSeconds,
   changes: [Change],
@@ -272,28 +237,26 @@ pub fn span_only_limits_restore(
   both_ways(first_offset, changes, span, zone => zone.restore(times, markers))
 }
 
-spec fn are_inside(span: Span, moments: [Moment]) -> Bool {
-  every moment in moments {
-    not (span.start is some(start) and moment < start)
-      and not (span.end is some(end) and moment >= end)
+// Rule 9: `restore` may be given any two lists, however damaged. It only accepts those that
+// `to_local` gives for the moments that it returns.
+pub fn restore_invents_nothing(
+  zone: Zone,
+  times: [LocalTime],
+  markers: [Occurrence],
+  business: BusinessHours,
+) -> LocalTimes fails ConversionError {
+  claim never panics
+  claim if succeeds { result.times == times and result.occurrences == markers }
+
+  universal = zone.restore(times, markers)
+  prove every i, moment in universal.moments {
+    zone.time_at(moment) == times[i] and zone.marker_at(moment.micros()) == markers[i]
+  } by {
+    statuses_are_true(zone, times[i])
+    markers_are_true(zone, moment)
   }
-}
 
-spec fn is_only_limited(span: Span, answers: Answers<UniversalTimes>) -> Bool {
-  is_inside = answers.without is some(universal) and are_inside(span, universal.moments)
-  answers.with_span == if is_inside { answers.without } else { none }
-}
-
-inline fn both_ways<T: Owned>(
-  first_offset: OffsetSeconds,
-  changes: [Change],
-  span: Span,
-  convert: fn(Zone) -> T fails ConversionError,
-) -> Answers<T> fails TableError {
-  (limited, unlimited) = (Zone.new(first_offset, changes, span), Zone.new(first_offset, changes))
-  with_span: T? = some(convert(limited)) catch _ { none }
-  without: T? = some(convert(unlimited)) catch _ { none }
-  Answers { with_span, without }
+  zone.to_local(universal.moments, business) catch _ { panic("what's restored is in the span") }
 }
 
 // Rule 10: the rows cover my range exactly, with no gap, no overlap and no row of zero length.
@@ -330,7 +293,8 @@ pub fn every_event_is_counted_once(totals: Totals) -> List<Row> fails SumOverflo
   rows
 }
 
-// An event is counted in the row that holds its moment, with the status that converting it gives.
+// Rule 11, of each event: it's counted in the row that holds its moment, with the status that
+// converting it gives.
 pub fn an_event_goes_to_its_row(
   take totals: Totals,
   zone: Zone,
@@ -373,15 +337,6 @@ pub fn order_and_batches_are_ignored(a: Totals, b: Totals) -> Bool {
   first == second and a.count_before() == b.count_before() and a.count_after() == b.count_after()
 }
 
-// A batch that fails changes nothing that I can read.
-pub fn a_failed_batch_changes_nothing(before: Totals, moments: [Moment], amounts: [Int]?) -> Bool {
-  claim result
-
-  var after = copy before
-  after.add(moments, amounts) catch _ { return order_and_batches_are_ignored(before, after) }
-  true
-}
-
 // Rule 13: a move gives the rows that setting up the longer range gives. The totals may be any,
 // with any batches and moves behind them.
 pub fn a_move_gives_the_longer_ranges_rows(
@@ -402,7 +357,53 @@ pub fn a_move_gives_the_longer_ranges_rows(
   moved.size == expected.size and every i, row in moved { without_events(row) == expected[i] }
 }
 
-// A later end is refused as setting up would refuse it, and otherwise only for an event in its way.
+// Rule 13, of the events: the old rows keep their counts and their exact sums, even those that
+// don't fit, and new rows start at zero.
+pub fn a_move_keeps_the_figures(edit totals: Totals, end: Moment) fails MoveError {
+  spec before = old totals
+  claim totals.count_before() == before.count_before()
+  claim totals.count_after() == before.count_after()
+  claim before.outline().size <= totals.outline().size and totals.events() == before.events()
+  claim every i in 0..totals.outline().size { keeps_figures(before, totals, i, before.events()) }
+
+  totals.move_end(end)
+  proof longer_range_has_the_same_starts(
+    totals.zone(),
+    totals.business(),
+    totals.period(),
+    before.outline(),
+    totals.outline(),
+    before.start(),
+    before.end(),
+    end,
+  )
+  prove every i in 0..totals.outline().size {
+    keeps_figures(before, totals, i, before.events())
+  } by {
+    row_keeps_its_events(before, totals, i, before.events())
+  }
+}
+
+// Rule 14, of a batch: one that's refused changes nothing that I can read.
+pub fn a_failed_batch_changes_nothing(before: Totals, moments: [Moment], amounts: [Int]?) -> Bool {
+  claim result
+
+  var after = copy before
+  after.add(moments, amounts) catch _ { return order_and_batches_are_ignored(before, after) }
+  true
+}
+
+// Rule 14, of a move: one that's refused changes nothing that I can read.
+pub fn a_refused_move_changes_nothing(before: Totals, end: Moment) -> Bool {
+  claim result
+
+  var after = copy before
+  after.move_end(end) catch _ { return order_and_batches_are_ignored(before, after) }
+  true
+}
+
+// Rule 15: the end never moves past an event that was counted after the range. Apart from that, a
+// later end is refused just as setting up would refuse it.
 pub fn a_move_is_refused_like_setting_up(
   take totals: Totals,
   zone: Zone,
@@ -433,42 +434,61 @@ pub fn a_move_is_refused_like_setting_up(
   refusals
 }
 
-pub data Refusals { setting_up: RangeError?, moving: MoveError? }
+// The rest of this file is the terms and helpers of those statements.
 
-// The old rows keep their counts and their exact sums, even those that don't fit, and new rows
-// start at zero.
-pub fn a_move_keeps_the_figures(edit totals: Totals, end: Moment) fails MoveError {
-  spec before = old totals
-  claim totals.count_before() == before.count_before()
-  claim totals.count_after() == before.count_after()
-  claim before.outline().size <= totals.outline().size and totals.events() == before.events()
-  claim every i in 0..totals.outline().size { keeps_figures(before, totals, i, before.events()) }
+spec fn are_covered(zone: Zone, moments: [Moment]) -> Bool {
+  every moment in moments { zone.covers(moment.micros()) }
+}
 
-  totals.move_end(end)
-  proof longer_range_has_the_same_starts(
-    totals.zone(),
-    totals.business(),
-    totals.period(),
-    before.outline(),
-    totals.outline(),
-    before.start(),
-    before.end(),
-    end,
-  )
-  prove every i in 0..totals.outline().size {
-    keeps_figures(before, totals, i, before.events())
-  } by {
-    row_keeps_its_events(before, totals, i, before.events())
+spec fn is_shown(zone: Zone, local: LocalTime) -> Bool {
+  any moment: Int { zone.clock_at(moment) == Int(local) }
+}
+
+spec fn is_shown_before(zone: Zone, local: LocalTime, moment: Moment) -> Bool {
+  any other: Int {
+    other < moment.micros() and zone.clock_at(other) == Int(local)
   }
 }
 
-// Rule 14: a move that's refused changes nothing that I can read.
-pub fn a_refused_move_changes_nothing(before: Totals, end: Moment) -> Bool {
-  claim result
+spec fn is_shown_after(zone: Zone, local: LocalTime, moment: Moment) -> Bool {
+  any other: Int {
+    other > moment.micros() and zone.clock_at(other) == Int(local)
+  }
+}
 
-  var after = copy before
-  after.move_end(end) catch _ { return order_and_batches_are_ignored(before, after) }
-  true
+fn index_of(error: ConversionError) -> Int {
+  match error {
+    :repeated(index) | :skipped(index) | :not_repeated(index) | :out_of_range(index) => index
+    :outside_span(index) => index
+    :counts_differ(_, _) => -1
+  }
+}
+
+// One call's answers, with a span and without it. A failure is kept as none.
+pub data Answers<T> { with_span: T?, without: T? }
+
+inline fn both_ways<T: Owned>(
+  first_offset: OffsetSeconds,
+  changes: [Change],
+  span: Span,
+  convert: fn(Zone) -> T fails ConversionError,
+) -> Answers<T> fails TableError {
+  (limited, unlimited) = (Zone.new(first_offset, changes, span), Zone.new(first_offset, changes))
+  with_span: T? = some(convert(limited)) catch _ { none }
+  without: T? = some(convert(unlimited)) catch _ { none }
+  Answers { with_span, without }
+}
+
+spec fn are_inside(span: Span, moments: [Moment]) -> Bool {
+  every moment in moments {
+    not (span.start is some(start) and moment < start)
+      and not (span.end is some(end) and moment >= end)
+  }
+}
+
+spec fn is_only_limited(span: Span, answers: Answers<UniversalTimes>) -> Bool {
+  is_inside = answers.without is some(universal) and are_inside(span, universal.moments)
+  answers.with_span == if is_inside { answers.without } else { none }
 }
 
 // Says that totals were set up with these, wherever their end is now.
@@ -480,6 +500,12 @@ spec fn is_report(
   start: Moment,
 ) -> Bool {
   totals.is_for(zone, business, start, totals.end()) and totals.period() == unit
+}
+
+type Reading = rows(List<Row>) | overflow(Int)
+
+inline fn reading(totals: Totals) -> Reading {
+  :rows(totals.rows() catch error { return :overflow(error.row) })
 }
 
 inline fn without_events(row: Row) -> Row {
@@ -496,95 +522,4 @@ spec fn keeps_figures(before: Totals, after: Totals, i: Int, events: [Event]) ->
       }
 }
 
-proof fn row_keeps_its_events(before: Totals, after: Totals, i: Int, events: [Event]) {
-  require after.is_for(before.zone(), before.business(), before.start(), after.end())
-  require 0 <= i < after.outline().size
-  require every event in events {
-    after.outline()[i].holds(event)
-      == (i < before.outline().size and before.outline()[i].holds(event))
-  }
-
-  claim keeps_figures(before, after, i, events)
-
-  if not events.is_empty() {
-    row_keeps_its_events(before, after, i, events[..events.size - 1])
-  }
-}
-
-spec fn have_same_figures(a: Totals, b: Totals) -> Bool {
-  have_same_rows(a, b) and every i, row in a.outline() {
-    a.figures(row, a.events()) == b.figures(b.outline()[i], b.events())
-      and a.sums_fit(row) == b.sums_fit(b.outline()[i])
-  }
-}
-
-proof fn figures_ignore_order(a: Totals, b: Totals) {
-  require is_report(a, b.zone(), b.business(), b.period(), b.start()), a.end() == b.end()
-  require is_permutation(a.events(), b.events())
-  claim have_same_figures(a, b)
-
-  rows_are_unique(a, b)
-}
-
-type Reading = rows(List<Row>) | overflow(Int)
-
-inline fn reading(totals: Totals) -> Reading {
-  :rows(totals.rows() catch error { return :overflow(error.row) })
-}
-
-proof fn one_more_event(
-  earlier: Totals,
-  later: Totals,
-  event: Event,
-  empty: Row,
-  before: Row,
-  after: Row,
-) {
-  require later.is_set_up_like(earlier), later.events() == earlier.events() + [event]
-  require earlier.is_filled_in(empty, before), later.is_filled_in(empty, after)
-
-  spec is_inside = before.holds(event)
-  spec is_open = is_inside and later.is_open_at(event.at)
-  claim after.count - before.count == Int(is_inside)
-  claim after.open_count - before.open_count == Int(is_open)
-  claim after.sum - before.sum == if is_inside { event.amount } else { 0 }
-  claim after.open_sum - before.open_sum == if is_open { event.amount } else { 0 }
-}
-
-proof fn counts_add_up(rows: [Row], start: Moment, end: Moment, events: [Event]) {
-  require cover(rows, start, end)
-  require every row in rows { row.count == events.count(event => row.holds(event)) }
-  claim events.count(event => event.at < start)
-      + rows.sum(row => row.count)
-      + events.count(event => event.at >= end)
-    == events.size
-
-  if rows.last() is some(last) {
-    counts_add_up(rows[..rows.size - 1], start, last.start, events)
-  }
-}
-
-fn index_of(error: ConversionError) -> Int {
-  match error {
-    :repeated(index) | :skipped(index) | :not_repeated(index) | :out_of_range(index) => index
-    :outside_span(index) => index
-    :counts_differ(_, _) => -1
-  }
-}
-
-// The clocks show a local time at its two readings, unless it's skipped, and at no other moment.
-proof fn readings_are_all(zone: Zone, local: LocalTime, moment: Moment) {
-  spec is_real = zone.status_at(Int(local)) is not :skipped
-  spec earlier = zone.earlier_at(Int(local))
-  spec later = zone.later_at(Int(local))
-  claim if zone.status_at(Int(local)) is :ordinary { earlier == later } else { earlier < later }
-  claim if is_real {
-    zone.clock_at(earlier) == Int(local) and zone.clock_at(later) == Int(local)
-  }
-
-  claim is_shown(zone, local) == is_real
-  claim is_shown_before(zone, local, moment) == (is_real and earlier < moment.micros())
-  claim is_shown_after(zone, local, moment) == (is_real and later > moment.micros())
-
-  statuses_are_true(zone, local)
-}
+pub data Refusals { setting_up: RangeError?, moving: MoveError? }
