@@ -192,9 +192,13 @@ fn fill_buckets(cells: [Int], codes: [Code], count: Int) -> List<Bucket> {
   var all = List<Bucket>(), next: Size = 0
   all.reserve_exact(count)
   while next < cells.size {
-    // The buckets so far are right, and hold just the steps before `next`.
+    // The buckets so far are right.
     invariant next <= cells.size and all.size <= count and are_buckets(all, cells, codes)
+
+    // They hold the steps before `next`.
     invariant next == 0 or cells[next - 1] < all.size * cells_per_bucket
+
+    // They hold none of the others.
     invariant next == cells.size or all.size * cells_per_bucket <= cells[next]
 
     (bucket, from) = (cells[next] / cells_per_bucket, cells[next] % cells_per_bucket)

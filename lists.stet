@@ -41,9 +41,7 @@ fn fail_with_first(errors: [ConversionError?]) fails ConversionError {
     any part in 0..errors.size { errors[part] == error and have_succeeded(errors, part) }
   }
 
-  for done, outcome in errors {
-    invariant have_succeeded(errors, done)
-
+  for outcome in errors {
     if outcome is some(error) { fail error }
   }
 }

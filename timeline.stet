@@ -119,10 +119,6 @@ pub fn Timeline.stretch_around(self, micros: Int) -> Stretch {
   claim @has_stretch(result)
 
   passed = @steps_passed(micros)
-  prove every time: Int {
-    if has_passed(@starts, passed, time) { @code_at(time) == @codes[passed] }
-  }
-
   before = if passed > 0 { coarse(@starts[passed - 1]) } else { i32.min_value() }
   after = if passed < @starts.size { coarse(@starts[passed]) } else { i32.max_value() }
   if after <= before {
@@ -256,6 +252,7 @@ inline fn Timeline.compare<T>(
 
   codes.fill(@codes[first])
   for step in first..@starts.size {
+    // Each code is right, as far as the steps so far can tell.
     invariant every i in 0..block_size { @is_settled(step, micros(times[i]), codes[i]) }
 
     (start, code) = (@starts[step], @codes[step + 1])

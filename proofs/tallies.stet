@@ -67,7 +67,6 @@ proof fn early_events_have_their_bins(bins: Bins, events: [Event]) {
     == bins.count_in(0, events) + bins.count_in(1, events)
 
   if events.last() is some(last) {
-    prove (last.at < bins.bounds[0]) == (bins.section_at(last.at) == 0)
     early_events_have_their_bins(bins, events[..events.size - 1])
   }
 }
