@@ -1,6 +1,6 @@
 import system { FakeLog, FakeStdout }
 
-test "the daily report is the one that README.md shows" {
+test "the daily report has a day of 25 hours, and counts the later sales apart" {
   var stdout = FakeStdout.new()
   code = with Console = edit stdout, Log = FakeLog.new() { main() }
   expect code == 0
