@@ -169,8 +169,24 @@ fn Bins.tile_from(self, from: Moment, until: Int, edit run: Run, edit pieces: Li
   if pieces.size / 2 >= max(@bounds.size - 1, min_splits) { return crowded }
 
   (cut, entry) = (run.end - from.micros(), entry_for_piece(pieces.size))
+
+  // The first piece knows the tile as far as the cut.
+  prove every moment: Moment {
+    elapsed = moment.micros() - from.micros()
+    if 0 <= elapsed < cut { first.entry_at(elapsed) == @bin_at(moment) }
+  }
+
   run = @run_after(run)
   second = if run.end >= until { Tile.whole(run.bin) } else { @tile_across(from, edit run) }
+
+  // Unless the second piece is given up, it knows the rest of the tile.
+  prove every moment: Moment {
+    elapsed = moment.micros() - from.micros()
+    if cut <= elapsed and moment.micros() < until <= run.end {
+      second.entry_at(elapsed) == @bin_at(moment)
+    }
+  }
+
   pieces.push(first)
   pieces.push(if run.end >= until { second } else { crowded })
   Tile.new(entry, cut, entry + 1)
